@@ -1,0 +1,17 @@
+// The parts of the triangle that can be found odd, and excluded from the estimates.
+import ./triangle { Place }
+
+// A row, a diagonal or a single cell.
+pub type Scope = intake(Size) | month(Size) | cell(Place)
+
+pub fn Scope.covers(self, place: Place) -> Bool {
+  match self {
+    :intake(row) => place.row == row
+    :month(number) => place.row + place.age == number
+    :cell(only) => place == only
+  }
+}
+
+pub fn is_covered(scopes: [Scope], place: Place) -> Bool {
+  scopes.any(scope => scope.covers(place))
+}

@@ -1,0 +1,119 @@
+// Estimates the share of subscribers who go on paying from each age to the next.
+import ./scope { Scope, is_covered }
+import ./triangle { Count, Place, Triangle, sound_count }
+
+// An age that has no counts of its own takes its rate from this many ages nearby.
+const ages_to_borrow = 3
+
+// One month in the life of one intake: its count at a place, and its count a month earlier.
+pub data Step { place: Place, before: Count, after: Count } where 0 < before and after <= before
+
+pub type Share = F64 where 0.0 <= it <= 1.0
+
+// The steps into one age, added up.
+pub data Pool { intakes: Int, before: Int, after: Int }
+
+// `intakes` is how many rows the rate was measured on. It is 0 for a rate that was borrowed.
+pub data Rate { kept: Share, intakes: Int }
+
+pub fn Step.lost(self) -> Int { @before - @after }
+
+// A step needs two neighboring counts that were typed and aren't flagged.
+pub fn step_into(counts: Triangle, place: Place) -> Step? {
+  claim if result is some(step) {
+    step.place == place
+      and place.age > 0
+      and counts.count(place) == step.after
+      and counts.count(Place { ..place, age: place.age - 1 }) == step.before
+      and not triangle.is_flagged(counts.intakes[place.row].counts, place.age)
+      and not triangle.is_flagged(counts.intakes[place.row].counts, place.age - 1)
+  }
+
+  if place.age == 0 or not counts.has(place) { return none }
+  row = counts.intakes[place.row].counts
+  before = try sound_count(row, place.age - 1)
+  after = try sound_count(row, place.age)
+  if before == 0 { none } else { Step { place, before, after } }
+}
+
+// All that the estimate for an age is made from.
+pub fn evidence(counts: Triangle, excluded: [Scope], age: Size) -> List<Step> {
+  claim every step in result {
+    step.place.age == age
+      and step_into(counts, step.place) == step
+      and not is_covered(excluded, step.place)
+  }
+
+  claim every row in 0..counts.intakes.size {
+    if step_into(counts, Place { row, age }) is some(step) {
+      is_covered(excluded, step.place) or result.has(step)
+    }
+  }
+
+  var steps = List<Step>()
+  for row in 0..counts.intakes.size {
+    place = Place { row, age }
+    if step_into(counts, place) is some(step) and not is_covered(excluded, place) {
+      steps.push(step)
+    }
+  }
+
+  steps
+}
+
+fn Pool.of(steps: [Step]) -> Pool {
+  Pool {
+    intakes: steps.size,
+    before: steps.sum(step => Int(step.before)),
+    after: steps.sum(step => Int(step.after)),
+  }
+}
+
+// The rate into each age below `ages`, or none if there is no step at all to learn from.
+pub fn rates(counts: Triangle, excluded: [Scope], ages: Size) -> List<Rate>? {
+  claim if result is some(found) {
+    found.size == ages and every age in 1..min(ages, counts.months) {
+      pool = Pool.of(evidence(counts, excluded, age))
+      pool.intakes == 0 or identical(F64(found[age].kept), F64(pool.after) / F64(pool.before))
+    }
+  }
+
+  pools = List.filled_by(counts.months, age => Pool.of(evidence(counts, excluded, age)))
+  if pools.all(pool => pool.intakes == 0) { return none }
+  List.filled_by(ages, age => rate_into(pools, age))
+}
+
+fn rate_into(pools: [Pool], age: Size) -> Rate {
+  if age == 0 { return Rate { kept: 1.0, intakes: 0 } }
+  if pools.get(age) is some(pool) and pool.intakes > 0 {
+    return Rate { kept: share_kept([pool]), intakes: pool.intakes }
+  }
+
+  Rate { kept: share_kept(pools_to_borrow(pools, age)), intakes: 0 }
+}
+
+// The nearest earlier ages, or else the nearest later ones. The first renewal usually loses far
+// more than any other, so it is the last resort.
+fn pools_to_borrow(pools: [Pool], age: Size) -> List<Pool> {
+  split = age.clamp(2, pools.size)
+  earlier = pools[2..split].filter(pool => pool.intakes > 0).reversed()
+  later = pools[split..].filter(pool => pool.intakes > 0)
+  var nearest = if earlier.is_empty() { later } else { earlier }
+  nearest.truncate(ages_to_borrow)
+  if nearest.is_empty() { [pools[1]] } else { nearest }
+}
+
+fn share_kept(pools: [Pool]) -> Share {
+  F64(pools.sum(pool => pool.after)) / F64(pools.sum(pool => pool.before))
+}
+
+// The share of a new intake that is still paying at each age.
+pub fn curve(rates_by_age: [Rate]) -> List<Share> {
+  claim result.size == rates_by_age.size
+  claim every age in 1..result.size { result[age] <= result[age - 1] }
+
+  var shares = List<Share>()
+  for rate in rates_by_age { shares.push((shares.last() else 1.0) * rate.kept) }
+
+  shares
+}
