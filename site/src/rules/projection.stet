@@ -1,0 +1,76 @@
+// Fills in the cells of a row that have no count.
+import ./survival { Rate }
+import ./triangle { Count, is_flagged, sound_count }
+
+// An expected number of subscribers. It isn't rounded, or a small group would never shrink.
+pub type Level = F64 where 0.0 <= it <= 1e9
+
+// What a cell shows.
+pub type Figure = unknown | typed(Count) | flagged(Count) | projected(Level)
+
+pub fn Figure.typed_count(self) -> Count? {
+  match self {
+    :typed(count) | :flagged(count) => count
+    :unknown | :projected(_) => none
+  }
+}
+
+// How many are taken to be paying at each age that has a rate. A count that is missing or flagged
+// is worked out from the age before.
+pub fn levels(counts: [Count?], rates: [Rate]) -> List<Level> {
+  claim result.size == rates.size
+  claim every age in 0..rates.size {
+    if sound_count(counts, age) is some(count) { result[age] == F64(count) }
+  }
+
+  claim every age in max(1, counts.size)..rates.size {
+    result[age] == result[age - 1] * rates[age].kept
+  }
+
+  // No group grows, even across a gap or a flagged count.
+  claim every age in 1..rates.size { result[age] <= result[age - 1] }
+
+  var found = List<Level>()
+  for age, rate in rates {
+    invariant every earlier in 1..age { found[earlier] <= found[earlier - 1] }
+    invariant age == 0 or F64(known_to_stay(counts, age)) <= found[age - 1]
+
+    carried = (found.last() else 0.0) * rate.kept
+    found.push(match sound_count(counts, age) {
+      some(count) => F64(count)
+      none => max(carried, F64(known_to_stay(counts, age)))
+    })
+  }
+
+  found
+}
+
+// Whoever is counted at a later age must have been paying at this one.
+fn known_to_stay(counts: [Count?], age: Size) -> Count {
+  for later in age..counts.size {
+    if sound_count(counts, later) is some(count) { return count }
+  }
+
+  0
+}
+
+// What a row shows at each age. `projected` has its levels, and is empty if there are no rates.
+pub fn figures(counts: [Count?], projected: [Level], ages: Size) -> List<Figure> {
+  require counts.size <= ages
+
+  claim result.size == ages
+  claim every age, count in counts { result[age].typed_count() == count }
+  claim every age in counts.size..ages { result[age].typed_count() is none }
+  claim every age in 0..counts.size { (result[age] is :flagged(_)) == is_flagged(counts, age) }
+
+  first_typed = counts.find_where(count => count is not none) else ages
+  List.filled_by(ages, age => {
+    if age < counts.size and counts[age] is some(count) {
+      if is_flagged(counts, age) { Figure.flagged(count) } else { Figure.typed(count) }
+    } else if first_typed < age < projected.size {
+      Figure.projected(projected[age])
+    } else {
+      Figure.unknown
+    }
+  })
+}
