@@ -1,0 +1,66 @@
+// Puts a row's cells into columns, by age or by calendar month.
+import ./projection { Figure, Level }
+import ./triangle { Place, Triangle }
+
+pub table Layout | label: Str {
+  age            | "By age"
+  calendar       | "By calendar month"
+}
+
+// How many months past the latest one are projected.
+pub type Horizon = Int where 1 <= it <= 36
+
+pub data Cell { place: Place, figure: Figure }
+
+pub fn Layout.columns(self, counts: Triangle, horizon: Horizon) -> Size {
+  match self {
+    :age => max(Int(counts.months), horizon + 1)
+    :calendar => counts.months + horizon
+  }
+}
+
+pub fn Layout.column_of(self, place: Place) -> Int {
+  match self {
+    :age => place.age
+    :calendar => place.row + place.age
+  }
+}
+
+// This is none for a calendar month before the row's customers signed up.
+pub fn Layout.place_at(self, row: Size, column: Size) -> Place? {
+  claim if result is some(place) { place.row == row and @column_of(place) == column }
+
+  match self {
+    :age => Place { row, age: column }
+    :calendar => if column < row { none } else { Place { row, age: column - row } }
+  }
+}
+
+// The cells of one row of the grid, from left to right.
+pub fn Layout.cells(
+  self,
+  counts: Triangle,
+  row: Size,
+  levels: [Level],
+  horizon: Horizon,
+) -> List<Cell?> {
+  require row < counts.intakes.size
+
+  // Every typed count is shown in its column, exactly.
+  claim every age, count in counts.intakes[row].counts {
+    result[@column_of(Place { row, age })] is some(cell) and cell.figure.typed_count() == count
+  }
+
+  // Nothing else is shown as typed, and each cell knows the place that an edit to it should change.
+  claim every column, shown in result {
+    if shown is some(cell) {
+      cell.place == @place_at(row, column) and cell.figure.typed_count() == counts.count(cell.place)
+    }
+  }
+
+  columns = @columns(counts, horizon)
+  figures = projection.figures(counts.intakes[row].counts, levels, columns)
+  List.filled_by(columns, column => {
+    @place_at(row, column).map(place => Cell { place, figure: figures[place.age] })
+  })
+}
