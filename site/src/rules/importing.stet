@@ -1,0 +1,190 @@
+// Reads a whole table that was pasted or opened. One that is unclear anywhere is refused.
+import csv
+import time { YearMonth }
+import ./layout { Layout }
+import ./reading
+import ./triangle { Count, Money, MonthCount, Place, Triangle }
+
+pub data Unreadable { message: Text }
+
+pub data Imported { counts: Triangle, layout: Layout, trailing_zeros: Int }
+
+// What a column holds. `other` is for totals and notes.
+type Heading = age(Int) | month(YearMonth) | ad_spend | other | missing
+
+// `counts` is keyed by age.
+data Row { month: YearMonth, counts: Map<Int, Count> = Map(), ad_spend: Money? = none }
+
+// Many exports fill the future with zeros. Unless `keeps_trailing_zeros`, those are read as blank.
+pub fn read(text: Str, keeps_trailing_zeros: Bool = false) -> Imported {
+  var lines = split(text)
+  has_header = lines.first() is some(first) and reading.month(first[0]) is none
+  headings = if has_header { read_header(lines.remove(0)) } else { guess_headings(lines) }
+  var rows = lines.map(line => read_row(line, headings))
+  if rows.all(row => row.counts.is_empty()) {
+    fail Unreadable {
+      message: "No counts were found. Start each row with its sign-up month, and put tabs or commas between cells.",
+    }
+  }
+
+  rows.sort_by(row => row.month)
+  trimmed = without_trailing_zeros(rows)
+  Imported {
+    trailing_zeros: rows.sum(row => row.counts.size) - trimmed.sum(row => row.counts.size),
+    counts: assemble(if keeps_trailing_zeros { rows } else { trimmed }),
+    layout: if headings.any(heading => heading is :month(_)) { :calendar } else { :age },
+  }
+}
+
+fn split(text: Str) -> List<List<Text>> {
+  separator: csv.Separator = if text.has('\t') { '\t' } else { csv.guess_separator(text) }
+  lines = csv.rows(csv.repair(text, separator), separator) catch error {
+    fail Unreadable { message: "This can’t be read as a table: {error}" }
+  }
+
+  lines.filter(line => line.any(cell => not cell.is_blank()) and not is_summary(line[0]))
+}
+
+fn is_summary(label: Str) -> Bool {
+  label.trim().lower_ascii() is "total" | "totals" | "grand total" | "average"
+}
+
+fn read_header(labels: [Text]) -> List<Heading> {
+  var headings = List<Heading>(), has_periods_begun = false
+  for label in labels[1..] {
+    lowered = label.lower_ascii()
+    if ["spend", "cost", "advert"].any(word => lowered.contains(word)) {
+      headings.push(:ad_spend)
+    } else if period(label) is some(heading) {
+      headings.push(heading)
+      has_periods_begun = true
+    } else if label.is_blank() {
+      headings.push(:missing)
+    } else {
+      // A leading column such as "Customers" is the size of the intake.
+      headings.push(if has_periods_begun { :other } else { :age(0) })
+    }
+  }
+
+  headings
+}
+
+// Reads a heading such as "Mar 2026", "Month 3", "M3" or "3".
+fn period(label: Str) -> Heading? {
+  if reading.month(label) is some(month) { return :month(month) }
+  start = try label.bytes.find_where(byte => byte.is_digit())
+  end = try label.bytes.find_last_where(byte => byte.is_digit())
+  :age(try label[start..end + 1].parse_digits(10))
+}
+
+// With no header, columns are ages, unless each row is indented by one more blank for each month.
+fn guess_headings(lines: [List<Text>]) -> List<Heading> {
+  months = lines.filter_map(line => reading.month(line[0]))
+  first = months.min() else return []
+  is_staircase = lines.all(line => {
+    indent = first.months_until(reading.month(line[0]) else first)
+    line[1..min(line.size, indent + 1)].all(cell => reading.is_blank(cell))
+  })
+
+  List.filled_by(2 * triangle.max_months, column => {
+    match first.plus_months(column) {
+      some(month) if is_staircase and lines.size > 1 => Heading.month(month)
+      else => Heading.age(column)
+    }
+  })
+}
+
+fn read_row(line: [Text], headings: [Heading]) -> Row {
+  label = line[0].trim().first_bytes(40)
+  month = reading.month(label) else fail Unreadable {
+    message: "“{label}” isn’t a sign-up month. Write one as 2026-03 or Mar 2026.",
+  }
+
+  var row = Row { month }
+  for column, cell in line[1..] {
+    if reading.is_blank(cell) { continue }
+    row.add(cell, headings.get(column) else Heading.missing) catch problem {
+      fail Unreadable { message: "{label}: {problem.message}" }
+    }
+  }
+
+  row
+}
+
+fn Row.add(edit self, cell: Str, heading: Heading) {
+  match heading {
+    :age(age) => @add_count(cell, age)
+    :month(month) => @add_count(cell, @month.months_until(month))
+    :ad_spend => {
+      @ad_spend = reading.money(cell)
+        else fail Unreadable { message: "“{cell}” isn’t an amount of money." }
+    }
+    :missing => fail Unreadable { message: "“{cell}” is in a column that has no heading." }
+    :other => {}
+  }
+}
+
+fn Row.add_count(edit self, cell: Str, age: Int) {
+  entry = reading.entry(cell) catch problem { fail Unreadable { message: problem.message() } }
+  count = entry else return
+  if age < 0 and count == 0 { return }
+  if age < 0 {
+    fail Unreadable { message: "{count} are counted before they signed up." }
+  }
+
+  if age > 2 * triangle.max_months { fail too_long() }
+  if @counts.get(age) is some(other) and other != count {
+    fail Unreadable { message: "month {age} is given as both {other} and {count}." }
+  }
+
+  @counts[age] = count
+}
+
+// Drops the zeros that are dated after every sign-up month and every other count.
+fn without_trailing_zeros(take rows: List<Row>) -> List<Row> {
+  first = rows[0].month
+  latest = latest_month(rows, least: 1)
+  for edit row in rows {
+    start = first.months_until(row.month)
+    row.counts.retain((age, _) => start + age <= latest)
+  }
+
+  rows
+}
+
+// The number of the last month that has a row, or a count of at least `least`.
+fn latest_month(rows: [Row], least: Int = 0) -> Int {
+  var latest = 0
+  for row in rows {
+    start = rows[0].month.months_until(row.month)
+    latest = max(latest, start)
+    for age, count in row.counts {
+      if count >= least { latest = max(latest, start + age) }
+    }
+  }
+
+  latest
+}
+
+fn assemble(rows: [Row]) -> Triangle {
+  first = rows[0].month
+  months = MonthCount.of(latest_month(rows) + 1) else fail too_long()
+  var counts = Triangle.blank(first, months, first.months_until(rows[rows.size - 1].month) + 1)
+  for position, given in rows {
+    if position > 0 and rows[position - 1].month == given.month {
+      fail Unreadable { message: "There are two rows for {given.month}." }
+    }
+
+    row = first.months_until(given.month)
+    counts.set_ad_spend(row, given.ad_spend)
+    for age, count in given.counts { counts.set_count(Place { row, age }, count) }
+  }
+
+  counts
+}
+
+fn too_long() -> Unreadable {
+  Unreadable {
+    message: "The table spans more than {triangle.max_months} months. Check its dates and headings.",
+  }
+}
