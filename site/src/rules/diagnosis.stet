@@ -1,0 +1,94 @@
+// Decides whether unusual losses run along a row, along a diagonal, or along neither.
+//
+// The clearest line is taken first, and its cells are set aside before the next is looked for. So a
+// bad month doesn't get the intakes that it crosses blamed, nor the other way round.
+import ./comparing { Comparison, Losses, total }
+import ./scope { Scope, is_covered }
+import ./survival { Step }
+import ./triangle { Place, Triangle }
+
+// Losses have to be this many times the usual to be worth a mention.
+const least_ratio = 1.25
+
+// These are in standard deviations. There are more cells than lines, so a cell has to pass more.
+const line_surprise = 3.0
+const cell_surprise = 4.0
+
+pub data Finding { key scope: Scope, losses: Losses, cells: Int, cells_above_usual: Int }
+
+pub data Diagnosis { findings: List<Finding>, losses: Map<Place, Losses> }
+
+// Exclusions play no part here, so a finding stays listed once it has been excluded.
+pub fn diagnose(counts: Triangle) -> Diagnosis {
+  steps_by_age = List.filled_by(counts.months, age => survival.evidence(counts, [], age))
+  var findings = List<Finding>()
+  while clearest_line(unexplained(steps_by_age, findings)) is some(line) { findings.push(line) }
+  findings.append(odd_cells(unexplained(steps_by_age, findings)))
+
+  // What is usual is only known now that every finding has been set aside.
+  compared = compare_all(steps_by_age, findings.map(it => it.scope))
+  Diagnosis {
+    findings: findings.map(finding => finding.measured_again(compared)),
+    losses: Map.of(compared, it => (it.step.place, it.losses)),
+  }
+}
+
+fn compare_all(steps_by_age: [List<Step>], set_aside: [Scope]) -> List<Comparison> {
+  steps_by_age.flat_map(steps => comparing.compare(steps, set_aside))
+}
+
+fn unexplained(steps_by_age: [List<Step>], findings: [Finding]) -> List<Comparison> {
+  scopes = findings.map(it => it.scope)
+  compare_all(steps_by_age, scopes).filter(it => not is_covered(scopes, it.step.place))
+}
+
+fn clearest_line(cells: [Comparison]) -> Finding? {
+  var lines = Map<Scope, List<Comparison>>()
+  for cell in cells {
+    place = cell.step.place
+    lines.get_or_insert(:intake(place.row), []).push(cell)
+    lines.get_or_insert(:month(place.row + place.age), []).push(cell)
+  }
+
+  var clearest: Finding? = none, to_beat = line_surprise
+  for line, along in lines {
+    if strength(along) is some(surprise) and surprise > to_beat {
+      clearest = Finding.of(line, along)
+      to_beat = surprise
+    }
+  }
+
+  clearest
+}
+
+// A line is judged without its worst cell, since one cell alone points in no direction. Two thirds
+// of its cells also have to be above the usual.
+fn strength(line: [Comparison]) -> F64? {
+  if line.size < 2 or 3 * count_above_usual(line) < 2 * line.size { return none }
+  rest = total(line.sorted_by(it => -it.losses.surprise())[1..])
+  if rest.ratio() >= least_ratio { rest.surprise() } else { none }
+}
+
+fn count_above_usual(cells: [Comparison]) -> Int { cells.count(it => it.losses.ratio() > 1.0) }
+
+fn odd_cells(cells: [Comparison]) -> List<Finding> {
+  cells
+    .filter(it => it.losses.surprise() > cell_surprise and it.losses.ratio() >= least_ratio)
+    .sorted_by(it => -it.losses.surprise())
+    .map(it => Finding.of(:cell(it.step.place), [it]))
+}
+
+fn Finding.of(found: Scope, cells: [Comparison]) -> Finding {
+  Finding {
+    scope: found,
+    losses: total(cells),
+    cells: cells.size,
+    cells_above_usual: count_above_usual(cells),
+  }
+}
+
+// A finding keeps its first figures if too few peers are left to give it better ones.
+fn Finding.measured_again(self, compared: [Comparison]) -> Finding {
+  cells = compared.filter(it => @scope.covers(it.step.place))
+  if cells.is_empty() { self } else { Finding.of(@scope, cells) }
+}

@@ -1,0 +1,70 @@
+import random
+import ./fixtures { triangle_of }
+
+// A year of intakes, in which each subscriber's chance of leaving is doubled by each of `trouble`.
+fn simulated(seed: Int, sign_ups: Int, trouble: [Scope]) -> Triangle {
+  var dice = random.new(u64(seed)), rows = List<List<Int>>()
+  for row in 0..12 {
+    var counts: List<Int> = [sign_ups]
+    for age in 1..12 - row {
+      doublings = trouble.count(it => it.covers(Place { row, age }))
+      chance = (0.05 + 0.15 / F64(age)) * 2.0.powi(doublings)
+      var stayed = 0
+      for _ in 0..counts[age - 1] { stayed += Int(dice.float() >= chance) }
+      counts.push(stayed)
+    }
+
+    rows.push(counts)
+  }
+
+  triangle_of(rows)
+}
+
+fn blamed(counts: Triangle) -> Set<Scope> { Set.of(diagnose(counts).findings.map(it => it.scope)) }
+
+test "chance alone gets nothing blamed, in small intakes or large" {
+  expect blamed(simulated(each(0..30), each(8, 60, 1500), [])).is_empty()
+}
+
+test "a weak intake is blamed on its row" {
+  row = each(0..9)
+  expect blamed(simulated(row, 1500, [:intake(row)])) == Set.of([Scope.intake(row)])
+}
+
+test "a bad month is blamed on its diagonal" {
+  month = each(3..12)
+  expect blamed(simulated(month, 1500, [:month(month)])) == Set.of([Scope.month(month)])
+}
+
+test "rows and diagonals that cross are told apart" {
+  trouble: List<Scope> = [:intake(2), :month(6), :month(10)]
+  expect blamed(simulated(each(0..10), 1500, trouble)) == Set.of(trouble)
+}
+
+test "one terrible cell gets neither its row nor its diagonal blamed" {
+  cell = Scope.cell(Place { row: 3, age: 4 })
+  expect blamed(simulated(each(0..10), 1500, [cell, cell, cell])) == Set.of([cell])
+}
+
+test "one huge and loyal intake doesn't make the others look weak" {
+  counts = triangle_of([
+    [90000, 88000, 86000, 84000, 82000],
+    [500, 400, 320, 256],
+    [500, 400, 320],
+    [500, 400],
+    [500],
+  ])
+  expect blamed(counts).is_empty()
+}
+
+test "two intakes are too few to say which is odd" {
+  expect blamed(triangle_of([[1000, 990, 980], [1000, 100], [1000]])).is_empty()
+}
+
+test "a cell's usual losses are those of the others at its age" {
+  found = diagnose(triangle_of([[1000, 900, 900, 900], [1000, 900, 900], [2000, 1000]]))
+  [finding] = found.findings else panic("there is one odd cell")
+  expect finding.scope == :cell(Place { row: 2, age: 1 })
+  expect finding.losses.lost == 1000
+    and finding.losses.expected.is_near(2000.0 * 200.5 / 2001.0, 1e-9)
+}
