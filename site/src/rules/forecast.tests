@@ -1,0 +1,45 @@
+import ./fixtures { gap, triangle_of }
+
+// Survival is a half into month 1, and three quarters into each month after it.
+const rows: List<List<Int>> = [[100, 80, 60], [300, 120], [40]]
+const prices = Pricing { currency: :dollar, price: 10, margin_percent: 50, cost_per_sign_up: 6 }
+
+fn forecast_of(counts: Triangle, excluded: [Scope] = []) -> Forecast {
+  Forecast.of(counts, excluded, prices, 2) else panic("there are steps to learn from")
+}
+
+test "subscribers and revenue add up over the rows" {
+  found = forecast_of(triangle_of(rows))
+  expect [0, 1, 2, 3, 4].map(month => found.paying_in(month))
+    == [100.0, 380.0, 220.0, 155.0, 116.25]
+  expect found.total
+    == Outlook { paying_now: 220.0, paying_later: 116.25, revenue: 2712.5, payback: 1.4 }
+}
+
+test "an exclusion changes the future, but not who is paying now" {
+  found = forecast_of(triangle_of(rows), excluded: [:intake(1)])
+  expect found.total
+    == Outlook { paying_now: 220.0, paying_later: 125.25, revenue: 2922.5, payback: 1.25 }
+}
+
+test "an intake repays its own ad spend from its own counts" {
+  var counts = triangle_of(rows)
+  counts.set_ad_spend(0, 1200)
+  found = forecast_of(counts)
+  expect found.intakes.filter_map(it => it.outlook.payback) == [3.0, 1.5, 1.4]
+  expect found.intakes.filter_map(it => it.outlook.payback_age()) == [2, 1, 1]
+  expect prices.average_cost(counts) == (1200.0 + 1800.0 + 240.0) / 440.0
+}
+
+test "an intake of unknown size has no payback, and doesn't change the average cost" {
+  var counts = triangle_of([[100, 80], [gap]])
+  counts.set_ad_spend(1, 5000)
+  expect forecast_of(counts).intakes[1].outlook.payback is none
+  expect prices.average_cost(counts) == 6.0
+}
+
+test "free advertising is repaid at once, and some is never repaid" {
+  expect prices.payback(0.0, [0.0]) == 0.0
+  expect prices.payback(600.0, List.filled(200, 1.0)) == 120.0
+  expect prices.payback(601.0, List.filled(200, 1.0)) is none
+}
