@@ -1,0 +1,43 @@
+// The ways in which a cell's figure can be shown.
+import ./layout { Cell }
+import ./projection { Level }
+import ./triangle { Intake }
+import ./wording
+
+pub table Measure | label: Str {
+  subscribers     | "Subscribers"
+  share_left      | "% left"
+  share_lost      | "% lost that month"
+}
+
+// `levels` are the row's, and are empty if nothing is projected.
+pub fn Measure.text(self, cell: Cell, intake: Intake, levels: [Level]) -> Text {
+  paying = subscribers(cell) else return ""
+  age = cell.place.age
+  match self {
+    :subscribers => wording.whole(paying)
+    :share_left => share_left(cell, intake).map(share => wording.percent(share)) else "–"
+    :share_lost => {
+      before = if age == 0 { 0.0 } else { paying_at(age - 1, intake, levels) }
+      if before == 0.0 { "–" } else { wording.percent(1.0 - paying / before, places: 1) }
+    }
+  }
+}
+
+// The share of the row's sign-ups that the cell has.
+pub fn share_left(cell: Cell, intake: Intake) -> F64? {
+  sign_ups = try intake.counts[0]
+  if sign_ups == 0 { none } else { (try subscribers(cell)) / F64(sign_ups) }
+}
+
+fn subscribers(cell: Cell) -> F64? {
+  match cell.figure {
+    :typed(count) | :flagged(count) => F64(count)
+    :projected(level) => level
+    :unknown => none
+  }
+}
+
+fn paying_at(age: Size, intake: Intake, levels: [Level]) -> F64 {
+  levels.get(age) else F64(triangle.sound_count(intake.counts, age) else 0)
+}

@@ -1,0 +1,23 @@
+// The grid, with its controls and its key.
+import ../rules/layout { Layout }
+import ../rules/measure { Measure }
+import ../state/display
+import ./grid { Grid }
+
+pub view TrianglePanel() {
+  <section class="panel stack" aria-label="The triangle">
+    <div class="row">
+      <div class="segmented" role="group" aria-label="Columns">
+        for choice in Layout.all {
+          <button aria-pressed={display.columns == choice} on.click={display.set_columns(choice)}>
+            {choice.label}
+          </button>
+        }
+      </div>
+      <select aria-label="Cells show" value={display.shown} on.change={display.set_shown(value)}>
+        for choice in Measure.all { <option value={choice.name}>{choice.label}</option> }
+      </select>
+    </div>
+    <Grid/>
+  </section>
+}
