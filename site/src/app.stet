@@ -1,8 +1,37 @@
+import widgets/shortcuts
+import widgets/toasts
+import widgets/tooltips
 import ./state/book
+import ./views/paste_dialog { PasteDialog }
+import ./views/toolbar { Toolbar }
 import ./views/triangle_panel { TrianglePanel }
 
+type Shortcut = undo | redo
+
+const commands = [
+  shortcuts.Command { id: Shortcut.undo, label: "Undo", keys: "mod+z" },
+  shortcuts.Command { id: Shortcut.redo, label: "Redo", keys: "mod+shift+z" },
+]
+
 view Page() {
-  <main>
+  var listener = shortcuts.Listener()
+
+  // The text that the paste dialog opened with, for as long as it is open.
+  var pasted: Text? = none
+
+  <main
+    on.keydown={match @listener.press(event, commands) {
+      some(:undo) => book.undo_change()
+      some(:redo) => book.redo_change()
+      none => {}
+    }}
+    on.paste={
+      if not event.in_text_field and @pasted is none {
+        event.prevent_default()
+        @pasted = event.text
+      }
+    }
+  >
     <header>
       <hgroup>
         <h1>"Subscriber Retention Triangle"</h1>
@@ -11,7 +40,11 @@ view Page() {
           if book.is_example { <span class="badge">"Example data"</span> }
         </p>
       </hgroup>
+      <Toolbar on.paste_table={@pasted = ""}/>
     </header>
     <TrianglePanel/>
+    if @pasted is some(text) { <PasteDialog pasted={text} on.close={@pasted = none}/> }
+    <toasts.ToastList/>
+    <tooltips.Tooltips/>
   </main>
 }

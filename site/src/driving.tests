@@ -1,7 +1,22 @@
 // Steps and questions that the page tests share.
-import test_tabs { BrowserTab, css }
+import test_tabs { BrowserTab, css, open_tab }
 
-// A row of the grid, with a bar between its cells.
-pub fn row_text(tab: BrowserTab, row: Int) -> Text {
-  tab.texts(css("#triangle tbody tr:nth-child({row + 1}) td")).join("|")
+// Survival here is a half into month 1, and three quarters into each month after it.
+pub const small_table = "2026-01,100,80,60\n2026-02,300,120\n2026-03,40"
+
+pub fn open_with(table_text: Str) -> BrowserTab {
+  tab = open_tab("/")
+  tab.click("Paste your counts")
+  tab.type("Table", table_text)
+  tab.click("Use these counts")
+  tab
+}
+
+pub fn open_small() -> BrowserTab { open_with(small_table) }
+
+// The start of a row of the grid, with a bar between its cells.
+pub fn row_text(tab: BrowserTab, row: Int, columns: Size = 200) -> Text {
+  var texts = tab.texts(css("#triangle tbody tr:nth-child({row + 1}) td"))
+  texts.truncate(columns)
+  texts.join("|")
 }

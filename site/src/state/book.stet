@@ -1,12 +1,21 @@
 // The workbook, which is saved in the browser, and all that is worked out from it.
 import storage
+import extra/undo
 import ../rules/example
 import ../rules/forecast { Forecast }
 import ../rules/projection { Level }
+import ../rules/triangle { Triangle }
 import ../rules/wording
+import ../rules/workbook { Workbook }
 import ./display
 
-live saved = storage.slot("workbook", example.book())
+var history = undo.History<Workbook>.new(max_steps: 200)
+
+// The history is dropped when another tab saves, or Undo would erase that tab's work.
+live saved = storage.slot("workbook", example.book(), on.outside_change: @history.clear())
+
+pub live can_undo = @history.can_undo()
+pub live can_redo = @history.can_redo()
 
 pub live counts = @saved.value.counts
 pub live excluded = @saved.value.excluded
@@ -20,3 +29,25 @@ pub fn levels(row: Size) -> List<Level> {
 }
 
 pub fn month_text(number: Int) -> Text { wording.month(@counts.month(number)) }
+
+// Makes one change that can be undone, and saves it.
+fn change(make_change: fn(edit Workbook)) {
+  var changed = copy @saved.value
+  @history.change(edit changed, make_change)
+  @saved.set(changed)
+}
+
+pub fn undo_change() {
+  var restored = copy @saved.value
+  if @history.undo(edit restored) { @saved.set(restored) }
+}
+
+pub fn redo_change() {
+  var restored = copy @saved.value
+  if @history.redo(edit restored) { @saved.set(restored) }
+}
+
+// Exclusions belong to the counts that they were chosen for, so only the prices are kept.
+pub fn replace_counts(fresh: Triangle) {
+  change(it => it = Workbook { counts: fresh, prices: it.prices })
+}

@@ -1,0 +1,105 @@
+// Takes a whole table, and says how it was understood before anything is replaced.
+import uploads
+import widgets/dialog
+import widgets/toasts
+import ../rules/importing { Imported }
+import ../rules/wording
+import ../state/book
+
+// Ten years of the largest counts take a tenth of this.
+const max_file_bytes = 2_000_000
+
+const placeholder = """
+  Month, Sign-ups, 1, 2
+  2026-01, 500, 410, 365
+  2026-02, 620, 498
+  2026-03, 580
+  """
+
+type Preview = waiting | refused(Text) | ready(Imported)
+
+fn preview_of(text: Str, keeps_zeros: Bool) -> Preview {
+  if text.is_blank() { return :waiting }
+  Preview.ready(importing.read(text, keeps_trailing_zeros: keeps_zeros)) catch problem {
+    :refused(problem.message)
+  }
+}
+
+pub view PasteDialog(pasted: Str, on.close) {
+  var text = Text(pasted)
+  var keeps_zeros = false
+  live preview = preview_of(@text, @keeps_zeros)
+
+  action open(files: List<File>) {
+    restart if running
+
+    file = files.first() else return
+    if Files.size(file) <= max_file_bytes and await Files.read_text(file) is some(contents) {
+      @text = contents
+    } else {
+      toasts.show("That isn’t a small CSV file. Try copying its cells instead.", kind: :error)
+    }
+  }
+
+  fn accept() {
+    :ready(imported) = @preview else return
+    book.replace_counts(imported.counts)
+    toasts.show("Your counts are in. Check that the price and ad cost are yours too.")
+    on.close()
+  }
+
+  <dialog.AlertDialog class="paste" aria-label="Paste your counts" on.close={on.close()}>
+    <uploads.DropZone on.files={open(value)}>
+      <form on.submit={accept()}>
+        <h2>"Paste your counts"</h2>
+        <p class="muted">
+          "One row for each sign-up month: the month, how many signed up, and how many were still "
+          "paying 1, 2, 3… months later. Columns headed by calendar months work too, and so does "
+          "one headed “Ad spend”. Nothing leaves this browser."
+        </p>
+        <textarea
+          aria-label="Table"
+          autofocus
+          spellcheck="false"
+          placeholder={placeholder}
+          value={edit @text}
+        ></textarea>
+        <div role="status">
+          match @preview {
+            :waiting => {}
+            :refused(message) => <p class="alert danger">{message}</p>
+            :ready(imported) => <p class="alert success">{summary(imported)}</p>
+          }
+        </div>
+        if @preview is :ready(imported) and imported.trailing_zeros > 0 {
+          <label>
+            <input type="checkbox" checked={edit @keeps_zeros}/>
+            "The zeros that end the rows are real counts, and not months to come"
+          </label>
+        }
+        <footer>
+          <uploads.FileButton
+            class="ghost"
+            accept=".csv,.tsv,.txt"
+            multiple={false}
+            on.files={open(value)}
+          >
+            "Open a CSV file"
+          </uploads.FileButton>
+          <button type="button" on.click={on.close()}>"Cancel"</button>
+          <button class="primary" disabled={@preview is not :ready(_)}>"Use these counts"</button>
+        </footer>
+      </form>
+    </uploads.DropZone>
+  </dialog.AlertDialog>
+}
+
+fn summary(imported: Imported) -> Text {
+  counts = imported.counts
+  typed = counts.intakes.sum(intake => intake.counts.count(count => count is not none))
+  flagged = counts.intakes.sum(intake => intake.flagged_ages().size)
+  span = "{wording.month(counts.month(0))} to {wording.month(counts.month(counts.latest()))}"
+  found =
+    "Read {typed.with_noun("count", "counts")} {imported.layout.label.lower_ascii()}, from {span}."
+  if flagged == 0 { found } else { "{found} {flagged} will be flagged for growing with age." }
+}

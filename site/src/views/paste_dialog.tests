@@ -1,0 +1,61 @@
+import test_tabs { css, open_tab }
+import ../driving { open_small, row_text, small_table }
+
+with test_tabs
+
+test "a pasted table replaces the example, is projected, and outlasts a reload" {
+  tab = open_small()
+  tab.reload()
+  expect [0, 1, 2].map(row => row_text(tab, row, columns: 4))
+    == ["100|80|60|45", "300|120|90|68", "40|20|15|11"]
+  expect not tab.is_visible("Example data")
+}
+
+test "the dialog says what it read, or why it can't" {
+  tab = open_tab("/")
+  tab.click("Paste your counts")
+  expect tab.is_disabled("Use these counts")
+  tab.type("Table", "2026-01,100,lots")
+  expect tab.is_visible("2026-01: “lots” isn’t a whole number from 0 to 999,999,999.")
+  expect tab.is_disabled("Use these counts")
+  tab.type("Table", "2026-01,100,101")
+  expect tab.is_visible(
+    "Read 2 counts by age, from Jan 2026 to Feb 2026. 1 will be flagged for growing with age."
+  )
+  tab.click("Cancel")
+  expect tab.is_visible("Example data")
+}
+
+test "zeros at the end are counts if the person says so" {
+  tab = open_tab("/")
+  tab.paste(css("h1"), "2026-01,10,5,0\n2026-02,8,0")
+  expect tab.is_visible("Read 3 counts by age, from Jan 2026 to Feb 2026.")
+  tab.click(css("dialog input[type=checkbox]"))
+  tab.click("Use these counts")
+  expect tab.texts(css("td.typed")) == ["10", "5", "0", "8", "0"]
+}
+
+test "a dropped file is read, unless it isn't text" {
+  tab = open_tab("/")
+  tab.add_file("counts.xlsx", "application/zip", [0xff, 0xfe, 0xff])
+  tab.add_file("counts.csv", "text/csv", "\u{feff}{small_table}".bytes)
+  tab.click("Paste your counts")
+  tab.drop_files("Table", ["counts.xlsx"])
+  expect tab.has_text(css(".toast"), "That isn’t a small CSV file.")
+  tab.drop_files("Table", ["counts.csv"])
+  expect tab.is_visible("Read 6 counts by age, from Jan 2026 to Mar 2026.")
+}
+
+test "a paste can be undone and redone" {
+  tab = open_small()
+  tab.press("ctrl+z")
+  expect tab.is_visible("Example data") and tab.is_disabled("Undo")
+  tab.click("Redo")
+  expect row_text(tab, 0, columns: 1) == "100"
+}
+
+test "Undo doesn't erase what another tab has pasted" {
+  first = open_small()
+  second = driving.open_with("2020-05,7,6")
+  expect row_text(first, 0) == row_text(second, 0) and first.is_disabled("Undo")
+}
