@@ -12,6 +12,11 @@
   --month: light-dark(#7c4ddb, #a98bf5);
   --cell: light-dark(#d6408b, #f07ab4);
   --flagged: light-dark(#c81e1e, #ff8078);
+
+  --intake-fill: light-dark(#fbd394, #6e4a17);
+  --month-fill: light-dark(#d5c4fa, #503d85);
+  --cell-fill: light-dark(#f8bfdb, #743253);
+  --stripes: repeating-linear-gradient(135deg, transparent 0 3px, color-mix(in srgb, var(--card) 80%, transparent) 3px 7px);
 }
 
 html, body { background: light-dark(#f7f5f0, #161514) }

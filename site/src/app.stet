@@ -2,6 +2,7 @@ import widgets/shortcuts
 import widgets/toasts
 import widgets/tooltips
 import ./state/book
+import ./views/findings { Findings }
 import ./views/paste_dialog { PasteDialog }
 import ./views/toolbar { Toolbar }
 import ./views/triangle_panel { TrianglePanel }
@@ -42,7 +43,10 @@ view Page() {
       </hgroup>
       <Toolbar on.paste_table={@pasted = ""}/>
     </header>
-    <TrianglePanel/>
+    <div class="with-side">
+      <TrianglePanel/>
+      <div class="findings"><Findings/></div>
+    </div>
     if @pasted is some(text) { <PasteDialog pasted={text} on.close={@pasted = none}/> }
     <toasts.ToastList/>
     <tooltips.Tooltips/>

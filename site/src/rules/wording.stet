@@ -1,5 +1,7 @@
 // How months and figures are written.
 import time { YearMonth }
+import ./scope { Scope }
+import ./triangle { Count, Triangle }
 
 const short_months = [
   "Jan", "Feb", "Mar", "Apr", "May", "Jun", "Jul", "Aug", "Sep", "Oct", "Nov", "Dec",
@@ -12,3 +14,19 @@ pub fn month(when: YearMonth) -> Text { "{month_name(when)} {when.year}" }
 pub fn whole(number: F64) -> Text { number.round().to_int_clamped().with_commas() }
 
 pub fn percent(share: F64, places: Int = 0) -> Text { "{(share * 100.0).to_fixed(places)}%" }
+
+pub fn scope_name(part: Scope, counts: Triangle) -> Text {
+  match part {
+    :intake(row) => "{month(counts.month(row))} sign-ups"
+    :month(number) => "All of {month(counts.month(number))}"
+    :cell(place) => "{month(counts.month(place.row))}, month {place.age}"
+  }
+}
+
+// Says why the count at this age is flagged.
+pub fn growth(counts: [Count?], age: Size) -> Text {
+  earlier = triangle.contradicted_age(counts, age) else return ""
+  (some(high), some(low)) = (counts[age], counts[earlier]) else panic("only counts contradict")
+  "{high.with_commas()} is more than the {low.with_commas()} at month {earlier}, so one of them is wrong."
+    + " The estimates skip the {high.with_commas()}."
+}

@@ -12,3 +12,15 @@ pub data Workbook {
 }
 
 pub Workbook is Json
+
+pub fn Workbook.set_excluded(edit self, part: Scope, is_excluded: Bool) {
+  claim @excluded.has(part) == is_excluded
+  claim every other: Scope {
+    other == part or @excluded.has(other) == (old @excluded).has(other)
+  }
+
+  claim identical(@counts, old @counts)
+
+  @excluded.retain(other => other != part)
+  if is_excluded { @excluded.push(part) }
+}

@@ -1,9 +1,11 @@
 // The workbook, which is saved in the browser, and all that is worked out from it.
 import storage
 import extra/undo
+import ../rules/diagnosis
 import ../rules/example
 import ../rules/forecast { Forecast }
 import ../rules/projection { Level }
+import ../rules/scope { Scope }
 import ../rules/triangle { Triangle }
 import ../rules/wording
 import ../rules/workbook { Workbook }
@@ -22,6 +24,8 @@ pub live excluded = @saved.value.excluded
 pub live prices = @saved.value.prices
 pub live is_example = @saved.value.is_example
 
+pub live diagnosed = diagnosis.diagnose(@counts)
+pub live blamed = @diagnosed.findings.map(finding => finding.scope)
 pub live projected = Forecast.of(@counts, @excluded, @prices, display.horizon)
 
 pub fn levels(row: Size) -> List<Level> {
@@ -50,4 +54,8 @@ pub fn redo_change() {
 // Exclusions belong to the counts that they were chosen for, so only the prices are kept.
 pub fn replace_counts(fresh: Triangle) {
   change(it => it = Workbook { counts: fresh, prices: it.prices })
+}
+
+pub fn set_excluded(part: Scope, is_excluded: Bool) {
+  change(it => it.set_excluded(part, is_excluded))
 }

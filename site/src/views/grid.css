@@ -37,3 +37,9 @@ td { position: relative; min-width: 3.1rem; border-radius: 4px; transition: back
 .missing { outline: 1px dashed var(--input); outline-offset: -1px }
 .flagged { box-shadow: inset 0 0 0 1.5px var(--flagged); color: var(--flagged); font-weight: 700 }
 .flagged::before { content: "▲" / "Flagged: "; margin-right: 0.2rem; font-size: 0.55rem; vertical-align: 0.1rem }
+
+.in-intake { background-color: var(--intake-fill) }
+.in-month { background-color: var(--month-fill) }
+.in-intake.in-month { background: var(--hatching, none), linear-gradient(150deg, var(--intake-fill) 50%, var(--month-fill) 50%) }
+.odd { background-color: var(--cell-fill) }
+.excluded { --hatching: var(--stripes); background-image: var(--hatching); font-weight: 400; text-decoration: line-through }

@@ -1,6 +1,7 @@
 // The triangle itself.
 import ../rules/layout { Cell }
 import ../rules/measure
+import ../rules/scope { is_covered }
 import ../rules/wording
 import ../state/book
 import ../state/display
@@ -57,12 +58,20 @@ view Row(row: Size) {
 }
 
 view GridCell(cell: Cell, text: Str, share: F64) {
+  // Only a typed count after the sign-up month has a loss to blame or to exclude.
+  has_loss = cell.figure is :typed(_) and cell.place.age > 0
+  blamed = book.blamed.filter(part => has_loss and part.covers(cell.place))
+
   <td
     id="cell-{cell.place.row}-{cell.place.age}"
     class.typed={cell.figure is :typed(_)}
     class.flagged={cell.figure is :flagged(_)}
     class.projected={cell.figure is :projected(_)}
     class.missing={cell.figure.typed_count() is none and book.counts.has(cell.place)}
+    class.in-intake={blamed.any(part => part is :intake(_))}
+    class.in-month={blamed.any(part => part is :month(_))}
+    class.odd={blamed.any(part => part is :cell(_))}
+    class.excluded={has_loss and is_covered(book.excluded, cell.place)}
     style.--share={share}
   >
     {text}

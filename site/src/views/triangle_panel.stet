@@ -17,7 +17,18 @@ pub view TrianglePanel() {
       <select aria-label="Cells show" value={display.shown} on.change={display.set_shown(value)}>
         for choice in Measure.all { <option value={choice.name}>{choice.label}</option> }
       </select>
+      <Key/>
     </div>
     <Grid/>
   </section>
+}
+
+view Key() {
+  <p class="key end">
+    <span class="counted">"Counted"</span>
+    <span class="weak">"Weak intake"</span>
+    <span class="bad">"Bad month"</span>
+    <span class="left-out">"Excluded"</span>
+    <i>"Projected"</i>
+  </p>
 }
