@@ -2,7 +2,9 @@ import widgets/shortcuts
 import widgets/toasts
 import widgets/tooltips
 import ./state/book
+import ./views/assumptions { Assumptions }
 import ./views/findings { Findings }
+import ./views/headlines { Headlines }
 import ./views/paste_dialog { PasteDialog }
 import ./views/toolbar { Toolbar }
 import ./views/triangle_panel { TrianglePanel }
@@ -43,6 +45,7 @@ view Page() {
       </hgroup>
       <Toolbar on.paste_table={@pasted = ""}/>
     </header>
+    <div class="with-side"><Headlines/><Assumptions/></div>
     <div class="with-side">
       <TrianglePanel/>
       <div class="findings"><Findings/></div>

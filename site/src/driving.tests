@@ -20,3 +20,20 @@ pub fn row_text(tab: BrowserTab, row: Int, columns: Size = 200) -> Text {
   texts.truncate(columns)
   texts.join("|")
 }
+
+// The small table, at $10 a month with half left over, $6 a sign-up, and three months ahead.
+pub fn open_priced() -> BrowserTab {
+  tab = open_small()
+  enter(tab, "Monthly price ($)", "10")
+  enter(tab, "Gross margin (%)", "50")
+  enter(tab, "Ads per sign-up ($)", "6")
+  tab.type("Look ahead", "3 months")
+  tab
+}
+
+pub fn enter(tab: BrowserTab, field: Str, text: Str) {
+  tab.type(field, text)
+  tab.press("enter")
+}
+
+pub fn headlines(tab: BrowserTab) -> List<Text> { tab.texts(css("dd.figure")) }

@@ -117,3 +117,16 @@ pub fn Intake.flagged_ages(self) -> List<Size> {
 
   ages
 }
+
+// Whether every intake that had begun by this calendar month has a sound count for it. A row with
+// no counts at all is taken to be a month without sign-ups.
+pub fn Triangle.is_fully_counted(self, month: Size) -> Bool {
+  for row, intake in @intakes {
+    is_due = row <= month and intake.has_counts()
+    if is_due and sound_count(intake.counts, month - row) is none { return false }
+  }
+
+  true
+}
+
+pub fn Intake.has_counts(self) -> Bool { @counts.any(count => count is not none) }

@@ -1,5 +1,6 @@
 // How months and figures are written.
 import time { YearMonth }
+import ./pricing { Currency }
 import ./scope { Scope }
 import ./triangle { Count, Triangle }
 
@@ -14,6 +15,20 @@ pub fn month(when: YearMonth) -> Text { "{month_name(when)} {when.year}" }
 pub fn whole(number: F64) -> Text { number.round().to_int_clamped().with_commas() }
 
 pub fn percent(share: F64, places: Int = 0) -> Text { "{(share * 100.0).to_fixed(places)}%" }
+
+pub fn money(amount: F64, currency: Currency) -> Text { "{currency.sign}{whole(amount)}" }
+
+pub fn exact_money(amount: F64, currency: Currency) -> Text {
+  cents = (amount * 100.0).round().to_int_clamped()
+  "{currency.sign}{(cents / 100).with_commas()}.{(cents % 100).zero_pad(2)}"
+}
+
+pub fn payback(months: F64?) -> Text {
+  match months {
+    some(length) => "{length.round_to(1).to_fixed(1)} months"
+    none => "Over {pricing.max_payback_months / 12} years"
+  }
+}
 
 pub fn scope_name(part: Scope, counts: Triangle) -> Text {
   match part {

@@ -4,6 +4,7 @@ import extra/undo
 import ../rules/diagnosis
 import ../rules/example
 import ../rules/forecast { Forecast }
+import ../rules/pricing { Pricing }
 import ../rules/projection { Level }
 import ../rules/scope { Scope }
 import ../rules/triangle { Triangle }
@@ -27,12 +28,16 @@ pub live is_example = @saved.value.is_example
 pub live diagnosed = diagnosis.diagnose(@counts)
 pub live blamed = @diagnosed.findings.map(finding => finding.scope)
 pub live projected = Forecast.of(@counts, @excluded, @prices, display.horizon)
+pub live with_nothing_excluded = Forecast.of(@counts, [], @prices, display.horizon)
+pub live average_cost = @prices.average_cost(@counts)
 
 pub fn levels(row: Size) -> List<Level> {
   if @projected is some(found) { found.intakes[row].levels } else { [] }
 }
 
 pub fn month_text(number: Int) -> Text { wording.month(@counts.month(number)) }
+
+pub fn money_text(amount: F64) -> Text { wording.money(amount, @prices.currency) }
 
 // Makes one change that can be undone, and saves it.
 fn change(make_change: fn(edit Workbook)) {
@@ -59,3 +64,5 @@ pub fn replace_counts(fresh: Triangle) {
 pub fn set_excluded(part: Scope, is_excluded: Bool) {
   change(it => it.set_excluded(part, is_excluded))
 }
+
+pub fn change_prices(make_change: fn(edit Pricing)) { change(it => make_change(edit it.prices)) }

@@ -16,3 +16,5 @@ pub live horizon = @saved.value.horizon
 pub fn set_columns(chosen: Layout) { @saved.change(it => it.layout = chosen) }
 
 pub fn set_shown(chosen: Measure) { @saved.change(it => it.measure = chosen) }
+
+pub fn set_horizon(chosen: Horizon) { @saved.change(it => it.horizon = chosen) }

@@ -1,0 +1,50 @@
+import test_tabs { css, open_tab }
+import ../driving { enter, headlines, open_priced, open_with }
+
+with test_tabs
+
+test "the headlines follow the counts and the prices" {
+  tab = open_priced()
+
+  // The next three months have 155, 116.25 and 87.19 paying $10. A sign-up leaves $5 and then
+  // $2.50.
+  expect headlines(tab) == ["87", "$3,584", "1.4 months"]
+  expect tab.texts(css("dt"))[..2] == ["Still paying in Jun 2026", "Revenue, next 3 months"]
+  expect tab.texts(css(".basis"))
+    == ["of the 220 in Mar 2026", "without any new sign-ups", "at an average of $6.00 a sign-up"]
+
+  enter(tab, "Gross margin (%)", "0")
+  expect headlines(tab) == ["87", "$3,584", "Over 10 years"]
+}
+
+test "a price that makes no sense changes nothing" {
+  tab = open_priced()
+  enter(tab, "Monthly price ($)", each("", "-4", "free"))
+  enter(tab, "Gross margin (%)", "120")
+  expect headlines(tab) == ["87", "$3,584", "1.4 months"]
+}
+
+// These figures come from a separate calculation on the example's counts.
+test "exclusions move all three headlines, and each says by how much" {
+  tab = open_tab("/")
+  expect headlines(tab) == ["2,995", "$934,842", "9.3 months"] and tab.count(css(".effect")) == 0
+  tab.click("Exclude All of Sep 2026")
+  tab.click("Exclude Apr 2026 sign-ups")
+  expect headlines(tab) == ["3,276", "$996,658", "8.2 months"]
+  expect tab.texts(css(".effect")) == [
+    "281 more with exclusions",
+    "$61,816 more with exclusions",
+    "1.1 months sooner with exclusions",
+  ]
+}
+
+test "a total that rests on a flagged count is called an estimate" {
+  tab = open_with("2026-01,100,50,70\n2026-02,10,5")
+  expect tab.is_visible("of an estimated 30 in Mar 2026")
+}
+
+test "nothing is projected from sign-ups alone" {
+  tab = open_with("2026-01,100")
+  expect tab.screen().contains("There is nothing to project yet.")
+  expect headlines(tab).is_empty() and tab.count(css("td.projected")) == 0
+}
