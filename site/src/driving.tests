@@ -37,3 +37,13 @@ pub fn enter(tab: BrowserTab, field: Str, text: Str) {
 }
 
 pub fn headlines(tab: BrowserTab) -> List<Text> { tab.texts(css("dd.figure")) }
+
+pub fn cell(row: Int, age: Int) -> Text { css("#cell-{row}-{age}") }
+
+pub fn selected_cell(tab: BrowserTab) -> Text {
+  css("#{tab.attribute(css("td[aria-selected=true]"), "id") else ""}")
+}
+
+pub fn press_each(tab: BrowserTab, keys: Str) {
+  for key in keys.words() { tab.press(key) }
+}

@@ -7,7 +7,7 @@ import ../rules/forecast { Forecast }
 import ../rules/pricing { Pricing }
 import ../rules/projection { Level }
 import ../rules/scope { Scope }
-import ../rules/triangle { Triangle }
+import ../rules/triangle { Count, Place, Triangle }
 import ../rules/wording
 import ../rules/workbook { Workbook }
 import ./display
@@ -25,6 +25,7 @@ pub live excluded = @saved.value.excluded
 pub live prices = @saved.value.prices
 pub live is_example = @saved.value.is_example
 
+pub live column_count = display.columns.columns(@counts, display.horizon)
 pub live diagnosed = diagnosis.diagnose(@counts)
 pub live blamed = @diagnosed.findings.map(finding => finding.scope)
 pub live projected = Forecast.of(@counts, @excluded, @prices, display.horizon)
@@ -66,3 +67,8 @@ pub fn set_excluded(part: Scope, is_excluded: Bool) {
 }
 
 pub fn change_prices(make_change: fn(edit Pricing)) { change(it => make_change(edit it.prices)) }
+
+// A future cell holds nothing, so it is left alone.
+pub fn set_count(place: Place, count: Count?) {
+  if @counts.has(place) { change(it => it.counts.set_count(place, count)) }
+}

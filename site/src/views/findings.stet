@@ -4,6 +4,7 @@ import ../rules/scope { Scope }
 import ../rules/triangle { Place }
 import ../rules/wording
 import ../state/book
+import ../state/cursor
 
 pub view Findings() {
   live findings = book.diagnosed.findings
@@ -101,13 +102,25 @@ view Growth(row: Size) {
   intake = book.counts.intakes[row]
   flagged = intake.flagged_ages()
   first = flagged.first() else return
+  place = Place { row, age: first }
+  name = wording.scope_name(:cell(place), book.counts)
 
   <li class="tone-flagged">
     <span class="mark" aria-hidden="true">"▲"</span>
     <div>
       <small>"A count that grows"</small>
-      <h3>{wording.scope_name(:cell(Place { row, age: first }), book.counts)}</h3>
+      <h3>{name}</h3>
     </div>
+    <button
+      class="small"
+      aria-label="Correct {name}"
+      on.click={
+        cursor.select(place)
+        cursor.begin_edit()
+      }
+    >
+      "Correct"
+    </button>
     <p class="detail">
       {wording.growth(intake.counts, first)}
       if flagged.size > 1 { " This row has {flagged.size} such counts." }

@@ -43,3 +43,10 @@ td { position: relative; min-width: 3.1rem; border-radius: 4px; transition: back
 .in-intake.in-month { background: var(--hatching, none), linear-gradient(150deg, var(--intake-fill) 50%, var(--month-fill) 50%) }
 .odd { background-color: var(--cell-fill) }
 .excluded { --hatching: var(--stripes); background-image: var(--hatching); font-weight: 400; text-decoration: line-through }
+
+td[id] { cursor: cell }
+td[aria-selected="true"] { outline: 2px solid var(--muted-foreground); outline-offset: -2px }
+table:focus-within td[aria-selected="true"] { outline-color: var(--foreground) }
+.scroller:has(table:focus-visible:not([aria-activedescendant])) { outline: 2px solid var(--ring) }
+
+input { position: absolute; inset: 0; width: 100%; height: 100%; min-height: 0; padding: 0 0.3rem; border-radius: 4px; font: inherit; font-style: normal; text-align: right }

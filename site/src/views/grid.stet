@@ -4,15 +4,24 @@ import ../rules/measure
 import ../rules/scope { is_covered }
 import ../rules/wording
 import ../state/book
+import ../state/cursor
 import ../state/display
+import ./grid_keys
 
 pub view Grid() {
   <div class="scroller">
-    <table id="triangle" aria-label="Subscribers by sign-up month">
+    <table
+      id="triangle"
+      role="grid"
+      tabindex="0"
+      aria-label="Subscribers by sign-up month"
+      aria-activedescendant={cursor.selected.map(cursor.cell_id)}
+      on.keydown={grid_keys.press(event)}
+    >
       <thead>
         <tr>
           <th scope="col">"Signed up"</th>
-          for column in 0..display.columns.columns(book.counts, display.horizon) {
+          for column in 0..book.column_count {
             <ColumnHeading column={column}/>
           }
         </tr>
@@ -40,6 +49,11 @@ view Row(row: Size) {
   live levels = book.levels(row)
   live intake = book.counts.intakes[row]
   live cells = display.columns.cells(book.counts, row, @levels, display.horizon)
+  live selected_age = if cursor.selected is some(place) and place.row == row {
+    some(place.age)
+  } else {
+    none
+  }
 
   <tr>
     <th scope="row">{book.month_text(row)}</th>
@@ -47,6 +61,7 @@ view Row(row: Size) {
       if shown is some(cell) {
         <GridCell
           cell={cell}
+          is_selected={@selected_age == cell.place.age}
           text={display.shown.text(cell, @intake, @levels)}
           share={measure.share_left(cell, @intake) else 0.5}
         />
@@ -57,13 +72,14 @@ view Row(row: Size) {
   </tr>
 }
 
-view GridCell(cell: Cell, text: Str, share: F64) {
+view GridCell(cell: Cell, is_selected: Bool, text: Str, share: F64) {
   // Only a typed count after the sign-up month has a loss to blame or to exclude.
   has_loss = cell.figure is :typed(_) and cell.place.age > 0
   blamed = book.blamed.filter(part => has_loss and part.covers(cell.place))
 
   <td
-    id="cell-{cell.place.row}-{cell.place.age}"
+    id={cursor.cell_id(cell.place)}
+    aria-selected={is_selected}
     class.typed={cell.figure is :typed(_)}
     class.flagged={cell.figure is :flagged(_)}
     class.projected={cell.figure is :projected(_)}
@@ -73,7 +89,24 @@ view GridCell(cell: Cell, text: Str, share: F64) {
     class.odd={blamed.any(part => part is :cell(_))}
     class.excluded={has_loss and is_covered(book.excluded, cell.place)}
     style.--share={share}
+    on.click={cursor.select(cell.place)}
+    on.dblclick={if cursor.draft is none { cursor.begin_edit() }}
   >
     {text}
+    if is_selected { <Editor/> }
   </td>
+}
+
+view Editor() {
+  draft = cursor.draft else return
+
+  <input
+    aria-label="Count"
+    inputmode="numeric"
+    autocomplete="off"
+    autofocus
+    value={draft}
+    on.input={cursor.set_draft(value)}
+    on.blur={cursor.leave_editor()}
+  />
 }

@@ -1,0 +1,75 @@
+// The selected cell, and the count that is being typed into it. Both are kept by row and age, so
+// they stay with their cell when the columns are switched.
+import extra/data_table/cells
+import widgets/toasts
+import ../rules/reading
+import ../rules/triangle { Place }
+import ./book
+import ./display
+
+const rows_in_a_page = 12
+
+var chosen: Place? = none
+pub var draft: Text? = none
+
+// The chosen cell can leave the grid, as when a paste is undone.
+pub live selected = if @chosen is some(place) and is_in_grid(place) { some(place) } else { none }
+
+fn is_in_grid(place: Place) -> Bool {
+  place.row < book.counts.intakes.size and display.columns.column_of(place) < book.column_count
+}
+
+pub fn cell_id(place: Place) -> HtmlName { "cell-{place.row}-{place.age}" }
+
+pub fn select(place: Place) {
+  if @chosen != place { leave_editor() }
+  @chosen = place
+  Window.scroll_into_view(cell_id(place))
+}
+
+pub fn move(step: cells.Move) {
+  from = @selected else return select(Place { row: 0, age: 0 })
+  here = cells.Cell { line: from.row, column: display.columns.column_of(from) }
+  last = cells.Cell { line: book.counts.intakes.size - 1, column: book.column_count - 1 }
+  there = here.after(step, last, rows_in_a_page)
+  select(display.columns.place_at(there.line, there.column) else Place { row: there.line, age: 0 })
+}
+
+// The editor starts with the key that was typed, or else the cell's count. It never starts with a
+// projection, which Enter would turn into a count.
+pub fn begin_edit(typed: Str? = none) {
+  place = @selected else return
+  if not book.counts.has(place) {
+    month = book.month_text(place.row + place.age)
+    return toasts.show("{month} is only projected. Add that month before you type its counts.")
+  }
+
+  @draft = match (typed, book.counts.count(place)) {
+    (some(key), _) => Text(key)
+    (none, some(count)) => "{count}"
+    (none, none) => ""
+  }
+}
+
+pub fn set_draft(text: Str) { @draft = text }
+
+pub fn cancel_edit() { @draft = none }
+
+// Returns false, and says why, if the draft isn't a count.
+pub fn keep_edit() -> Bool {
+  if @draft is some(text) and @selected is some(place) {
+    count = reading.entry(text) catch problem {
+      toasts.show(problem.message(), kind: :error)
+      return false
+    }
+
+    book.set_count(place, count)
+  }
+
+  @draft = none
+  true
+}
+
+pub fn leave_editor() {
+  if not keep_edit() { cancel_edit() }
+}
