@@ -1,5 +1,5 @@
 import test_tabs { css, open_tab }
-import ./driving { row_text }
+import ./driving { open_small, row_text }
 
 with test_tabs
 
@@ -30,4 +30,13 @@ test "cells can show the share that is left, or that was lost" {
   expect row_text(tab, 0).starts_with("100%|83%|74%|")
   tab.type("Cells show", "% lost that month")
   expect row_text(tab, 0).starts_with("–|17.0%|10.8%|")
+}
+
+test "the foot of the grid has each age's survival, or each month's total" {
+  tab = open_small()
+  expect tab.texts(css("#triangle tfoot td"))[..4] == ["", "50.0%", "75.0%", "75.0%"]
+  expect tab.texts(css("#triangle tfoot td:not(.estimate)")) == ["", "50.0%", "75.0%"]
+  tab.click("By calendar month")
+  expect tab.texts(css("#triangle tfoot td:not(.estimate)")) == ["100", "380", "220"]
+  expect tab.texts(css("#triangle tfoot td.estimate"))[..3] == ["155", "116", "87"]
 }

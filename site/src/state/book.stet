@@ -72,3 +72,5 @@ pub fn change_prices(make_change: fn(edit Pricing)) { change(it => make_change(e
 pub fn set_count(place: Place, count: Count?) {
   if @counts.has(place) { change(it => it.counts.set_count(place, count)) }
 }
+
+pub fn toggle_excluded(part: Scope) { set_excluded(part, not @excluded.has(part)) }

@@ -31,9 +31,10 @@ th:first-child { left: 0; z-index: 1; width: 5.25rem; text-align: left }
 thead th:first-child { z-index: 3; color: var(--muted-foreground); font-weight: 400; vertical-align: bottom }
 
 td { position: relative; min-width: 3.1rem; border-radius: 4px; transition: background-color 0.2s, opacity 0.2s }
+tfoot :is(th, td) { border-top: 1px solid var(--border); border-radius: 0; font-size: 0.75rem }
 
 .typed { background-color: color-mix(in srgb, var(--counted) calc(var(--share) * 38% + 2%), transparent); font-weight: 600 }
-.projected { color: light-dark(#78736d, #918c86); font-style: italic; font-weight: 300 }
+.projected, .estimate { color: light-dark(#78736d, #918c86); font-style: italic; font-weight: 300 }
 .missing { outline: 1px dashed var(--input); outline-offset: -1px }
 .flagged { box-shadow: inset 0 0 0 1.5px var(--flagged); color: var(--flagged); font-weight: 700 }
 .flagged::before { content: "▲" / "Flagged: "; margin-right: 0.2rem; font-size: 0.55rem; vertical-align: 0.1rem }

@@ -29,6 +29,7 @@ pub view Grid() {
       <tbody>
         for row in 0..book.counts.intakes.size { <Row row={row}/> }
       </tbody>
+      <Footer/>
     </table>
   </div>
 }
@@ -43,6 +44,34 @@ view ColumnHeading(column: Size) {
       }
     }
   </th>
+}
+
+// Each age's survival estimate, or each calendar month's total.
+view Footer() {
+  projected = book.projected else return
+
+  <tfoot>
+    <tr>
+      match display.columns {
+        :age => {
+          <th scope="row">"Renewing"</th>
+          <td></td>
+          for age in 1..book.column_count {
+            rate = projected.rates[age]
+            <td class.estimate={rate.intakes == 0}>{wording.percent(rate.kept, places: 1)}</td>
+          }
+        }
+        :calendar => {
+          <th scope="row">"Paying"</th>
+          for month in 0..book.column_count {
+            <td class.estimate={not book.counts.is_fully_counted(month)}>
+              {wording.whole(projected.paying_in(month))}
+            </td>
+          }
+        }
+      }
+    </tr>
+  </tfoot>
 }
 
 view Row(row: Size) {

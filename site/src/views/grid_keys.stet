@@ -21,6 +21,7 @@ fn press_in_grid(event: KeyEvent) -> Bool {
   match event.key {
     "Enter" | "F2" => cursor.begin_edit()
     "Delete" | "Backspace" => book.set_count(place, none)
+    "x" | "X" if place.age > 0 and book.counts.has(place) => book.toggle_excluded(:cell(place))
     key if key.size == 1 and key[0].is_digit() => cursor.begin_edit(typed: key)
     else => return false
   }

@@ -3,6 +3,7 @@ import ../rules/layout { Layout }
 import ../rules/measure { Measure }
 import ../state/display
 import ./grid { Grid }
+import ./inspector { Inspector }
 
 pub view TrianglePanel() {
   <section class="panel stack" aria-label="The triangle">
@@ -20,6 +21,7 @@ pub view TrianglePanel() {
       <Key/>
     </div>
     <Grid/>
+    <Inspector/>
   </section>
 }
 

@@ -1,0 +1,54 @@
+import test_tabs { BrowserTab, css }
+import ../driving { cell, headlines, open_priced, open_small, open_with, press_each }
+
+with test_tabs
+
+fn explained(tab: BrowserTab, row: Int, age: Int) -> Text {
+  tab.click(cell(row, age))
+  tab.texts(css(".explanation"))[0]
+}
+
+test "each kind of cell is explained" {
+  tab = open_small()
+  expect explained(tab, 1, 0) == "300 signed up."
+  expect explained(tab, 1, 1) == "Lost 180 of 300, or 60.0%."
+  expect tab.is_visible("Feb 2026 sign-ups in Mar 2026")
+  expect explained(tab, 2, 1)
+    == "Projected at 20. The renewal rate at month 1 is 50.0%, measured on 2 intakes."
+  expect explained(tab, 0, 3)
+    == "Projected at 45. The renewal rate at month 3 is 75.0%, borrowed from nearby ages."
+}
+
+test "a loss is compared with the other intakes' at that age" {
+  tab = open_with("2026-01,1000,800\n2026-02,1000,820\n2026-03,1000,790")
+  expect explained(tab, 2, 1) == "Lost 210 of 1,000, or 21.0%. About 19.0% is usual at month 1."
+}
+
+test "any cell can be excluded, and is then listed so that it can be included again" {
+  tab = open_priced()
+  tab.click(cell(1, 1))
+  tab.press("x")
+
+  // March's 40 now go on as 32, 24 and 18, where they were 20, 15 and 11.25.
+  expect headlines(tab) == ["94", "$3,862", "1.3 months"]
+  tab.click("Exclude Feb 2026, month 1")
+  expect headlines(tab) == ["87", "$3,584", "1.4 months"]
+}
+
+test "a cell stays out while either its row or its month is excluded" {
+  tab = open_small()
+  tab.click(cell(0, 2))
+  tab.click("Exclude intake")
+  tab.click("Exclude month")
+  expect tab.is_visible("Everything is excluded, so there is nothing to project from.")
+  tab.click("Exclude intake")
+  expect tab.texts(css("td.excluded")) == ["60", "120"]
+}
+
+test "a count can be edited without a keyboard's help" {
+  tab = open_small()
+  tab.click(cell(2, 0))
+  tab.click("Edit count")
+  tab.type("Count", "44")
+  expect explained(tab, 2, 1).starts_with("Projected at 22.")
+}
