@@ -2,6 +2,7 @@ import widgets/shortcuts
 import widgets/toasts
 import widgets/tooltips
 import ./state/book
+import ./state/cursor
 import ./views/assumptions { Assumptions }
 import ./views/findings { Findings }
 import ./views/headlines { Headlines }
@@ -31,7 +32,7 @@ view Page() {
     on.paste={
       if not event.in_text_field and @pasted is none {
         event.prevent_default()
-        @pasted = event.text
+        if not cursor.paste(event.text) { @pasted = event.text }
       }
     }
   >

@@ -1,5 +1,5 @@
 // The parts of the triangle that can be found odd, and excluded from the estimates.
-import ./triangle { Place }
+import ./triangle { Place, Triangle }
 
 // A row, a diagonal or a single cell.
 pub type Scope = intake(Size) | month(Size) | cell(Place)
@@ -14,4 +14,12 @@ pub fn Scope.covers(self, place: Place) -> Bool {
 
 pub fn is_covered(scopes: [Scope], place: Place) -> Bool {
   scopes.any(scope => scope.covers(place))
+}
+
+pub fn Scope.is_in(self, counts: Triangle) -> Bool {
+  match self {
+    :intake(row) => row < counts.intakes.size
+    :month(number) => number < counts.months
+    :cell(place) => counts.has(place)
+  }
 }

@@ -85,6 +85,19 @@ pub fn Triangle.add_month(edit self) {
   @intakes.push(blank_intake(@months - @intakes.size))
 }
 
+pub fn Triangle.remove_month(edit self) {
+  require @months > 1
+
+  claim @months == old @months - 1
+  claim every place: Place {
+    place.row + place.age >= @months or @count(place) == (old self).count(place)
+  }
+
+  @months -= 1
+  @intakes.truncate(@months)
+  for edit intake in @intakes { _ = intake.counts.pop() }
+}
+
 // A group can only shrink, so a count that is above any earlier one in its row is flagged.
 pub fn is_flagged(counts: [Count?], age: Size) -> Bool {
   require age < counts.size

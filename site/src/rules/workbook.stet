@@ -24,3 +24,9 @@ pub fn Workbook.set_excluded(edit self, part: Scope, is_excluded: Bool) {
   @excluded.retain(other => other != part)
   if is_excluded { @excluded.push(part) }
 }
+
+// The month's exclusions go with it, so that they don't apply unasked to counts that come later.
+pub fn Workbook.remove_month(edit self) {
+  @counts.remove_month()
+  @excluded = @excluded.filter(part => part.is_in(@counts))
+}

@@ -25,6 +25,8 @@ pub live excluded = @saved.value.excluded
 pub live prices = @saved.value.prices
 pub live is_example = @saved.value.is_example
 
+pub live can_add_month = @counts.months < triangle.max_months
+pub live can_remove_month = @counts.months > 1
 pub live column_count = display.columns.columns(@counts, display.horizon)
 pub live diagnosed = diagnosis.diagnose(@counts)
 pub live blamed = @diagnosed.findings.map(finding => finding.scope)
@@ -74,3 +76,13 @@ pub fn set_count(place: Place, count: Count?) {
 }
 
 pub fn toggle_excluded(part: Scope) { set_excluded(part, not @excluded.has(part)) }
+
+pub fn set_counts(edited: Triangle) { change(it => it.counts = edited) }
+
+pub fn add_month() {
+  if @can_add_month { change(it => it.counts.add_month()) }
+}
+
+pub fn remove_month() {
+  if @can_remove_month { change(it => it.remove_month()) }
+}

@@ -1,7 +1,9 @@
 // The selected cell, and the count that is being typed into it. Both are kept by row and age, so
 // they stay with their cell when the columns are switched.
 import extra/data_table/cells
+import extra/data_table/clipboard_text
 import widgets/toasts
+import ../rules/block
 import ../rules/reading
 import ../rules/triangle { Place }
 import ./book
@@ -72,4 +74,17 @@ pub fn keep_edit() -> Bool {
 
 pub fn leave_editor() {
   if not keep_edit() { cancel_edit() }
+}
+
+// Pastes counts from the selected cell on. Returns false if there is none, or the text is a table.
+pub fn paste(text: Str) -> Bool {
+  corner = @selected else return false
+  lines = clipboard_text.read(text)
+  if text.is_empty() or not block.is_block(lines) { return false }
+
+  book.set_counts(block.pasted(book.counts, lines, corner, display.columns)) catch problem {
+    toasts.show("Nothing was pasted. {problem.message}", kind: :error)
+  }
+
+  true
 }

@@ -1,6 +1,9 @@
 // The buttons that act on the whole workbook.
 import icons { Icon }
+import widgets/menus
+import ../rules/triangle { Place }
 import ../state/book
+import ../state/cursor
 
 pub view Toolbar(on.paste_table) {
   <div class="row">
@@ -22,8 +25,28 @@ pub view Toolbar(on.paste_table) {
     >
       <Icon name={icons.redo_2}/>
     </button>
+    <More/>
+    <button disabled={not book.can_add_month} on.click={add_month()}>
+      <Icon name={icons.calendar_plus}/>"Add {book.month_text(book.counts.months)}"
+    </button>
     <button class="primary" on.click={on.paste_table()}>
       <Icon name={icons.clipboard_paste}/>"Paste your counts"
     </button>
   </div>
+}
+
+// The first new cell is selected, ready for its count.
+fn add_month() {
+  book.add_month()
+  Window.focus("triangle")
+  cursor.select(Place { row: 0, age: book.counts.latest() })
+}
+
+view More() {
+  <menus.Menu class="ghost icon" aria-label="More">
+    view label() { <Icon name={icons.ellipsis}/> }
+    <menus.MenuItem disabled={not book.can_remove_month} on.click={book.remove_month()}>
+      "Remove {book.month_text(book.counts.latest())} and its counts"
+    </menus.MenuItem>
+  </menus.Menu>
 }
