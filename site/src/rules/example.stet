@@ -22,8 +22,14 @@ const table_text = """
   2026-12,,1046
   """
 
+pub const prices = Pricing {
+  currency: :dollar,
+  price: 19,
+  margin_percent: 80,
+  cost_per_sign_up: 85,
+}
+
 pub fn book() -> Workbook {
   imported = importing.read(table_text) catch _ { panic("the example is a readable table") }
-  prices = Pricing { currency: :dollar, price: 19, margin_percent: 80, cost_per_sign_up: 85 }
   Workbook { counts: imported.counts, prices, is_example: true }
 }

@@ -63,6 +63,11 @@ fn IntakeForecast.of(
   IntakeForecast { levels, outlook }
 }
 
+// A row's levels, of which there are none if nothing is projected.
+pub fn levels_in(projected: Forecast?, row: Size) -> List<Level> {
+  if projected is some(found) { found.intakes[row].levels } else { [] }
+}
+
 // Everyone who is paying in one calendar month, which is the sum along a diagonal.
 pub fn Forecast.paying_in(self, month: Size) -> F64 {
   var paying = 0.0

@@ -5,7 +5,6 @@ import ../rules/diagnosis
 import ../rules/example
 import ../rules/forecast { Forecast }
 import ../rules/pricing { Pricing }
-import ../rules/projection { Level }
 import ../rules/scope { Scope }
 import ../rules/triangle { Count, Place, Triangle }
 import ../rules/wording
@@ -34,10 +33,6 @@ pub live projected = Forecast.of(@counts, @excluded, @prices, display.horizon)
 pub live with_nothing_excluded = Forecast.of(@counts, [], @prices, display.horizon)
 pub live average_cost = @prices.average_cost(@counts)
 
-pub fn levels(row: Size) -> List<Level> {
-  if @projected is some(found) { found.intakes[row].levels } else { [] }
-}
-
 pub fn month_text(number: Int) -> Text { wording.month(@counts.month(number)) }
 
 pub fn money_text(amount: F64) -> Text { wording.money(amount, @prices.currency) }
@@ -63,6 +58,8 @@ pub fn redo_change() {
 pub fn replace_counts(fresh: Triangle) {
   change(it => it = Workbook { counts: fresh, prices: it.prices })
 }
+
+pub fn show_example() { change(it => it = example.book()) }
 
 pub fn set_excluded(part: Scope, is_excluded: Bool) {
   change(it => it.set_excluded(part, is_excluded))

@@ -1,4 +1,5 @@
 // The triangle itself.
+import ../rules/forecast
 import ../rules/layout { Cell }
 import ../rules/measure
 import ../rules/scope { is_covered }
@@ -75,7 +76,7 @@ view Footer() {
 }
 
 view Row(row: Size) {
-  live levels = book.levels(row)
+  live levels = forecast.levels_in(book.projected, row)
   live intake = book.counts.intakes[row]
   live cells = display.columns.cells(book.counts, row, @levels, display.horizon)
   live selected_age = if cursor.selected is some(place) and place.row == row {

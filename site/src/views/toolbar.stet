@@ -1,9 +1,15 @@
 // The buttons that act on the whole workbook.
+import browser
 import icons { Icon }
+import widgets/dialog
 import widgets/menus
+import ../rules/exporting
+import ../rules/pricing { Currency }
 import ../rules/triangle { Place }
 import ../state/book
 import ../state/cursor
+import ../state/display
+import ./blank_dialog { BlankDialog }
 
 pub view Toolbar(on.paste_table) {
   <div class="row">
@@ -42,11 +48,48 @@ fn add_month() {
   cursor.select(Place { row: 0, age: book.counts.latest() })
 }
 
+fn download() {
+  text = exporting.write(book.counts, book.projected, display.columns, display.horizon)
+  Files.download(File([text], "retention.csv"))
+}
+
+// Undo doesn't outlast a reload, so this asks before it replaces someone's own counts.
+action show_example() {
+  skip if running
+
+  if book.is_example
+      or await dialog.confirm(
+        "Replace your counts and prices with the example?",
+        accept: "Replace",
+      ) {
+    book.show_example()
+  }
+}
+
 view More() {
+  var is_starting_blank = false
+
   <menus.Menu class="ghost icon" aria-label="More">
     view label() { <Icon name={icons.ellipsis}/> }
+    <menus.MenuItem on.click={download()}>"Download as CSV"</menus.MenuItem>
+    <menus.Submenu>
+      view label() { "Currency" }
+      for currency in Currency.all {
+        <menus.RadioItem
+          checked={book.prices.currency == currency}
+          on.click={book.change_prices(it => it.currency = currency)}
+        >
+          {currency.sign}
+        </menus.RadioItem>
+      }
+    </menus.Submenu>
+    <hr/>
     <menus.MenuItem disabled={not book.can_remove_month} on.click={book.remove_month()}>
       "Remove {book.month_text(book.counts.latest())} and its counts"
     </menus.MenuItem>
+    <menus.MenuItem on.click={@is_starting_blank = true}>"Start an empty triangle…"</menus.MenuItem>
+    <menus.MenuItem on.click={show_example()}>"Go back to the example"</menus.MenuItem>
   </menus.Menu>
+  if @is_starting_blank { <BlankDialog on.close={@is_starting_blank = false}/> }
+  <dialog.ConfirmDialog/>
 }

@@ -44,3 +44,44 @@ test "removing a month takes its counts and its exclusions, until that is undone
   tab.click("Undo")
   expect tab.texts(css("td.excluded")) == ["60", "120"] and tab.is_visible("Your choice")
 }
+
+test "a download has the projections, which don't come back as counts" {
+  tab = open_small()
+  tab.click("More")
+  tab.click("Download as CSV")
+  file = tab.downloads()[0].text()
+  expect file.lines()[3].starts_with(`2026-03,,40,"~20","~15","~11",`)
+  expect driving.open_with(file).texts(css("td.typed")) == ["100", "80", "60", "300", "120", "40"]
+}
+
+test "an empty triangle can be filled in by hand" {
+  tab = open_small()
+  tab.click("More")
+  tab.click("Start an empty triangle…")
+  tab.type("First sign-up month", "soon")
+  expect tab.is_disabled("Start")
+  tab.type("First sign-up month", "Dec 2024")
+  driving.enter(tab, "Months so far (1 to 120)", "2")
+  expect tab.texts(css("#triangle tbody th")) == ["Dec 2024", "Jan 2025"]
+
+  tab.click(cell(0, 0))
+  driving.press_each(tab, "8 tab 4 enter left 6 enter")
+  expect [0, 1].map(row => row_text(tab, row, columns: 2)) == ["8|4", "6|3"]
+}
+
+test "the example only replaces someone's counts if they agree" {
+  tab = open_small()
+  answer = each("Cancel", "Replace")
+  tab.click("More")
+  tab.click("Go back to the example")
+  tab.click(answer)
+  expect tab.is_visible("Example data") == (answer == "Replace")
+}
+
+test "the currency changes the sign, and not the amounts" {
+  tab = driving.open_priced()
+  tab.click("More")
+  tab.click("Currency")
+  tab.click("£")
+  expect driving.headlines(tab)[1] == "£3,584" and tab.value("Monthly price (£)") == "10"
+}
