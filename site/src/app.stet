@@ -4,6 +4,7 @@ import widgets/tooltips
 import ./state/book
 import ./state/cursor
 import ./views/assumptions { Assumptions }
+import ./views/charts { Charts }
 import ./views/findings { Findings }
 import ./views/headlines { Headlines }
 import ./views/paste_dialog { PasteDialog }
@@ -51,6 +52,7 @@ view Page() {
       <TrianglePanel/>
       <div class="findings"><Findings/></div>
     </div>
+    <Charts/>
     if @pasted is some(text) { <PasteDialog pasted={text} on.close={@pasted = none}/> }
     <toasts.ToastList/>
     <tooltips.Tooltips/>

@@ -53,3 +53,11 @@ pub fn Pricing.payback(self, cost: F64, paying: [F64]) -> F64? {
 
   none
 }
+
+// The margin that has been earned after no payments, after one, after two and so on.
+pub fn Pricing.earnings(self, paying: [F64]) -> List<F64> {
+  var totals: List<F64> = [0.0]
+  for month, payers in paying { totals.push(totals[month] + payers * @margin()) }
+
+  totals
+}

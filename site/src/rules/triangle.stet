@@ -143,3 +143,16 @@ pub fn Triangle.is_fully_counted(self, month: Size) -> Bool {
 }
 
 pub fn Intake.has_counts(self) -> Bool { @counts.any(count => count is not none) }
+
+// Each age that has a sound count, with that count as a share of the sign-ups.
+pub fn Intake.shares_left(self) -> List<(Int, F64)> {
+  sign_ups = @counts[0] else 0
+  var shares = List<(Int, F64)>()
+  for age in 0..@counts.size {
+    if sign_ups > 0 and sound_count(@counts, age) is some(count) {
+      shares.push((age, F64(count) / F64(sign_ups)))
+    }
+  }
+
+  shares
+}
