@@ -7,6 +7,7 @@ import ./views/assumptions { Assumptions }
 import ./views/charts { Charts }
 import ./views/findings { Findings }
 import ./views/headlines { Headlines }
+import ./views/intakes { Intakes }
 import ./views/paste_dialog { PasteDialog }
 import ./views/toolbar { Toolbar }
 import ./views/triangle_panel { TrianglePanel }
@@ -53,6 +54,7 @@ view Page() {
       <div class="findings"><Findings/></div>
     </div>
     <Charts/>
+    <Intakes/>
     if @pasted is some(text) { <PasteDialog pasted={text} on.close={@pasted = none}/> }
     <toasts.ToastList/>
     <tooltips.Tooltips/>

@@ -18,9 +18,9 @@ pub fn percent(share: F64, places: Int = 0) -> Text { "{(share * 100.0).to_fixed
 
 pub fn money(amount: F64, currency: Currency) -> Text { "{currency.sign}{whole(amount)}" }
 
-pub fn exact_money(amount: F64, currency: Currency) -> Text {
+pub fn with_cents(amount: F64) -> Text {
   cents = (amount * 100.0).round().to_int_clamped()
-  "{currency.sign}{(cents / 100).with_commas()}.{(cents % 100).zero_pad(2)}"
+  "{(cents / 100).with_commas()}.{(cents % 100).zero_pad(2)}"
 }
 
 pub fn payback(months: F64?) -> Text {

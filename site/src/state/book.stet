@@ -6,7 +6,7 @@ import ../rules/example
 import ../rules/forecast { Forecast }
 import ../rules/pricing { Pricing }
 import ../rules/scope { Scope }
-import ../rules/triangle { Count, Place, Triangle }
+import ../rules/triangle { Count, Money, Place, Triangle }
 import ../rules/wording
 import ../rules/workbook { Workbook }
 import ./display
@@ -75,6 +75,8 @@ pub fn set_count(place: Place, count: Count?) {
 pub fn toggle_excluded(part: Scope) { set_excluded(part, not @excluded.has(part)) }
 
 pub fn set_counts(edited: Triangle) { change(it => it.counts = edited) }
+
+pub fn set_ad_spend(row: Size, spend: Money?) { change(it => it.counts.set_ad_spend(row, spend)) }
 
 pub fn add_month() {
   if @can_add_month { change(it => it.counts.add_month()) }

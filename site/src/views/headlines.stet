@@ -51,7 +51,7 @@ view Payback(outlook: Outlook, base: Outlook) {
     <dt>"Time to repay advertising"</dt>
     <dd class="figure">{wording.payback(outlook.payback)}</dd>
     <dd class="basis">
-      "at an average of {wording.exact_money(book.average_cost, book.prices.currency)} a sign-up"
+      "at an average of {book.prices.currency.sign}{wording.with_cents(book.average_cost)} a sign-up"
     </dd>
     if outlook.payback is some(months) and base.payback is some(base_months) {
       delay = months.round_to(1) - base_months.round_to(1)

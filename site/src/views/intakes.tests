@@ -1,0 +1,37 @@
+import test_tabs { BrowserTab, css }
+import ../driving { enter, headlines, open_priced, open_with }
+
+with test_tabs
+
+fn column_texts(tab: BrowserTab, number: Int) -> List<Text> {
+  tab.texts(css("#intakes tbody tr > :nth-child({number})"))
+}
+
+test "each intake has its own figures, which can be sorted" {
+  tab = open_priced()
+  expect column_texts(tab, 2) == ["100", "300", "40"]
+  expect column_texts(tab, 3) == ["60", "120", "40"]
+  expect column_texts(tab, 4) == ["25", "51", "11"]
+  expect column_texts(tab, 5) == ["$1,041", "$2,081", "$463"]
+  expect column_texts(tab, 7)
+    == ["1.3 months Repaid Feb 2026", "1.5 months Repaid Mar 2026", "1.4 months Due Apr 2026"]
+  tab.click("Sign-ups")
+  expect column_texts(tab, 1) == ["Mar 2026", "Jan 2026", "Feb 2026"]
+}
+
+test "an intake's own ad spend changes its payback and the average, until it is cleared" {
+  tab = open_priced()
+  tab.click("Sign-ups")
+  enter(tab, "Ad spend for Jan 2026", "$2,360")
+  enter(tab, "Ad spend for Jan 2026", "plenty")
+  expect tab.value("Ad spend for Jan 2026") == "2,360"
+  expect column_texts(tab, 7)[1] == "Over 10 years"
+  expect tab.is_visible("at an average of $10.00 a sign-up") and headlines(tab)[2] == "3.4 months"
+  enter(tab, "Ad spend for Jan 2026", "")
+  expect headlines(tab)[2] == "1.4 months"
+  expect tab.attribute("Ad spend for Jan 2026", "placeholder") == "600"
+}
+
+test "an intake of unknown size says what it lacks" {
+  expect column_texts(open_with("Month,1,2\n2026-01,9,8"), 7) == ["Needs its sign-ups"]
+}
