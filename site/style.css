@@ -21,6 +21,13 @@
 
 html, body { background: light-dark(#f7f5f0, #161514) }
 
+/* A cell that is scrolled to has to clear the bar that explains it. */
+html { scroll-padding-bottom: 5.5rem }
+
+@media (max-width: 50rem) {
+  html { scroll-padding-bottom: 9rem }
+}
+
 .tone-intake { --tone: var(--intake) }
 .tone-month { --tone: var(--month) }
 .tone-cell { --tone: var(--cell) }

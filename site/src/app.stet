@@ -8,6 +8,7 @@ import ./views/charts { Charts }
 import ./views/findings { Findings }
 import ./views/headlines { Headlines }
 import ./views/intakes { Intakes }
+import ./views/method { Method }
 import ./views/paste_dialog { PasteDialog }
 import ./views/toolbar { Toolbar }
 import ./views/triangle_panel { TrianglePanel }
@@ -55,6 +56,7 @@ view Page() {
     </div>
     <Charts/>
     <Intakes/>
+    <Method/>
     if @pasted is some(text) { <PasteDialog pasted={text} on.close={@pasted = none}/> }
     <toasts.ToastList/>
     <tooltips.Tooltips/>

@@ -1,4 +1,4 @@
-import test_tabs { css, open_tab }
+import test_tabs { css, open_tab, wait }
 import ./driving { open_small, row_text }
 
 with test_tabs
@@ -39,4 +39,13 @@ test "the foot of the grid has each age's survival, or each month's total" {
   tab.click("By calendar month")
   expect tab.texts(css("#triangle tfoot td:not(.estimate)")) == ["100", "380", "220"]
   expect tab.texts(css("#triangle tfoot td.estimate"))[..3] == ["155", "116", "87"]
+}
+
+test "the page fits a phone, and the bar under the grid leaves the chosen cell in sight" {
+  tab = open_tab("/")
+  tab.resize(390, 800)
+  tab.click(driving.cell(2, 2))
+  wait(1s)
+  expect not tab.overflows_horizontally(css("html"))
+  expect not tab.bounding_box(driving.cell(2, 2)).overlaps(tab.bounding_box(css(".inspector")))
 }

@@ -56,7 +56,7 @@ view SubscriberChart(projected: Forecast) {
   <Chart
     id="subscribers"
     title="Paying subscribers"
-    caption="Pale bars are projected, as if nobody else signed up."
+    caption="Pale bars rest on projections, with no new sign-ups."
     scales={scales}
   >
     view x_label(month) { {book.month_text(month)} }

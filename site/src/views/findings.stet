@@ -113,13 +113,13 @@ view Growth(row: Size) {
     </div>
     <button
       class="small"
-      aria-label="Correct {name}"
+      aria-label="Fix {name}"
       on.click={
         cursor.select(place)
         cursor.begin_edit()
       }
     >
-      "Correct"
+      "Fix"
     </button>
     <p class="detail">
       {wording.growth(intake.counts, first)}

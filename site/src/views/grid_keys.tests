@@ -19,7 +19,7 @@ test "a count that grows is kept and flagged, until it is corrected" {
   tab.click(cell(0, 2))
   press_each(tab, "8 1 tab")
   expect tab.texts(css("td.flagged")) == ["81"] and tab.is_visible("A count that grows")
-  tab.click("Correct Jan 2026, month 2")
+  tab.click("Fix Jan 2026, month 2")
   driving.enter(tab, "Count", "80")
   expect tab.count(css("td.flagged")) == 0 and not tab.is_visible("A count that grows")
 }

@@ -5,14 +5,14 @@ dl > div { display: grid; justify-items: start }
 dt { color: var(--foreground); font-weight: 600 }
 dd { margin: 0 }
 
-.figure { color: var(--primary-text); font: 700 2.3rem/1.15 var(--font-heading); font-variant-numeric: lining-nums }
+.figure { color: var(--primary-text); font: 700 clamp(1.7rem, 3vw, 2.3rem)/1.15 var(--font-heading); font-variant-numeric: lining-nums }
 .basis { color: var(--muted-foreground); font-size: 0.8125rem }
-.effect { align-self: end; padding: 0.05rem 0.5rem; border-radius: 1rem; background: var(--selected); font-size: 0.75rem; font-weight: 600 }
+.effect { margin-top: 0.3rem; padding: 0.05rem 0.5rem; border-radius: 1rem; background: var(--selected); font-size: 0.75rem; font-weight: 600 }
 
 @media (min-width: 44rem) {
   dl { grid-template-columns: repeat(3, 1fr) }
 
-  /* The last row is kept free, so that the grid below doesn't jump at the first exclusion. */
-  dl > div { grid-template-rows: auto auto auto 1.6rem; padding-left: 0.5rem }
+  /* Room is kept for an effect, so that the grid below doesn't jump at the first exclusion. */
+  dl > div { align-content: center; min-height: 6.75rem; padding-left: 0.5rem }
   dl > div + div { padding-left: 1.4rem; border-left: 1px solid var(--border) }
 }

@@ -33,10 +33,11 @@ pub view Toolbar(on.paste_table) {
     </button>
     <More/>
     <button disabled={not book.can_add_month} on.click={add_month()}>
-      <Icon name={icons.calendar_plus}/>"Add {book.month_text(book.counts.months)}"
+      <Icon class="wide-only" name={icons.calendar_plus}/>
+      "Add {book.month_text(book.counts.months)}"
     </button>
     <button class="primary" on.click={on.paste_table()}>
-      <Icon name={icons.clipboard_paste}/>"Paste your counts"
+      <Icon class="wide-only" name={icons.clipboard_paste}/>"Paste your counts"
     </button>
   </div>
 }
