@@ -12,7 +12,10 @@ pub fn month_name(when: YearMonth) -> Text { short_months[when.month - 1] }
 
 pub fn month(when: YearMonth) -> Text { "{month_name(when)} {when.year}" }
 
-pub fn whole(number: F64) -> Text { number.round().to_int_clamped().with_commas() }
+// The largest counts at the largest price earn more than an Int can hold.
+pub fn whole(number: F64) -> Text {
+  number.round().to_int()?.with_commas() else number.to_fixed(0)
+}
 
 pub fn percent(share: F64, places: Int = 0) -> Text { "{(share * 100.0).to_fixed(places)}%" }
 

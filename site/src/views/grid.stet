@@ -109,6 +109,7 @@ view GridCell(cell: Cell, is_selected: Bool, text: Str, share: F64) {
 
   <td
     id={cursor.cell_id(cell.place)}
+    role="gridcell"
     aria-selected={is_selected}
     class.typed={cell.figure is :typed(_)}
     class.flagged={cell.figure is :flagged(_)}

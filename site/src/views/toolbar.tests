@@ -51,7 +51,9 @@ test "a download has the projections, which don't come back as counts" {
   tab.click("Download as CSV")
   file = tab.downloads()[0].text()
   expect file.lines()[3].starts_with(`2026-03,,40,"~20","~15","~11",`)
-  expect driving.open_with(file).texts(css("td.typed")) == ["100", "80", "60", "300", "120", "40"]
+  tab.paste(css("h1"), file)
+  tab.click("Use these counts")
+  expect tab.texts(css("td.typed")) == ["100", "80", "60", "300", "120", "40"]
 }
 
 test "an empty triangle can be filled in by hand" {

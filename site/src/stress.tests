@@ -1,0 +1,56 @@
+// The page is given odd data, large data and a user who clicks anything. A panic fails a test.
+import test_tabs { css, open_tab }
+import ./driving { cell, open_small, open_with }
+
+with test_tabs
+
+test "every cell of an odd table can be picked, excluded and cleared" {
+  tab = open_with(
+    each(
+      "2026-01,0,0\n2026-02,0",
+      "2026-01,5,0,0\n2026-02,5,0\n2026-03,5",
+      "2026-01,1,2,3\n2026-02,0,999999999",
+      "2026-01,999999999,999999999\n2026-02,999999999",
+      "Month,0,1,2\n2199-10,,7,6\n2199-12,3",
+    )
+  )
+  driving.enter(tab, "Monthly price ($)", each("0", "999999999999"))
+  tab.type("Cells show", "% lost that month")
+  for row in 0..2 {
+    for age in 0..4 {
+      tab.click(cell(row, age))
+      driving.press_each(tab, "x x")
+      expect not tab.screen().contains("NaN") and not tab.screen().contains("9,223,372")
+      tab.press("delete")
+    }
+  }
+}
+
+test "ten years of counts are taken, and their one bad month is found" {
+  set_time_limit(120s)
+  var text = ""
+  for row in 0..120 {
+    var paying = 100_000
+    text.add("\n{2016 + row / 12}-{row % 12 + 1}")
+    for age in 0..120 - row {
+      text.add(",{paying}")
+      paying -= paying / (if row + age == 99 { 10 } else { 50 })
+    }
+  }
+
+  tab = open_tab("/")
+  tab.paste(css("h1"), text)
+  tab.click("Use these counts")
+  expect tab.texts(css("li h3")) == ["All of May 2024"]
+  expect tab.is_disabled("Add Jan 2026")
+
+  tab.click(cell(0, 1))
+  driving.press_each(tab, "down x 9 9 0 0 0 enter")
+  expect tab.texts(css("td.excluded")) == ["99,000"]
+}
+
+test "clicking and typing at random breaks nothing" {
+  set_time_limit(120s)
+  tab = if each(true, false) { open_tab("/") } else { open_small() }
+  tab.run_random_steps(60)
+}
