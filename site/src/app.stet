@@ -49,6 +49,11 @@ view Page() {
       </hgroup>
       <Toolbar on.paste_table={@pasted = ""}/>
     </header>
+    if book.is_unreadable {
+      <p class="alert warning">
+        "What was saved in this browser can’t be read, so this is the example."
+      </p>
+    }
     <div class="with-side"><Headlines/><Assumptions/></div>
     <div class="with-side">
       <TrianglePanel/>

@@ -49,3 +49,10 @@ test "the page fits a phone, and the bar under the grid leaves the chosen cell i
   expect not tab.overflows_horizontally(css("html"))
   expect not tab.bounding_box(driving.cell(2, 2)).overlaps(tab.bounding_box(css(".inspector")))
 }
+
+test "saved work that is damaged isn't silently replaced by the example" {
+  tab = open_small()
+  tab.store(:local, "workbook", "[1, 2")
+  tab.reload()
+  expect tab.has_text(css(".alert"), "can’t be read") and tab.is_visible("Example data")
+}

@@ -18,7 +18,7 @@ data Row { month: YearMonth, counts: Map<Int, Count> = Map(), ad_spend: Money? =
 // Many exports fill the future with zeros. Unless `keeps_trailing_zeros`, those are read as blank.
 pub fn read(text: Str, keeps_trailing_zeros: Bool = false) -> Imported {
   var lines = split(text)
-  has_header = lines.first() is some(first) and reading.month(first[0]) is none
+  has_header = lines.first() is some(first) and is_header(first)
   headings = if has_header { read_header(lines.remove(0)) } else { guess_headings(lines) }
   var rows = lines.map(line => read_row(line, headings))
   if rows.all(row => row.counts.is_empty()) {
@@ -47,6 +47,12 @@ fn split(text: Str) -> List<List<Text>> {
 
 fn is_summary(label: Str) -> Bool {
   label.trim().lower_ascii() is "total" | "totals" | "grand total" | "average"
+}
+
+// Ages rise along a header. Numbers that fall are counts, in a row whose month is misspelled.
+fn is_header(line: [Text]) -> Bool {
+  numbers = line.filter_map(cell => reading.count(cell))
+  reading.month(line[0]) is none and numbers == numbers.sorted()
 }
 
 fn read_header(labels: [Text]) -> List<Heading> {

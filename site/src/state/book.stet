@@ -16,6 +16,7 @@ var history = undo.History<Workbook>.new(max_steps: 200)
 // The history is dropped when another tab saves, or Undo would erase that tab's work.
 live saved = storage.slot("workbook", example.book(), on.outside_change: @history.clear())
 
+pub live is_unreadable = @saved.is_unreadable
 pub live can_undo = @history.can_undo()
 pub live can_redo = @history.can_redo()
 

@@ -71,6 +71,12 @@ pub view PasteDialog(pasted: Str, on.close) {
             :ready(imported) => <p class="alert success">{summary(imported)}</p>
           }
         </div>
+        if @preview is :ready(imported)
+            and imported.counts.intakes.all(it => it.counts[0] is none) {
+          <p class="alert warning">
+            "No column has the sign-ups, so the first month’s losses will be a guess. Head one “Sign-ups” or “0”."
+          </p>
+        }
         if @preview is :ready(imported) and imported.trailing_zeros > 0 {
           <label>
             <input type="checkbox" checked={edit @keeps_zeros}/>

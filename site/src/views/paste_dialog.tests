@@ -22,6 +22,9 @@ test "the dialog says what it read, or why it can't" {
   expect tab.is_visible(
     "Read 2 counts by age, from Jan 2026 to Feb 2026. 1 will be flagged for growing with age."
   )
+  expect tab.count(css(".alert.warning")) == 0
+  tab.type("Table", "Month,1,2\n2026-01,100,90")
+  expect tab.has_text(css(".alert.warning"), "No column has the sign-ups")
   tab.click("Cancel")
   expect tab.is_visible("Example data")
 }
