@@ -58,6 +58,18 @@ pub fn Layout.cells(
     }
   }
 
+  // Flags and projections go to the right cells too.
+  claim every shown in result {
+    if shown is some(cell) and counts.has(cell.place) {
+      (cell.figure is :flagged(_))
+        == triangle.is_flagged(counts.intakes[row].counts, cell.place.age)
+    }
+  }
+
+  claim every shown in result {
+    if shown is some(cell) and cell.figure is :projected(level) { level == levels[cell.place.age] }
+  }
+
   columns = @columns(counts, horizon)
   figures = projection.figures(counts.intakes[row].counts, levels, columns)
   List.filled_by(columns, column => {

@@ -62,6 +62,9 @@ pub fn figures(counts: [Count?], projected: [Level], ages: Size) -> List<Figure>
   claim every age, count in counts { result[age].typed_count() == count }
   claim every age in counts.size..ages { result[age].typed_count() is none }
   claim every age in 0..counts.size { (result[age] is :flagged(_)) == is_flagged(counts, age) }
+  claim every age, figure in result {
+    if figure is :projected(level) { level == projected[age] }
+  }
 
   first_typed = counts.find_where(count => count is not none) else ages
   List.filled_by(ages, age => {

@@ -29,6 +29,13 @@ pub fn step_into(counts: Triangle, place: Place) -> Step? {
       and not triangle.is_flagged(counts.intakes[place.row].counts, place.age - 1)
   }
 
+  claim if place.age > 0 and counts.count(place) is not none {
+    result is not none
+      or (counts.count(Place { ..place, age: place.age - 1 }) else 0) == 0
+      or triangle.is_flagged(counts.intakes[place.row].counts, place.age)
+      or triangle.is_flagged(counts.intakes[place.row].counts, place.age - 1)
+  }
+
   if place.age == 0 or not counts.has(place) { return none }
   row = counts.intakes[place.row].counts
   before = try sound_count(row, place.age - 1)
@@ -49,6 +56,9 @@ pub fn evidence(counts: Triangle, excluded: [Scope], age: Size) -> List<Step> {
       is_covered(excluded, step.place) or result.has(step)
     }
   }
+
+  // No row is counted twice.
+  claim every at in 1..result.size { result[at - 1].place.row < result[at].place.row }
 
   var steps = List<Step>()
   for row in 0..counts.intakes.size {
@@ -71,10 +81,14 @@ fn Pool.of(steps: [Step]) -> Pool {
 
 // The rate into each age below `ages`, or none if there is no step at all to learn from.
 pub fn rates(counts: Triangle, excluded: [Scope], ages: Size) -> List<Rate>? {
+  claim (result is none)
+    == every age in 0..counts.months { evidence(counts, excluded, age).is_empty() }
   claim if result is some(found) {
     found.size == ages and every age in 1..min(ages, counts.months) {
-      pool = Pool.of(evidence(counts, excluded, age))
-      pool.intakes == 0 or identical(F64(found[age].kept), F64(pool.after) / F64(pool.before))
+      steps = evidence(counts, excluded, age)
+      stayed = steps.sum(step => Int(step.after))
+      at_risk = steps.sum(step => Int(step.before))
+      steps.is_empty() or identical(F64(found[age].kept), F64(stayed) / F64(at_risk))
     }
   }
 

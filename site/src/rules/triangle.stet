@@ -119,6 +119,10 @@ pub fn contradicted_age(counts: [Count?], age: Size) -> Size? {
 
 // The count at this age, unless it is missing or flagged.
 pub fn sound_count(counts: [Count?], age: Size) -> Count? {
+  claim if result is some(count) {
+    counts[age] == count and every earlier in 0..age { count <= (counts[earlier] else count) }
+  }
+
   if age < counts.size and not is_flagged(counts, age) { counts[age] } else { none }
 }
 
