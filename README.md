@@ -61,7 +61,8 @@ saving and Undo. The findings are tried on simulated businesses with known troub
   nearest earlier ages, or else later ones, and uses the first renewal only if there is no other.
 - A row or a diagonal is reported if two thirds of its cells are worse than usual and, without its
   worst cell, it lost a quarter more than usual and is three standard deviations out. A lone cell
-  needs four. These are rules of thumb, and can miss trouble or find some by chance.
+  needs four, or more where losses always swing widely. These are rules of thumb, and can miss
+  trouble or find some by chance.
 - Revenue and subscribers assume no new sign-ups. Payback counts the sign-up month's payment, uses
   the gross margin, isn't discounted, and is looked for over ten years.
 - Zeros that pad the future of a pasted table are read as blank, unless you tick the box that then

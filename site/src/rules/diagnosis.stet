@@ -14,6 +14,8 @@ const least_ratio = 1.25
 const line_surprise = 3.0
 const cell_surprise = 4.0
 
+const least_cells_for_scatter = 20
+
 pub data Finding { key scope: Scope, losses: Losses, cells: Int, cells_above_usual: Int }
 
 pub data Diagnosis { findings: List<Finding>, losses: Map<Place, Losses> }
@@ -72,10 +74,21 @@ fn strength(line: [Comparison]) -> F64? {
 fn count_above_usual(cells: [Comparison]) -> Int { cells.count(it => it.losses.ratio() > 1.0) }
 
 fn odd_cells(cells: [Comparison]) -> List<Finding> {
+  to_beat = cell_surprise * scatter(cells)
   cells
-    .filter(it => it.losses.surprise() > cell_surprise and it.losses.ratio() >= least_ratio)
+    .filter(it => it.losses.surprise() > to_beat and it.losses.ratio() >= least_ratio)
     .sorted_by(it => -it.losses.surprise())
     .map(it => Finding.of(:cell(it.step.place), [it]))
+}
+
+// How many times more the cells scatter than was allowed for. Without this, a business whose losses
+// always swing widely would have odd cells everywhere.
+fn scatter(cells: [Comparison]) -> F64 {
+  if cells.size < least_cells_for_scatter { return 1.0 }
+  median = cells.map(it => it.losses.surprise().abs()).sorted()[cells.size / 2]
+
+  // Half of a normal distribution lies within 0.6745 standard deviations of its middle.
+  max(1.0, median / 0.6745)
 }
 
 fn Finding.of(found: Scope, cells: [Comparison]) -> Finding {

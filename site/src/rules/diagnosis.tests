@@ -68,3 +68,38 @@ test "a cell's usual losses are those of the others at its age" {
   expect finding.losses.lost == 1000
     and finding.losses.expected.is_near(2000.0 * 200.5 / 2001.0, 1e-9)
 }
+
+// Two years of large intakes, which lose the given share at each place.
+fn losing(share: fn(Place) -> F64) -> Triangle {
+  var rows = List<List<Int>>()
+  for row in 0..24 {
+    var counts: List<Int> = [100_000]
+    for age in 1..24 - row {
+      counts.push((F64(counts[age - 1]) * (1.0 - share(Place { row, age }))).to_int_clamped())
+    }
+
+    rows.push(counts)
+  }
+
+  triangle_of(rows)
+}
+
+test "where losses always swing widely, only a cell far outside the swings is odd" {
+  odd = Place { row: 4, age: 6 }
+  swings = [0.05, 0.03, 0.06, 0.09, 0.04]
+  counts = losing(place => if place == odd { 0.4 } else { swings[(place.row + 2 * place.age) % 5] })
+  expect blamed(counts) == Set.of([Scope.cell(odd)])
+}
+
+test "two terrible cells don't make a good intake weak" {
+  odd: List<Scope> = [:cell(Place { row: 9, age: 2 }), :cell(Place { row: 9, age: 5 })]
+  counts = losing(place => if is_covered(odd, place) {
+    0.5
+  } else if place.row == 9 {
+    0.045
+  } else {
+    0.05
+  })
+
+  expect blamed(counts) == Set.of(odd)
+}
