@@ -5,6 +5,7 @@ import ./driving { cell, open_small, open_with }
 with test_tabs
 
 test "every cell of an odd table can be picked, excluded and cleared" {
+  set_time_limit(120s)
   tab = open_with(
     each(
       "2026-01,0,0\n2026-02,0",

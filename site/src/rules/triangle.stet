@@ -135,6 +135,8 @@ pub fn Intake.flagged_ages(self) -> List<Size> {
   ages
 }
 
+pub fn Triangle.flagged_total(self) -> Int { @intakes.sum(intake => intake.flagged_ages().size) }
+
 // Whether every intake that had begun by this calendar month has a sound count for it. A row with
 // no counts at all is taken to be a month without sign-ups.
 pub fn Triangle.is_fully_counted(self, month: Size) -> Bool {

@@ -8,10 +8,16 @@ import ../state/cursor
 
 pub view Findings() {
   live findings = book.diagnosed.findings
+  live flagged = book.counts.flagged_total()
   live by_hand = book.excluded.filter(part => not book.blamed.has(part))
 
   <section class="panel" aria-labelledby="findings-title">
-    <h2 id="findings-title">"Unusual losses"</h2>
+    <header class="row">
+      <h2 id="findings-title">"Unusual losses"</h2>
+      if @flagged > 0 {
+        <span class="badge danger end">"{@flagged.with_noun("count", "counts")} flagged"</span>
+      }
+    </header>
     if book.diagnosed.losses.is_empty() and @findings.is_empty() {
       <p>"It’s too early to tell. That takes three intakes with counts at the same ages."</p>
     } else if @findings.is_empty() {

@@ -12,6 +12,7 @@ test "the example's troubles are named, and marked where they run" {
   expect tab.texts(css("td.in-intake")).join(" ") == "970 773 656 574 446 398 358 320"
   expect tab.texts(css("td.in-month")).join(" ") == "274 216 388 331 377 446 449 456 512 533"
   expect tab.texts(css("td.odd")) == ["322"]
+  expect tab.is_visible("1 count flagged")
 }
 
 test "a finding gives its losses beside the usual ones" {

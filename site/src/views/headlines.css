@@ -9,6 +9,13 @@ dd { margin: 0 }
 .basis { color: var(--muted-foreground); font-size: 0.8125rem }
 .effect { margin-top: 0.3rem; padding: 0.05rem 0.5rem; border-radius: 1rem; background: var(--selected); font-size: 0.75rem; font-weight: 600 }
 
+@media (width < 44rem) {
+  dl > div { grid-template-columns: 1fr auto; column-gap: 0.5rem }
+  .figure { grid-area: 1 / 2 / 3; align-self: center; font-size: 1.5rem }
+  .basis { font-size: 0.75rem }
+  .effect { grid-column: 1 / -1 }
+}
+
 @media (min-width: 44rem) {
   dl { grid-template-columns: repeat(3, 1fr) }
 

@@ -103,7 +103,7 @@ pub view PasteDialog(pasted: Str, on.close) {
 fn summary(imported: Imported) -> Text {
   counts = imported.counts
   typed = counts.intakes.sum(intake => intake.counts.count(count => count is not none))
-  flagged = counts.intakes.sum(intake => intake.flagged_ages().size)
+  flagged = counts.flagged_total()
   span = "{wording.month(counts.month(0))} to {wording.month(counts.month(counts.latest()))}"
   found =
     "Read {typed.with_noun("count", "counts")} {imported.layout.label.lower_ascii()}, from {span}."

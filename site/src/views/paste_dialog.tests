@@ -62,3 +62,12 @@ test "Undo doesn't erase what another tab has pasted" {
   second = driving.open_with("2020-05,7,6")
   expect row_text(first, 0) == row_text(second, 0) and first.is_disabled("Undo")
 }
+
+test "new counts keep the prices, but not the old counts' exclusions" {
+  tab = open_tab("/")
+  tab.click("Exclude Apr 2026 sign-ups")
+  driving.enter(tab, "Gross margin (%)", "35")
+  tab.paste(css("h1"), small_table)
+  tab.click("Use these counts")
+  expect tab.count(css("li h3")) == 0 and tab.value("Gross margin (%)") == "35"
+}
