@@ -6,6 +6,7 @@ import widgets/toasts
 import ../rules/block
 import ../rules/reading
 import ../rules/triangle { Place }
+import ../rules/wording
 import ./book
 import ./display
 
@@ -82,9 +83,13 @@ pub fn paste(text: Str) -> Bool {
   lines = clipboard_text.read(text)
   if text.is_empty() or not block.is_block(lines) { return false }
 
-  book.set_counts(block.pasted(book.counts, lines, corner, display.columns)) catch problem {
+  edited = block.pasted(book.counts, lines, corner, display.columns) catch problem {
     toasts.show("Nothing was pasted. {problem.message}", kind: :error)
+    return true
   }
 
+  // The selected cell may be out of sight, so the person is told where the counts went.
+  book.set_counts(edited)
+  toasts.show("Pasted at {wording.scope_name(:cell(corner), edited)}.")
   true
 }

@@ -13,7 +13,7 @@ test "a new month's cells stay projected until its counts are pasted in" {
   tab.click("By calendar month")
   expect selected_cell(tab) == cell(0, 3)
   tab.paste(css("#triangle"), "50\r\n100\r\n30\r\n1,200\r\n")
-  expect tab.count(css("td.missing")) == 0
+  expect tab.count(css("td.missing")) == 0 and tab.is_visible("Pasted at Jan 2026, month 3.")
   expect [0, 1, 2, 3].map(row => row_text(tab, row, columns: 4))
     == ["100|80|60|50", "|300|120|100", "||40|30", "|||1,200"]
 }
