@@ -1,0 +1,81 @@
+// Tables with columns of money are pasted, at the prices that the page opens with.
+import test_tabs { BrowserTab, css }
+import ./driving { headlines, open_small, open_with, row_text }
+
+with test_tabs
+
+const spend_and_cost = """
+  Month,Sign-ups,1,2,Ad spend,Cost per acquisition
+  2026-01,500,410,365,20000,40
+  2026-02,620,498,,31000,50
+  2026-03,580,,,34800,60
+  """
+
+const cost_and_spend = """
+  Month,Cost per acquisition,Sign-ups,1,2,AD SPEND ($)
+  2026-01,40,500,410,365,20000
+  2026-02,50,620,498,,31000
+  2026-03,60,580,,,34800
+  """
+
+const cost_alone = """
+  Month,Cost per sign-up,Sign-ups,1,2
+  2026-01,85,500,410,365
+  2026-02,90,620,498
+  2026-03,80,580
+  """
+
+const spend_by_channel = """
+  Month,Search spend,Social spend,Sign-ups,1,2
+  2026-01,20000,5000,500,410,365
+  2026-02,25000,6000,620,498
+  2026-03,24000,5000,580
+  """
+
+const marketing = """
+  Month,Sign-ups,1,2,Marketing
+  2026-01,500,410,365,9000
+  2026-02,620,498,,9000
+  2026-03,580,,,9000
+  """
+
+fn expect_own_ad_spend(tab: BrowserTab) {
+  expect headlines(tab) == ["345", "$161,269", "4.3 months"]
+  expect tab.is_visible("at an average of $50.47 a sign-up")
+  expect tab.texts(css("#intakes tbody tr > :last-child"))
+    == ["3.1 months Due Apr 2026", "4.2 months Due Jun 2026", "5.4 months Due Aug 2026"]
+}
+
+test "a column of costs doesn't replace the ad spend" {
+  expect_own_ad_spend(open_with(each(spend_and_cost, cost_and_spend)))
+}
+
+test "with no ad spend column, every intake has the usual cost" {
+  tab = open_with(each(cost_alone, spend_by_channel, marketing))
+  expect headlines(tab) == ["345", "$161,269", "9.4 months"]
+  expect tab.is_visible("at an average of $85.00 a sign-up")
+  expect ["Jan", "Feb", "Mar"].all(month => tab.value("Ad spend for {month} 2026") == "")
+}
+
+test "a table with two ad spend columns is refused, and the page keeps its counts" {
+  tab = open_small()
+  tab.paste(css("h1"), spend_and_cost.replace("Cost per acquisition", "Spend"))
+  expect tab.texts(css("dialog .alert"))
+    == ["“Ad spend” and “Spend” could each be the ad spend. Keep just one such heading."]
+  expect tab.is_disabled("Use these counts")
+  tab.click("Cancel")
+  expect row_text(tab, 0, columns: 3) == "100|80|60"
+}
+
+test "a download keeps the ad spend, in either layout" {
+  tab = open_with(spend_and_cost)
+  tab.click(each("By age", "By calendar month"))
+  tab.click("More")
+  tab.click("Download as CSV")
+  tab.click("Undo")
+  tab.add_file("download.csv", "text/csv", tab.downloads()[0].body)
+  tab.click("Paste your counts")
+  tab.drop_files("Table", ["download.csv"])
+  tab.click("Use these counts")
+  expect_own_ad_spend(tab)
+}
