@@ -1,3 +1,4 @@
+import unicode
 import ./fixtures { gap, triangle_of }
 
 fn refusal(text: Str) -> Text {
@@ -63,4 +64,106 @@ table Piece | text: Str {
 
 test "no jumble of cells makes the reader panic" (pieces: List<Piece>) {
   _ = refusal(pieces.map(piece => Text(piece.text)).join(""))
+}
+
+data Column { label: Text, cells: List<Text> }
+
+// Where a column is put, counted round the table as often as it takes.
+type Position = Int where 0 <= it < 12
+
+table Counted | text: Str {
+  sign_ups    | "Month,Sign-ups,1\n2026-01,500,410\n2026-02,620,\nTotal,1120,410"
+  customers   | "Cohort,Customers,M1\n2026-01,500,410\n2026-02,620,"
+  ages        | ",0,1\n2026-01,500,410\n2026-02,620,0"
+  calendar    | "Month,Jan 2026,Feb 2026\n2026-01,500,410\n2026-02,,620"
+  no_sign_ups | "Month,1,2\n2026-01,410,365\n2026-02,498,"
+}
+
+table SpendLabel    | text: Str {
+  ad_spend          | "Ad spend"
+  spend             | "spend"
+  ad_cost           | "Ad Cost"
+  advertising       | "ADVERTISING"
+  advertising_spend | " Advertising spend"
+  advertising_cost  | "\u{a0}Advertising cost"
+  marketing_spend   | "Marketing spend"
+}
+
+table Ending | text: Str {
+  bare       | ""
+  space      | " "
+  dollar     | " ($)"
+  euro       | "(€)"
+  pound      | "\u{a0}(£) "
+}
+
+table CostLabel | text: Str {
+  cost          | "Cost"
+  per_sign_up   | "Ad spend per sign-up"
+  hosting       | "HOSTING COSTS ($)"
+  search        | "Search spend"
+  clicks        | "Advertising clicks"
+  thousands     | "Ad spend ($000)"
+  yen           | "Ad spend (¥)"
+  two_signs     | "Spend (€) ($)"
+  like_an_age   | "Month 1 cost"
+  like_a_month  | "2026-02 spend"
+}
+
+fn Counted.columns(self) -> List<Column> {
+  lines = @text.lines().map(line => line.split(',').list().map(cell => Text(cell)))
+  List.filled_by(lines[0].size, at => Column {
+    label: lines[0][at],
+    cells: lines[1..].map(line => line[at]),
+  })
+}
+
+fn put(edit columns: List<Column>, at: Position, label: Str, cells: [Text]) {
+  columns.insert(at % (columns.size + 1), Column { label, cells })
+}
+
+fn table_of(columns: [Column]) -> Text {
+  var text = columns.map(column => column.label).join(",")
+  for row in 0..(columns.map(column => column.cells.size).max() else 0) {
+    text.add("\n" + columns.map(column => Text(column.cells.get(row) else "")).join(","))
+  }
+
+  text
+}
+
+fn as_cells(amounts: [Money?]) -> List<Text> {
+  amounts.map(amount => amount.map(it => "{it}") else "")
+}
+
+test "the ad spend is just what its column says, and other costs change nothing, wherever they stand" (
+  counted: Counted,
+  spend: (Position, SpendLabel, Ending, Money?, Money?)?,
+  costs: List<(Position, CostLabel, Money?, Money?)>,
+) {
+  var columns = counted.columns(), expected = read(counted.text).counts
+  if spend is some((at, label, ending, january, february)) {
+    put(edit columns, at, label.text + ending.text, as_cells([january, february]))
+    expected.set_ad_spend(0, january)
+    expected.set_ad_spend(1, february)
+  }
+
+  for (at, label, january, february) in costs {
+    put(edit columns, at, label.text, as_cells([january, february]))
+  }
+
+  expect read(table_of(columns)).counts == expected
+}
+
+test "any two ad spend columns are refused by name, even if they agree or are empty" (
+  counted: Counted,
+  first: (Position, SpendLabel),
+  second: (Position, SpendLabel),
+  amount: Money?,
+) {
+  var columns = counted.columns()
+  for (at, label) in [first, second] { put(edit columns, at, label.text, as_cells([amount])) }
+
+  for (_, label) in [first, second] {
+    expect refusal(table_of(columns)).contains("“{unicode.trim(label.text)}”")
+  }
 }
