@@ -16,12 +16,18 @@ It is written in Stet, whose pages are experimental. It has only been tried in C
 ## Using it
 
 It opens on an invented example. **Paste your counts** takes cells from a spreadsheet, or a CSV file,
-spanning up to 120 months. Columns may be ages or calendar months, and one may be "Ad spend".
+spanning up to 120 months. Columns may be ages or calendar months, and one may be the ad spend.
 
     Month,   Sign-ups, 1,   2
     2026-01, 500,      410, 365
     2026-02, 620,      498
     2026-03, 580
+
+A column is the ad spend only if its whole heading is "Ad spend", "Spend", "Ad cost", "Advertising",
+"Advertising spend", "Advertising cost" or "Marketing spend". Case, outer spaces and a final "($)",
+"(€)" or "(£)" are ignored. A table with two such columns is refused, naming both. Any other column
+whose heading has "spend", "cost" or "advert" in it is left out wherever it stands, and never
+becomes counts.
 
 - Pick a cell to see what is behind it. The arrows move, typing or Enter edits, Delete clears, X
   excludes, and Ctrl+Z undoes.

@@ -4,15 +4,15 @@ import ./layout { Layout }
 import ./reading
 import ./triangle { Place, Triangle }
 
-// Lines that begin with months are a whole table instead.
+// Lines that have months in them are a whole table instead.
 pub fn is_block(lines: [List<Text>]) -> Bool {
-  not lines.any(line => line.first() is some(label) and begins_with_month(label))
+  not lines.any(line => line.any(cell => has_month(cell)))
 }
 
 // A line of CSV has no tabs, so it arrives as one cell.
-fn begins_with_month(label: Str) -> Bool {
-  first_cell = label.cut(',').0.cut(';').0.replace("\"", "")
-  reading.month(label) is not none or reading.month(first_cell) is not none
+fn has_month(cell: Str) -> Bool {
+  commas = cell.replace(";", ",").replace("\"", "")
+  reading.month(cell) is not none or commas.split(',').list().any(part => reading.month(part) is not none)
 }
 
 // The first cell goes to `corner`. If any count can't be read or has no place, nothing is pasted.

@@ -1,25 +1,40 @@
 // Reads a whole table that was pasted or opened. One that is unclear anywhere is refused.
 import csv
 import time { YearMonth }
+import unicode
 import ./layout { Layout }
 import ./reading
 import ./triangle { Count, Money, MonthCount, Place, Triangle }
+import ./wording
+
+const ad_spend_labels = [
+  "ad spend", "spend", "ad cost", "advertising", "advertising spend", "advertising cost",
+  "marketing spend",
+]
+
+const currency_endings = ["($)", "(€)", "(£)"]
 
 pub data Unreadable { message: Text }
 
 pub data Imported { counts: Triangle, layout: Layout, trailing_zeros: Int }
 
-// What a column holds. `other` is for totals and notes.
-type Heading = age(Int) | month(YearMonth) | ad_spend | other | missing
+// What a column holds. `left_out` is for totals, notes and other costs.
+type Heading = age(Int) | month(YearMonth) | ad_spend | left_out | missing
 
 // `counts` is keyed by age.
 data Row { month: YearMonth, counts: Map<Int, Count> = Map(), ad_spend: Money? = none }
 
 // Many exports fill the future with zeros. Unless `keeps_trailing_zeros`, those are read as blank.
 pub fn read(text: Str, keeps_trailing_zeros: Bool = false) -> Imported {
-  var lines = split(text)
+  var lines = without_summaries(with_months_first(split(text)))
   has_header = lines.first() is some(first) and is_header(first)
-  headings = if has_header { read_header(lines.remove(0)) } else { guess_headings(lines) }
+  labels: List<Text> = if has_header {
+    lines.remove(0)[1..].map(label => Text(unicode.trim(label)))
+  } else {
+    []
+  }
+
+  headings = if has_header { read_header(labels) } else { guess_headings(lines) }
   var rows = lines.map(line => read_row(line, headings))
   if rows.all(row => row.counts.is_empty()) {
     fail Unreadable {
@@ -42,7 +57,31 @@ fn split(text: Str) -> List<List<Text>> {
     fail Unreadable { message: "This can’t be read as a table: {error}" }
   }
 
-  lines.filter(line => line.any(cell => not cell.is_blank()) and not is_summary(line[0]))
+  lines.filter(line => line.any(cell => not cell.is_blank()))
+}
+
+// Columns of money may stand before the sign-up months. If no months follow them, the months are
+// first already, under a heading such as "Advertising month".
+fn with_months_first(take lines: List<List<Text>>) -> List<List<Text>> {
+  labels = lines.first() else return lines
+  column = labels.find_where(label => not mentions_cost(label)) else return lines
+  if not lines[1..].any(line => reading.month(line.get(column) else "") is not none) {
+    return lines
+  }
+
+  for edit line in lines {
+    month = if column < line.size { line.remove(column) } else { "" }
+    line.insert(0, month)
+  }
+
+  lines
+}
+
+// A header may begin with "Total" too. If one that names a cost were dropped, the costs would be
+// read as counts.
+fn without_summaries(take lines: List<List<Text>>) -> List<List<Text>> {
+  kept = Int(lines.first() is some(first) and first.any(label => mentions_cost(label)))
+  lines[..kept] + lines[kept..].filter(line => not is_summary(line[0]))
 }
 
 fn is_summary(label: Str) -> Bool {
@@ -56,11 +95,19 @@ fn is_header(line: [Text]) -> Bool {
 }
 
 fn read_header(labels: [Text]) -> List<Heading> {
+  spends = labels.filter(label => is_ad_spend(label))
+  if spends.size > 1 {
+    fail Unreadable {
+      message: "{wording.quoted(spends)} could each be the ad spend. Keep just one such heading.",
+    }
+  }
+
   var headings = List<Heading>(), has_periods_begun = false
-  for label in labels[1..] {
-    lowered = label.lower_ascii()
-    if ["spend", "cost", "advert"].any(word => lowered.contains(word)) {
+  for label in labels {
+    if is_ad_spend(label) {
       headings.push(:ad_spend)
+    } else if mentions_cost(label) {
+      headings.push(:left_out)
     } else if period(label) is some(heading) {
       headings.push(heading)
       has_periods_begun = true
@@ -68,11 +115,22 @@ fn read_header(labels: [Text]) -> List<Heading> {
       headings.push(:missing)
     } else {
       // A leading column such as "Customers" is the size of the intake.
-      headings.push(if has_periods_begun { :other } else { :age(0) })
+      headings.push(if has_periods_begun { :left_out } else { :age(0) })
     }
   }
 
   headings
+}
+
+fn is_ad_spend(label: Str) -> Bool {
+  lowered = label.lower_ascii()
+  ending = currency_endings.first_where(it => lowered.ends_with(it)) else ""
+  ad_spend_labels.has(unicode.trim(lowered[..lowered.size - ending.size]))
+}
+
+fn mentions_cost(label: Str) -> Bool {
+  lowered = label.lower_ascii()
+  ["spend", "cost", "advert"].any(word => lowered.contains(word))
 }
 
 // Reads a heading such as "Mar 2026", "Month 3", "M3" or "3".
@@ -126,7 +184,7 @@ fn Row.add(edit self, cell: Str, heading: Heading) {
         else fail Unreadable { message: "“{cell}” isn’t an amount of money." }
     }
     :missing => fail Unreadable { message: "“{cell}” is in a column that has no heading." }
-    :other => {}
+    :left_out => {}
   }
 }
 

@@ -36,6 +36,15 @@ test "a column of ad spend is read as money" {
   expect intake.ad_spend == 1500.50 and intake.counts == [some(30)]
 }
 
+test "a cost isn't read as a count, whatever the months are headed" {
+  corner = each("Total", "Advertising month")
+  expect read("{corner},Sign-ups,1,Cost\n2026-01,500,410,40").counts == triangle_of([[500, 410]])
+}
+
+test "a cost before the months doesn't decide which rows are totals" {
+  expect read("Cost basis,Month,0\naverage,2026-01,500\n,Total,500").counts == triangle_of([[500]])
+}
+
 test "an unclear table is refused, with the reason" {
   expect refusal(each("", "hello", "2026-01 10 8")).starts_with("No counts were found.")
   expect refusal("2026-01,9\nSpring,5").starts_with("“Spring” isn’t a sign-up month.")

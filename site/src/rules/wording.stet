@@ -33,6 +33,13 @@ pub fn payback(months: F64?) -> Text {
   }
 }
 
+// Lists names in a sentence, as “A”, “B” and “C”.
+pub fn quoted(names: [Text]) -> Text {
+  var parts = names.map(name => "“{name}”")
+  last = parts.pop() else return ""
+  if parts.is_empty() { last } else { "{parts.join(", ")} and {last}" }
+}
+
 pub fn scope_name(part: Scope, counts: Triangle) -> Text {
   match part {
     :intake(row) => "{month(counts.month(row))} sign-ups"

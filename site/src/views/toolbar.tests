@@ -29,7 +29,16 @@ test "a block that doesn't fit, or has a mistake, changes nothing" {
 test "a whole table opens the dialog even while a cell is selected" {
   tab = open_small()
   tab.click(cell(0, 1))
-  tab.paste(css("#triangle"), each("May 2020\t9\t8", "May 2020,9,8", "2020-05;9;8"))
+  tab.paste(
+    css("#triangle"),
+    each(
+      "May 2020\t9\t8",
+      "May 2020,9,8",
+      "2020-05;9;8",
+      "Cost,Month,0,1\n40,2020-05,9,8",
+      "Cost\tMonth\t0\t1\n40\tMay 2020\t9\t8",
+    ),
+  )
   expect tab.is_visible("Read 2 counts by age, from May 2020 to Jun 2020.")
 }
 
