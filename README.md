@@ -27,7 +27,8 @@ A column is the ad spend only if its whole heading is "Ad spend", "Spend", "Ad c
 "Advertising spend", "Advertising cost" or "Marketing spend". Case, outer spaces and a final "($)",
 "(€)" or "(£)" are ignored. A table with two such columns is refused, naming both. Any other column
 whose heading has "spend", "cost" or "advert" in it is left out wherever it stands, and never
-becomes counts.
+becomes counts. Before you accept a table, the dialog names its ad spend column and every column
+that is left out.
 
 - Pick a cell to see what is behind it. The arrows move, typing or Enter edits, Delete clears, X
   excludes, and Ctrl+Z undoes.

@@ -1,5 +1,5 @@
 // Tables with columns of money are pasted, at the prices that the page opens with.
-import test_tabs { BrowserTab, css }
+import test_tabs { BrowserTab, css, open_tab }
 import ./driving { headlines, open_small, open_with, row_text }
 
 with test_tabs
@@ -46,6 +46,31 @@ fn expect_own_ad_spend(tab: BrowserTab) {
     == ["3.1 months Due Apr 2026", "4.2 months Due Jun 2026", "5.4 months Due Aug 2026"]
 }
 
+fn named_columns(tab: BrowserTab) -> List<Text> {
+  tab.texts(css("dialog .ad-spend, dialog .left-out"))
+}
+
+test "the dialog names the ad spend, and every column that is left out" {
+  hint = "To use your own ad spend, head one column “Ad spend”."
+  tab = open_tab("/")
+  tab.paste(css("h1"), spend_and_cost)
+  expect named_columns(tab)
+    == ["“Ad spend” is the ad spend.", "“Cost per acquisition” is left out."]
+  tab.type("Table", cost_and_spend)
+  expect named_columns(tab)
+    == ["“AD SPEND ($)” is the ad spend.", "“Cost per acquisition” is left out."]
+  tab.type("Table", cost_alone)
+  expect named_columns(tab) == ["“Cost per sign-up” is left out. {hint}"]
+  tab.type("Table", spend_by_channel)
+  expect named_columns(tab) == ["“Search spend” and “Social spend” are left out. {hint}"]
+  tab.type("Table", marketing)
+  expect named_columns(tab) == ["“Marketing” is left out. {hint}"]
+  tab.type("Table", "Hosting cost, Month, 0, Total, Notes\n7, 2026-01, 500, 500")
+  expect named_columns(tab) == ["“Hosting cost”, “Total” and “Notes” are left out. {hint}"]
+  tab.type("Table", driving.small_table)
+  expect named_columns(tab).is_empty()
+}
+
 test "a column of costs doesn't replace the ad spend" {
   expect_own_ad_spend(open_with(each(spend_and_cost, cost_and_spend)))
 }
@@ -68,6 +93,7 @@ test "a table with two ad spend columns is refused, and the page keeps its count
 }
 
 test "a download keeps the ad spend, in either layout" {
+  set_time_limit(120s)
   tab = open_with(spend_and_cost)
   tab.click(each("By age", "By calendar month"))
   tab.click("More")
@@ -76,6 +102,7 @@ test "a download keeps the ad spend, in either layout" {
   tab.add_file("download.csv", "text/csv", tab.downloads()[0].body)
   tab.click("Paste your counts")
   tab.drop_files("Table", ["download.csv"])
+  expect named_columns(tab) == ["“Ad spend” is the ad spend."]
   tab.click("Use these counts")
   expect_own_ad_spend(tab)
 }

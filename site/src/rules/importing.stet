@@ -16,7 +16,13 @@ const currency_endings = ["($)", "(€)", "(£)"]
 
 pub data Unreadable { message: Text }
 
-pub data Imported { counts: Triangle, layout: Layout, trailing_zeros: Int }
+pub data Imported {
+  counts: Triangle,
+  layout: Layout,
+  trailing_zeros: Int,
+  ad_spend_label: Text?,
+  left_out_labels: List<Text>,
+}
 
 // What a column holds. `left_out` is for totals, notes and other costs.
 type Heading = age(Int) | month(YearMonth) | ad_spend | left_out | missing
@@ -48,7 +54,18 @@ pub fn read(text: Str, keeps_trailing_zeros: Bool = false) -> Imported {
     trailing_zeros: rows.sum(row => row.counts.size) - trimmed.sum(row => row.counts.size),
     counts: assemble(if keeps_trailing_zeros { rows } else { trimmed }),
     layout: if headings.any(heading => heading is :month(_)) { :calendar } else { :age },
+    ad_spend_label: labels_of(:ad_spend, labels, headings).first(),
+    left_out_labels: labels_of(:left_out, labels, headings),
   }
+}
+
+fn labels_of(wanted: Heading, labels: [Text], headings: [Heading]) -> List<Text> {
+  var found = List<Text>()
+  for column, label in labels {
+    if headings[column] == wanted { found.push(label) }
+  }
+
+  found
 }
 
 fn split(text: Str) -> List<List<Text>> {

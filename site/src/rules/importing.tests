@@ -160,7 +160,10 @@ test "the ad spend is just what its column says, and other costs change nothing,
     put(edit columns, at, label.text, as_cells([january, february]))
   }
 
-  expect read(table_of(columns)).counts == expected
+  imported = read(table_of(columns))
+  expect imported.counts == expected
+  expect imported.ad_spend_label == spend.map(it => Text(unicode.trim(it.1.text + it.2.text)))
+  expect imported.left_out_labels.sorted() == costs.map(it => Text(it.1.text)).sorted()
 }
 
 test "any two ad spend columns are refused by name, even if they agree or are empty" (

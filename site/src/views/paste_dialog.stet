@@ -68,7 +68,10 @@ pub view PasteDialog(pasted: Str, on.close) {
           match @preview {
             :waiting => {}
             :refused(message) => <p class="alert danger">{message}</p>
-            :ready(imported) => <p class="alert success">{summary(imported)}</p>
+            :ready(imported) => {
+              <p class="alert success">{summary(imported)}</p>
+              <Columns imported={imported}/>
+            }
           }
         </div>
         if @preview is :ready(imported)
@@ -98,6 +101,22 @@ pub view PasteDialog(pasted: Str, on.close) {
       </form>
     </uploads.DropZone>
   </dialog.AlertDialog>
+}
+
+view Columns(imported: Imported) {
+  left_out = imported.left_out_labels
+
+  if imported.ad_spend_label is some(label) {
+    <p class="alert success ad-spend">"“{label}” is the ad spend."</p>
+  }
+  if not left_out.is_empty() {
+    <p class="alert warning left-out">
+      "{wording.quoted(left_out)} {if left_out.size == 1 { "is" } else { "are" }} left out."
+      if imported.ad_spend_label is none {
+        " To use your own ad spend, head one column “Ad spend”."
+      }
+    </p>
+  }
 }
 
 fn summary(imported: Imported) -> Text {
