@@ -30,6 +30,11 @@ whose heading has "spend", "cost" or "advert" in it is left out wherever it stan
 becomes counts. Before you accept a table, the dialog names its ad spend column and every column
 that is left out.
 
+If a column is headed "Sign-ups", then one such as "Marketing" or "Notes", whose heading has no
+number or month, is left out wherever it stands too. Otherwise it is left out only once the ages or
+months have begun. Before them it is taken for the sign-ups, as "Customers" would be, and the table
+is refused if two columns disagree on those.
+
 - Pick a cell to see what is behind it. The arrows move, typing or Enter edits, Delete clears, X
   excludes, and Ctrl+Z undoes.
 - Switch on **Exclude** beside a finding, or exclude any cell, intake or month from under the grid.

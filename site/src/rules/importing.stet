@@ -77,15 +77,24 @@ fn split(text: Str) -> List<List<Text>> {
   lines.filter(line => line.any(cell => not cell.is_blank()))
 }
 
-// Columns of money may stand before the sign-up months. If no months follow them, the months are
-// first already, under a heading such as "Advertising month".
-fn with_months_first(take lines: List<List<Text>>) -> List<List<Text>> {
-  labels = lines.first() else return lines
-  column = labels.find_where(label => not mentions_cost(label)) else return lines
-  if not lines[1..].any(line => reading.month(line.get(column) else "") is not none) {
-    return lines
+// Costs may stand before the sign-up months, and so may anything else if a column is headed
+// "Sign-ups". If no such column has months, they are first, under a heading like "Spend month".
+fn month_column(lines: [List<Text>]) -> Size {
+  labels = lines.first() else return 0
+  sign_ups = labels.find_where(label => is_sign_ups(label)) else 0
+  var best = 0, most = 0
+  for column, label in labels {
+    if mentions_cost(label) { continue }
+    months = lines[1..].count(line => reading.month(line.get(column) else "") is not none)
+    if months > most { (best, most) = (column, months) }
+    if column >= sign_ups { break }
   }
 
+  best
+}
+
+fn with_months_first(take lines: List<List<Text>>) -> List<List<Text>> {
+  column = month_column(lines)
   for edit line in lines {
     month = if column < line.size { line.remove(column) } else { "" }
     line.insert(0, month)
@@ -119,20 +128,22 @@ fn read_header(labels: [Text]) -> List<Heading> {
     }
   }
 
-  var headings = List<Heading>(), has_periods_begun = false
+  var headings = List<Heading>(), may_guess_size = not labels.any(label => is_sign_ups(label))
   for label in labels {
     if is_ad_spend(label) {
       headings.push(:ad_spend)
     } else if mentions_cost(label) {
       headings.push(:left_out)
+    } else if is_sign_ups(label) {
+      headings.push(:age(0))
     } else if period(label) is some(heading) {
       headings.push(heading)
-      has_periods_begun = true
+      may_guess_size = false
     } else if label.is_blank() {
       headings.push(:missing)
     } else {
-      // A leading column such as "Customers" is the size of the intake.
-      headings.push(if has_periods_begun { :left_out } else { :age(0) })
+      // With no "Sign-ups", a leading column such as "Customers" is the size of the intake.
+      headings.push(if may_guess_size { :age(0) } else { :left_out })
     }
   }
 
@@ -148,6 +159,10 @@ fn is_ad_spend(label: Str) -> Bool {
 fn mentions_cost(label: Str) -> Bool {
   lowered = label.lower_ascii()
   ["spend", "cost", "advert"].any(word => lowered.contains(word))
+}
+
+fn is_sign_ups(label: Str) -> Bool {
+  unicode.trim(label).lower_ascii() is "sign-ups" | "sign ups" | "signups"
 }
 
 // Reads a heading such as "Mar 2026", "Month 3", "M3" or "3".

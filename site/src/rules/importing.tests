@@ -179,3 +179,31 @@ test "any two ad spend columns are refused by name, even if they agree or are em
     expect refusal(table_of(columns)).contains("“{unicode.trim(label.text)}”")
   }
 }
+
+table OtherLabel | text: Str {
+  marketing      | "Marketing"
+  total          | "Total"
+  notes          | "Notes"
+}
+
+test "beside Sign-ups, a column of anything else is named and changes nothing, wherever it stands" (
+  others: List<(Position, OtherLabel, Money?, Money?)>,
+) {
+  var columns = Counted.sign_ups.columns()
+  for (at, label, january, february) in others {
+    put(edit columns, at, label.text, as_cells([january, february]))
+  }
+
+  imported = read(table_of(columns))
+  expect imported.counts == triangle_of([[500, 410], [620]])
+  expect imported.left_out_labels.sorted() == others.map(it => Text(it.1.text)).sorted()
+}
+
+test "no other column stands in for Sign-ups or for the months" {
+  text = each(
+    "Month,Marketing,Sign-ups,1\n2026-01,9000,,410\n2026-02,,620",
+    "Month,Marketing,1,Signups\n2026-01,9000,410\n2026-02,9000,,620",
+    "Marketing,Month,Sign-ups,1\n2000.10,2026-01,,410\n9000,2026-02,620",
+  )
+  expect read(text).counts == triangle_of([[gap, 410], [620]])
+}
