@@ -38,3 +38,8 @@ test "the example's weak intake and bad month are picked out" {
   expect drawn(tab, "#survival .weak", "points").starts_with("44,12 69.8,72.4 ")
   expect drawn(tab, "#subscribers .bad", "data-tip") == "Sep 2026: 4,916"
 }
+
+test "the first bar keeps clear of the axis numbers" {
+  tab = driving.open_with("2026-01,500,410,365\n2026-02,620,498\n2026-03,580")
+  expect drawn(tab, "#subscribers rect:first-of-type", "x").to_float() is some(x) and x >= 44.0
+}
