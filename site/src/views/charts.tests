@@ -43,3 +43,26 @@ test "the first bar keeps clear of the axis numbers" {
   tab = driving.open_with("2026-01,500,410,365\n2026-02,620,498\n2026-03,580")
   expect drawn(tab, "#subscribers rect:first-of-type", "x").to_float() is some(x) and x >= 44.0
 }
+
+test "however many bars there are, they lie apart within the gridlines, over their labels" {
+  set_time_limit(120s)
+  tab = open_tab("/")
+  for (months, ahead) in [(2, 3), (3, 12), (14, 12), (36, 3), (120, 36)] {
+    tab.paste(css("h1"), "2016-01" + ",500".repeat(months))
+    tab.click("Use these counts")
+    tab.type("Look ahead", "{ahead} months")
+    chart = tab.bounding_box(css("#subscribers svg"))
+    bars = tab.bounding_boxes(css("#subscribers rect"))
+    expect bars.size == months + ahead
+
+    var edge = chart.x + chart.width * 44.0 / 400.0
+    for bar in bars {
+      expect bar.x > edge and bar.width > 0.0
+      edge = bar.x + bar.width
+    }
+
+    expect edge < chart.x + chart.width * 380.0 / 400.0
+    label = tab.bounding_boxes(css("#subscribers .x"))[0]
+    expect bars[0].x < label.x + label.width / 2.0 < bars[0].x + bars[0].width
+  }
+}
