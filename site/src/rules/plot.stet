@@ -7,12 +7,18 @@ pub const right = 380.0
 pub const top = 12.0
 pub const bottom = 192.0
 
-pub data Plot { x_end: F64, y_step: F64, y_steps: Int }
+// `x_margin` is the room at each end of the x axis, in months.
+pub data Plot { x_end: F64, y_step: F64, y_steps: Int, x_margin: F64 = 0.0 }
 
 // The y axis ends at the first round number that leaves room for `highest`.
 pub fn Plot.new(x_end: F64, highest: F64) -> Plot {
   y_step = round_step(highest / 5.0)
   Plot { x_end, y_step, y_steps: (highest / y_step).ceil().to_int_clamped(low: 1) }
+}
+
+// A bar is centered on its month, so the first and the last need half a month beside them.
+pub fn Plot.for_bars(heights: [F64]) -> Plot {
+  Plot { ..Plot(F64(heights.size - 1), heights.max() else 0.0), x_margin: 0.5 }
 }
 
 // The least of 1, 2, 5, 10, 20, 50 and so on that is at least this large.
@@ -27,7 +33,7 @@ fn round_step(least: F64) -> F64 {
   }
 }
 
-pub fn Plot.x(self, value: F64) -> F64 { (left + (right - left) * value / @x_end).round_to(1) }
+pub fn Plot.x(self, value: F64) -> F64 { (left + (right - left) * (value + @x_margin) / (@x_end + 2.0 * @x_margin)).round_to(1) }
 
 pub fn Plot.y(self, value: F64) -> F64 {
   (bottom - (bottom - top) * value / (@y_step * F64(@y_steps))).round_to(1)

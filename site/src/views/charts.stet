@@ -50,7 +50,7 @@ view IntakeLine(row: Size, scales: Plot) {
 
 view SubscriberChart(projected: Forecast) {
   paying = List.filled_by(book.counts.months + display.horizon, month => projected.paying_in(month))
-  scales = Plot(F64(paying.size - 1), paying.max() else 0.0)
+  scales = Plot.for_bars(paying)
   bar_width = min(0.75 * (scales.x(1.0) - scales.x(0.0)), 16.0)
 
   <Chart
