@@ -6,4 +6,8 @@ select { width: auto }
 .counted::before { background: color-mix(in srgb, var(--counted) 35%, transparent) }
 .weak::before { background: var(--intake-fill) }
 .bad::before { background: var(--month-fill) }
+.odd::before { background: var(--cell-fill) }
+.key .flagged::before { content: none }
+.flagged b { color: var(--flagged) }
+.missing::before { outline: 1px dashed var(--input); outline-offset: -1px }
 .left-out::before { background: var(--stripes), var(--input) }

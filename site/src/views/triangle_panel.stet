@@ -30,6 +30,9 @@ view Key() {
     <span class="counted">"Counted"</span>
     <span class="weak">"Weak intake"</span>
     <span class="bad">"Bad month"</span>
+    <span class="odd">"Odd cell"</span>
+    <span class="flagged"><b>"▲"</b>" Count that grows"</span>
+    <span class="missing">"Not entered"</span>
     <span class="left-out">"Excluded"</span>
     <i>"Projected"</i>
   </p>
