@@ -37,6 +37,8 @@ is refused if two columns disagree on those.
 
 - Pick a cell to see what is behind it. The arrows move, typing or Enter edits, Delete clears, X
   excludes, and Ctrl+Z undoes.
+- Press a finding's name to select its first cell that has a loss, and scroll there. A flagged count,
+  or an exclusion of yours in which nobody left, leads to its first cell.
 - Switch on **Exclude** beside a finding, or exclude any cell, intake or month from under the grid.
 - When a month ends, **Add** it, and type its counts or paste them as a column by calendar month.
 - The **⋯** menu downloads the grid, starts an empty one, and changes the currency sign.

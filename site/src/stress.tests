@@ -44,6 +44,8 @@ test "ten years of counts are taken, and their one bad month is found" {
   tab.click("Use these counts")
   expect tab.texts(css("li h3")) == ["All of May 2024"]
   expect tab.is_disabled("Add Jan 2026")
+  tab.click("All of May 2024")
+  expect driving.selected_cell(tab) == cell(0, 100)
 
   tab.click(cell(0, 1))
   driving.press_each(tab, "down x 9 9 0 0 0 enter")

@@ -12,6 +12,14 @@ pub fn Scope.covers(self, place: Place) -> Bool {
   }
 }
 
+pub fn Scope.start(self) -> Place {
+  match self {
+    :intake(row) => Place { row, age: 0 }
+    :month(number) => Place { row: 0, age: number }
+    :cell(only) => only
+  }
+}
+
 pub fn is_covered(scopes: [Scope], place: Place) -> Bool {
   scopes.any(scope => scope.covers(place))
 }

@@ -43,6 +43,20 @@ pub fn step_into(counts: Triangle, place: Place) -> Step? {
   if before == 0 { none } else { Step { place, before, after } }
 }
 
+// The first of a part's cells in which anyone left, from the top row down and then from the left.
+pub fn first_loss(counts: Triangle, part: Scope) -> Place? {
+  for row, intake in counts.intakes {
+    for age in 0..intake.counts.size {
+      place = Place { row, age }
+      if part.covers(place) and step_into(counts, place) is some(step) and step.lost() > 0 {
+        return place
+      }
+    }
+  }
+
+  none
+}
+
 // All that the estimate for an age is made from.
 pub fn evidence(counts: Triangle, excluded: [Scope], age: Size) -> List<Step> {
   claim every step in result {

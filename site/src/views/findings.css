@@ -15,6 +15,7 @@ li {
 
 small { display: block; color: color-mix(in srgb, var(--tone) 70%, var(--foreground)); font-size: 0.75rem; font-weight: 600 }
 h3 { margin: 0; font: 600 0.875rem/1.25 var(--font-sans) }
+h3 button { color: inherit; font: inherit; text-align: start; text-decoration: underline; text-decoration-color: var(--tone); white-space: normal }
 label { gap: 0.35rem; font-size: 0.75rem }
 .detail { grid-column: 1 / -1 }
 .mark { color: var(--tone); font-size: 1.2rem; text-align: center }

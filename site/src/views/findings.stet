@@ -1,6 +1,7 @@
 // What is unusual in the triangle, in words, with a switch to exclude each thing.
 import ../rules/diagnosis { Finding }
 import ../rules/scope { Scope }
+import ../rules/survival
 import ../rules/triangle { Place }
 import ../rules/wording
 import ../state/book
@@ -57,7 +58,7 @@ view Card(part: Scope, verdict: Str, detail: Str) {
 
   <li class={tone(part)}>
     <Shape part={part}/>
-    <div><small>{verdict}</small><h3>{@name}</h3></div>
+    <div><small>{verdict}</small><Name part={part}/></div>
     <label>
       <input
         type="checkbox"
@@ -70,6 +71,18 @@ view Card(part: Scope, verdict: Str, detail: Str) {
     </label>
     if not detail.is_empty() { <p class="detail">{detail}</p> }
   </li>
+}
+
+view Name(part: Scope) {
+  <h3>
+    <button class="link" on.click={show(part)}>{wording.scope_name(part, book.counts)}</button>
+  </h3>
+}
+
+// A flagged count has no loss, and what was excluded by hand may have none.
+fn show(part: Scope) {
+  Window.focus("triangle")
+  cursor.select(survival.first_loss(book.counts, part) else part.start())
 }
 
 // The class that gives a kind of finding its color.
@@ -115,7 +128,7 @@ view Growth(row: Size) {
     <span class="mark" aria-hidden="true">"▲"</span>
     <div>
       <small>"A count that grows"</small>
-      <h3>{name}</h3>
+      <Name part={:cell(place)}/>
     </div>
     <button
       class="small"

@@ -1,5 +1,5 @@
-import test_tabs { css, open_tab }
-import ../driving { open_small, open_with, row_text }
+import test_tabs { css, open_tab, wait }
+import ../driving { cell, open_small, open_with, row_text, selected_cell }
 
 with test_tabs
 
@@ -44,4 +44,76 @@ test "too little data is told apart from nothing unusual" {
   expect open_with("2026-01,100,80\n2026-02,100,79\n2026-03,100,81")
     .screen()
     .contains("Nothing stands out.")
+}
+
+test "pressing a finding's name selects its first loss, and excludes nothing" {
+  tab = open_tab("/")
+  tab.click(each("By age", "By calendar month"))
+  for (name, row, age, count) in [
+    ("Dec 2025, month 3", 1, 3, "322"),
+    ("Apr 2026 sign-ups", 5, 1, "970"),
+    ("All of Sep 2026", 0, 10, "274"),
+    ("Feb 2026, month 8", 3, 8, "341"),
+  ] {
+    tab.click(name)
+    expect selected_cell(tab) == cell(row, age) and tab.texts(cell(row, age)) == [count]
+    expect tab.is_focused(css("#triangle"))
+  }
+
+  expect tab.count(css("td.excluded")) == 0 and tab.is_disabled("Undo")
+}
+
+test "a name leads past blanks and months in which nobody left, unless there is no loss at all" {
+  tab = open_with("2026-01,100,100,,90,80\n2026-02,50,50,40\n2026-03,7,7")
+  for (row, age, noun, name, first) in [
+    (0, 1, "intake", "Jan 2026 sign-ups", cell(0, 4)),
+    (2, 1, "month", "All of Apr 2026", cell(1, 2)),
+    (2, 1, "intake", "Mar 2026 sign-ups", cell(2, 0)),
+  ] {
+    tab.click(cell(row, age))
+    tab.click("Exclude {noun}")
+    tab.click(name)
+    expect selected_cell(tab) == first
+  }
+}
+
+// December 2026 is a bad month, and July 2026 a weak intake.
+fn three_years() -> Text {
+  var text = ""
+  for row in 0..36 {
+    var paying = 10_000
+    text.add("\n{2024 + row / 12}-{row % 12 + 1}")
+    for age in 0..36 - row {
+      text.add(",{paying}")
+      paying -= paying / (if row + age == 34 or row == 30 { 10 } else { 50 })
+    }
+  }
+
+  text
+}
+
+test "in three years of counts, a name brings its cell into sight, clear of what is pinned" {
+  set_time_limit(120s)
+  (width, height) = each((1300, 800), (390, 760))
+  tab = open_tab("/")
+  tab.resize(width, height)
+  tab.paste(css("h1"), three_years())
+  tab.click("Use these counts")
+  tab.click(each("By age", "By calendar month"))
+  for (name, row, age) in [
+    ("All of Dec 2026", 0, 35), ("Jul 2026 sign-ups", 30, 1), ("All of Dec 2026", 0, 35),
+  ] {
+    tab.click(name)
+    wait(1s)
+    expect selected_cell(tab) == cell(row, age)
+    box = tab.bounding_box(cell(row, age))
+    frame = tab.bounding_box(css(".scroller"))
+    corner = tab.bounding_box(css("#triangle thead th:first-child"))
+    inspector = tab.bounding_box(css(".inspector"))
+
+    // Scrolling goes by whole pixels, so an edge may be a part of one out.
+    expect corner.x + corner.width <= box.x and box.x + box.width < frame.x + frame.width + 1.0
+    expect max(0.0, corner.y + corner.height) < box.y + 1.0
+    expect box.y + box.height < min(min(F64(height), inspector.y), frame.y + frame.height) + 1.0
+  }
 }
