@@ -103,10 +103,10 @@ fn with_months_first(take lines: List<List<Text>>) -> List<List<Text>> {
   lines
 }
 
-// A header may begin with "Total" too. If one that names a cost were dropped, the costs would be
-// read as counts.
-fn without_summaries(take lines: List<List<Text>>) -> List<List<Text>> {
-  kept = Int(lines.first() is some(first) and first.any(label => mentions_cost(label)))
+// A header may begin with "Total" too. If it were dropped, every column would be read as counts.
+fn without_summaries(lines: [List<Text>]) -> List<List<Text>> {
+  first = lines.first() else return []
+  kept = if first.any(label => mentions_cost(label) or is_sign_ups(label)) { 1 } else { 0 }
   lines[..kept] + lines[kept..].filter(line => not is_summary(line[0]))
 }
 

@@ -38,7 +38,8 @@ test "a column of ad spend is read as money" {
 
 test "a cost isn't read as a count, whatever the months are headed" {
   corner = each("Total", "Advertising month")
-  expect read("{corner},Sign-ups,1,Cost\n2026-01,500,410,40").counts == triangle_of([[500, 410]])
+  label = each("Cost", "Marketing")
+  expect read("{corner},Sign-ups,1,{label}\n2026-01,500,410,40").counts == triangle_of([[500, 410]])
 }
 
 test "a cost before the months doesn't decide which rows are totals" {
@@ -65,6 +66,8 @@ table Piece | text: Str {
   zero      | "0"
   seven     | "7"
   spend     | "Spend"
+  sign_ups  | "Sign-ups"
+  total     | "Total"
   comma     | ","
   tab       | "\t"
   quote     | "\""
