@@ -66,6 +66,8 @@ and age. It is proved that setting one count changes no other, and that an exclu
 
 Everything else is only tested: reading tables, the findings, totals, revenue, payback, the charts,
 saving and Undo. The findings are tried on simulated businesses with known troubles and with none.
+The rules for the ad spend and for columns that are left out are tried on generated tables, with
+those columns in any position.
 
 ## What it decides for you
 
