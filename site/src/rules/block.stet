@@ -12,7 +12,8 @@ pub fn is_block(lines: [List<Text>]) -> Bool {
 // A line of CSV has no tabs, so it arrives as one cell.
 fn has_month(cell: Str) -> Bool {
   commas = cell.replace(";", ",").replace("\"", "")
-  reading.month(cell) is not none or commas.split(',').list().any(part => reading.month(part) is not none)
+  reading.month(cell) is not none
+    or commas.split(',').list().any(part => reading.month(part) is not none)
 }
 
 // The first cell goes to `corner`. If any count can't be read or has no place, nothing is pasted.

@@ -33,7 +33,9 @@ fn round_step(least: F64) -> F64 {
   }
 }
 
-pub fn Plot.x(self, value: F64) -> F64 { (left + (right - left) * (value + @x_margin) / (@x_end + 2.0 * @x_margin)).round_to(1) }
+pub fn Plot.x(self, value: F64) -> F64 {
+  (left + (right - left) * (value + @x_margin) / (@x_end + 2.0 * @x_margin)).round_to(1)
+}
 
 pub fn Plot.y(self, value: F64) -> F64 {
   (bottom - (bottom - top) * value / (@y_step * F64(@y_steps))).round_to(1)
