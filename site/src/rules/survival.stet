@@ -57,6 +57,21 @@ pub fn first_loss(counts: Triangle, part: Scope) -> Place? {
   none
 }
 
+// What one cell adds to the evidence, which is its step or nothing.
+spec fn admitted(counts: Triangle, excluded: [Scope], place: Place) -> [Step] {
+  if step_into(counts, place) is some(step) and not is_covered(excluded, place) {
+    [step]
+  } else {
+    []
+  }
+}
+
+spec fn admitted_above(counts: Triangle, excluded: [Scope], age: Size, row: Size) -> [Step] {
+  if row == 0 { return [] }
+  admitted_above(counts, excluded, age, row - 1)
+    + admitted(counts, excluded, Place { row: row - 1, age })
+}
+
 // All that the estimate for an age is made from.
 pub fn evidence(counts: Triangle, excluded: [Scope], age: Size) -> List<Step> {
   claim every step in result {
@@ -73,9 +88,12 @@ pub fn evidence(counts: Triangle, excluded: [Scope], age: Size) -> List<Step> {
 
   // No row is counted twice.
   claim every at in 1..result.size { result[at - 1].place.row < result[at].place.row }
+  claim result == admitted_above(counts, excluded, age, counts.intakes.size)
 
   var steps = List<Step>()
   for row in 0..counts.intakes.size {
+    invariant steps == admitted_above(counts, excluded, age, row)
+
     place = Place { row, age }
     if step_into(counts, place) is some(step) and not is_covered(excluded, place) {
       steps.push(step)
@@ -83,6 +101,30 @@ pub fn evidence(counts: Triangle, excluded: [Scope], age: Size) -> List<Step> {
   }
 
   steps
+}
+
+// Whatever is typed in an excluded intake, the estimates are made from the same steps.
+pub proof fn excluded_intake_has_no_say(
+  counts: Triangle,
+  retyped: Triangle,
+  excluded: [Scope],
+  age: Size,
+) {
+  require counts.months == retyped.months and counts.intakes.size == retyped.intakes.size
+  require every row, intake in counts.intakes {
+    excluded.has(:intake(row)) or intake.counts == retyped.intakes[row].counts
+  }
+
+  claim evidence(counts, excluded, age) == evidence(retyped, excluded, age)
+
+  prove every row in 0..counts.intakes.size {
+    admitted(counts, excluded, Place { row, age })
+      == admitted(retyped, excluded, Place { row, age })
+  }
+
+  prove every row in 0..counts.intakes.size + 1 {
+    admitted_above(counts, excluded, age, row) == admitted_above(retyped, excluded, age, row)
+  }
 }
 
 fn Pool.of(steps: [Step]) -> Pool {

@@ -1,8 +1,8 @@
 // Everything that a person has entered, as one value to save and to undo.
 import json { Json }
 import ./pricing { Pricing }
-import ./scope { Scope }
-import ./triangle { Triangle }
+import ./scope { Scope, is_covered }
+import ./triangle { Place, Triangle }
 
 pub data Workbook {
   counts: Triangle,
@@ -19,6 +19,11 @@ pub fn Workbook.set_excluded(edit self, part: Scope, is_excluded: Bool) {
     other == part or @excluded.has(other) == (old @excluded).has(other)
   }
 
+  // No cell outside the part goes out of the estimates, or comes back into them.
+  claim every place: Place {
+    part.covers(place) or is_covered(@excluded, place) == is_covered(old @excluded, place)
+  }
+
   claim identical(@counts, old @counts)
 
   @excluded.retain(other => other != part)
@@ -27,6 +32,14 @@ pub fn Workbook.set_excluded(edit self, part: Scope, is_excluded: Bool) {
 
 // The month's exclusions go with it, so that they don't apply unasked to counts that come later.
 pub fn Workbook.remove_month(edit self) {
+  claim every place: Place {
+    if @counts.has(place) {
+      is_covered(@excluded, place) == is_covered(old @excluded, place)
+    }
+  }
+
+  claim every part in @excluded { @counts.has(part.start()) }
+
   @counts.remove_month()
   @excluded = @excluded.filter(part => part.is_in(@counts))
 }
