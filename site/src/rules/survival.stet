@@ -148,6 +148,9 @@ pub fn rates(counts: Triangle, excluded: [Scope], ages: Size) -> List<Rate>? {
     }
   }
 
+  // Everyone who signs up pays for that month, so the curve starts at 100%.
+  claim if result is some(found) and ages > 0 { found[0].kept == 1.0 }
+
   pools = List.filled_by(counts.months, age => Pool.of(evidence(counts, excluded, age)))
   if pools.all(pool => pool.intakes == 0) { return none }
   List.filled_by(ages, age => rate_into(pools, age))
@@ -177,9 +180,16 @@ fn share_kept(pools: [Pool]) -> Share {
   F64(pools.sum(pool => pool.after)) / F64(pools.sum(pool => pool.before))
 }
 
+// The product of the rates, taken in order of age.
+pub spec fn kept_through(rates_by_age: [Rate]) -> F64 {
+  last = rates_by_age.last() else return 1.0
+  kept_through(rates_by_age[..rates_by_age.size - 1]) * last.kept
+}
+
 // The share of a new intake that is still paying at each age.
 pub fn curve(rates_by_age: [Rate]) -> List<Share> {
   claim result.size == rates_by_age.size
+  claim every age, share in result { identical(F64(share), kept_through(rates_by_age[..age + 1])) }
   claim every age in 1..result.size { result[age] <= result[age - 1] }
 
   var shares = List<Share>()
