@@ -2,6 +2,8 @@
 import ./scope { Scope, is_covered }
 import ./triangle { Count, Place, Triangle, sound_count }
 
+part proofs/survival
+
 // An age that has no counts of its own takes its rate from this many ages nearby.
 const ages_to_borrow = 3
 
@@ -67,6 +69,8 @@ spec fn admitted(counts: Triangle, excluded: [Scope], place: Place) -> [Step] {
 }
 
 spec fn admitted_above(counts: Triangle, excluded: [Scope], age: Size, row: Size) -> [Step] {
+  claim result.size <= row
+
   if row == 0 { return [] }
   admitted_above(counts, excluded, age, row - 1)
     + admitted(counts, excluded, Place { row: row - 1, age })
@@ -135,6 +139,53 @@ fn Pool.of(steps: [Step]) -> Pool {
   }
 }
 
+spec fn steps_at(counts: Triangle, excluded: [Scope], age: Int) -> [Step] {
+  if 0 <= age < counts.months {
+    admitted_above(counts, excluded, age, counts.intakes.size)
+  } else {
+    []
+  }
+}
+
+spec fn measured_ages(counts: Triangle, excluded: [Scope], from: Int, to: Int) -> [Int] {
+  range_list(from, to).filter(age => not steps_at(counts, excluded, age).is_empty())
+}
+
+// The three nearest earlier ages with evidence, or else the three nearest later ones, or else the
+// first renewal.
+spec fn lenders(counts: Triangle, excluded: [Scope], age: Int) -> [Int] {
+  claim 1 <= result.size <= 3
+  claim every lender in result { lender == 1 or 2 <= lender < counts.months }
+
+  earlier = measured_ages(counts, excluded, 2, min(age, counts.months)).reversed()
+  later = measured_ages(counts, excluded, max(age, 2), counts.months)
+  if not earlier.is_empty() { return earlier[..min(3, earlier.size)] }
+  if not later.is_empty() { return later[..min(3, later.size)] }
+  [1]
+}
+
+spec fn stayed_at(counts: Triangle, excluded: [Scope], age: Int) -> Int {
+  claim 0 <= result <= triangle.max_months * triangle.max_count
+
+  steps_at(counts, excluded, age).sum(step => Int(step.after))
+}
+
+spec fn at_risk_at(counts: Triangle, excluded: [Scope], age: Int) -> Int {
+  claim 0 <= result <= triangle.max_months * triangle.max_count
+
+  steps_at(counts, excluded, age).sum(step => Int(step.before))
+}
+
+// Those who stayed at any of the lending ages, divided by those who could have.
+spec fn borrowed_rate(counts: Triangle, excluded: [Scope], borrower: Int) -> F64 {
+  opaque
+
+  ages = lenders(counts, excluded, borrower)
+  stayed = ages.sum(age => stayed_at(counts, excluded, age))
+  at_risk = ages.sum(age => at_risk_at(counts, excluded, age))
+  F64(stayed) / F64(at_risk)
+}
+
 // The rate into each age below `ages`, or none if there is no step at all to learn from.
 pub fn rates(counts: Triangle, excluded: [Scope], ages: Size) -> List<Rate>? {
   claim (result is none)
@@ -151,8 +202,32 @@ pub fn rates(counts: Triangle, excluded: [Scope], ages: Size) -> List<Rate>? {
   // Everyone who signs up pays for that month, so the curve starts at 100%.
   claim if result is some(found) and ages > 0 { found[0].kept == 1.0 }
 
+  // An age with no evidence borrows its rate, and that is never passed off as measured.
+  claim if result is some(found) {
+    every age in 1..ages {
+      if steps_at(counts, excluded, age).is_empty() {
+        identical(F64(found[age].kept), borrowed_rate(counts, excluded, age))
+      }
+    }
+  }
+
+  claim if result is some(found) {
+    every age in 1..ages { found[age].intakes == steps_at(counts, excluded, age).size }
+  }
+
   pools = List.filled_by(counts.months, age => Pool.of(evidence(counts, excluded, age)))
   if pools.all(pool => pool.intakes == 0) { return none }
+  prove are_pools_of(pools, counts, excluded)
+  prove pools[0].intakes == 0
+  prove pools.size >= 2
+  prove every age in 1..ages {
+    if steps_at(counts, excluded, age).is_empty() and rate_into(pools, age) returns rate {
+      identical(F64(rate.kept), borrowed_rate(counts, excluded, age))
+    }
+  } by {
+    borrowed_rate_is_pooled(pools, counts, excluded, age)
+  }
+
   List.filled_by(ages, age => rate_into(pools, age))
 }
 

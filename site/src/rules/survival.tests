@@ -29,6 +29,15 @@ test "ages past the triangle pool the last three that were measured" {
   expect kept([[1000, 500, 100, 60, 40, 20]], [], 7)[6] == 120.0 / 200.0
 }
 
+test "an age with no evidence borrows from before it, then from after it, then from month 1" {
+  falling: List<List<Int>> = [[1000, 500, 400, 300, 200, 100, 10, 0]]
+  expect kept(falling, [:month(4)], 8)[4] == 700.0 / 900.0
+  expect kept(falling, [:month(5), :month(7)], 8)[7] == 510.0 / 800.0
+  expect kept(falling, [:month(1)], 8)[1] == 900.0 / 1200.0
+  expect kept(falling, [:month(2), :month(4)], 8)[2] == 410.0 / 700.0
+  expect kept([[1000, 500, gap]], [], 4) == [1.0, 0.5, 0.5, 0.5]
+}
+
 test "cells that pass from the future into the past don't change the estimates" {
   var later = triangle_of(rows)
   later.add_month()
