@@ -27,6 +27,14 @@ pub fn levels(counts: [Count?], rates: [Rate]) -> List<Level> {
     result[age] == result[age - 1] * rates[age].kept
   }
 
+  // A blank or a flagged count is the one before it times the rate, unless more are counted later.
+  claim every age in 0..min(counts.size, rates.size) {
+    if counts[age] is none or is_flagged(counts, age) {
+      expected = if age == 0 { 0.0 } else { result[age - 1] * rates[age].kept }
+      result[age] == max(expected, F64(known_to_stay(counts, age)))
+    }
+  }
+
   // No group grows, even across a gap or a flagged count.
   claim every age in 1..rates.size { result[age] <= result[age - 1] }
 
@@ -47,6 +55,10 @@ pub fn levels(counts: [Count?], rates: [Rate]) -> List<Level> {
 
 // Whoever is counted at a later age must have been paying at this one.
 fn known_to_stay(counts: [Count?], age: Size) -> Count {
+  // It is the largest sound count from this age on, or 0 if there is none.
+  claim every later in age..counts.size { (sound_count(counts, later) else 0) <= result }
+  claim result == 0 or any later in age..counts.size { sound_count(counts, later) == result }
+
   for later in age..counts.size {
     if sound_count(counts, later) is some(count) { return count }
   }

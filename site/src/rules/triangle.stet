@@ -123,6 +123,8 @@ pub fn sound_count(counts: [Count?], age: Size) -> Count? {
     counts[age] == count and every earlier in 0..age { count <= (counts[earlier] else count) }
   }
 
+  claim (result is none) == (age >= counts.size or counts[age] is none or is_flagged(counts, age))
+
   if age < counts.size and not is_flagged(counts, age) { counts[age] } else { none }
 }
 
