@@ -1,5 +1,5 @@
 // Adds the projected rows up into subscribers, revenue and the time to repay advertising.
-import ./layout { Horizon }
+import ./layout { Horizon, Layout }
 import ./pricing { Pricing }
 import ./projection { Level }
 import ./scope { Scope }
@@ -26,6 +26,22 @@ pub fn Forecast.of(
   prices: Pricing,
   horizon: Horizon,
 ) -> Forecast? {
+  claim (result is none)
+    == every age in 0..counts.months { survival.evidence(counts, excluded, age).is_empty() }
+
+  // The curve and every row rest on the same rates, which reach the horizon and ten years.
+  claim if result is some(found) {
+    found.rates.size >= max(counts.months + horizon, 120)
+      and survival.rates(counts, excluded, found.rates.size) == found.rates
+      and found.curve == survival.curve(found.rates)
+  }
+
+  claim if result is some(found) {
+    found.intakes.size == counts.intakes.size and every row, intake in counts.intakes {
+      found.intakes[row].levels == projection.levels(intake.counts, found.rates)
+    }
+  }
+
   ages = max(counts.months + horizon, pricing.max_payback_months)
   rates = try survival.rates(counts, excluded, ages)
   curve = survival.curve(rates)
@@ -66,6 +82,27 @@ fn IntakeForecast.of(
 // A row's levels, of which there are none if nothing is projected.
 pub fn levels_in(projected: Forecast?, row: Size) -> List<Level> {
   if projected is some(found) { found.intakes[row].levels } else { [] }
+}
+
+// Whenever there is a forecast, a row that has any count shows a projection in every future cell.
+pub proof fn future_is_projected(
+  counts: Triangle,
+  excluded: [Scope],
+  prices: Pricing,
+  horizon: Horizon,
+  columns: Layout,
+  row: Size,
+) {
+  require row < counts.intakes.size and counts.intakes[row].has_counts()
+
+  claim if Forecast.of(counts, excluded, prices, horizon) returns some(found)
+      and levels_in(found, row) returns levels {
+    every shown in columns.cells(counts, row, levels, horizon) {
+      if shown is some(cell) and row + cell.place.age >= counts.months {
+        cell.figure == :projected(found.intakes[row].levels[cell.place.age])
+      }
+    }
+  }
 }
 
 // Everyone who is paying in one calendar month, which is the sum along a diagonal.

@@ -13,6 +13,10 @@ pub type Horizon = Int where 1 <= it <= 36
 pub data Cell { place: Place, figure: Figure }
 
 pub fn Layout.columns(self, counts: Triangle, horizon: Horizon) -> Size {
+  // By age the grid is at least a square, and by calendar month it ends at the horizon.
+  claim if self == :age { result >= counts.months and result > horizon }
+  claim if self == :calendar { result - 1 == counts.latest() + horizon }
+
   match self {
     :age => max(Int(counts.months), horizon + 1)
     :calendar => counts.months + horizon
@@ -20,6 +24,8 @@ pub fn Layout.columns(self, counts: Triangle, horizon: Horizon) -> Size {
 }
 
 pub fn Layout.column_of(self, place: Place) -> Int {
+  claim result - place.age == if self == :calendar { place.row } else { 0 }
+
   match self {
     :age => place.age
     :calendar => place.row + place.age
@@ -29,6 +35,7 @@ pub fn Layout.column_of(self, place: Place) -> Int {
 // This is none for a calendar month before the row's customers signed up.
 pub fn Layout.place_at(self, row: Size, column: Size) -> Place? {
   claim if result is some(place) { place.row == row and @column_of(place) == column }
+  claim (result is none) == (self == :calendar and column < row)
 
   match self {
     :age => Place { row, age: column }
@@ -68,6 +75,19 @@ pub fn Layout.cells(
 
   claim every shown in result {
     if shown is some(cell) and cell.figure is :projected(level) { level == levels[cell.place.age] }
+  }
+
+  // The row has a cell in every column from its sign-up month on, and its future isn't left empty.
+  claim result.size == @columns(counts, horizon)
+  claim every column, shown in result {
+    (shown is none) == (column < @column_of(Place { row, age: 0 }))
+  }
+
+  claim every shown in result {
+    if shown is some(cell) and cell.place.age < levels.size {
+      (cell.figure is :projected(_))
+        == projection.is_to_project(counts.intakes[row].counts, cell.place.age)
+    }
   }
 
   columns = @columns(counts, horizon)

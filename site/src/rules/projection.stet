@@ -66,6 +66,12 @@ fn known_to_stay(counts: [Count?], age: Size) -> Count {
   0
 }
 
+// Whether the cell is blank or in the future, and comes after some count in its row.
+pub spec fn is_to_project(counts: [Count?], age: Int) -> Bool {
+  is_typed = 0 <= age < counts.size and counts[age] is not none
+  not is_typed and any earlier, count in counts { earlier < age and count is not none }
+}
+
 // What a row shows at each age. `projected` has its levels, and is empty if there are no rates.
 pub fn figures(counts: [Count?], projected: [Level], ages: Size) -> List<Figure> {
   require counts.size <= ages
@@ -76,6 +82,11 @@ pub fn figures(counts: [Count?], projected: [Level], ages: Size) -> List<Figure>
   claim every age in 0..counts.size { (result[age] is :flagged(_)) == is_flagged(counts, age) }
   claim every age, figure in result {
     if figure is :projected(level) { level == projected[age] }
+  }
+
+  // Every cell without a count is projected, once its row has a count to go on from.
+  claim every age, figure in result {
+    (figure is :projected(_)) == (age < projected.size and is_to_project(counts, age))
   }
 
   first_typed = counts.find_where(count => count is not none) else ages
