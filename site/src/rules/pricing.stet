@@ -4,6 +4,9 @@ import ./triangle { Intake, Money, Triangle }
 // Advertising that isn't repaid in ten years is taken never to be.
 pub const max_payback_months = 120
 
+// Ten years of rounding can leave up to this share of a cost owing, though it was met to the cent.
+const rounding_error = 1e-13
+
 pub type Percent = Int where 0 <= it <= 100, "Enter a whole number from 0 to 100."
 
 pub table Currency | sign: Str {
@@ -47,7 +50,7 @@ pub fn Pricing.payback(self, cost: F64, paying: [F64]) -> F64? {
   var owed = cost
   for age in 0..min(paying.size, max_payback_months) {
     earned = paying[age] * @margin()
-    if earned >= owed { return F64(age) + owed / earned }
+    if owed - earned <= cost * rounding_error { return F64(age) + min(owed / earned, 1.0) }
     owed -= earned
   }
 

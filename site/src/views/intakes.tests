@@ -35,3 +35,9 @@ test "an intake's own ad spend changes its payback and the average, until it is 
 test "an intake of unknown size says what it lacks" {
   expect column_texts(open_with("Month,1,2\n2026-01,9,8"), 7) == ["Needs its sign-ups"]
 }
+
+test "an intake that has earned just what it cost is repaid" {
+  tab = open_with("Month,Ad spend,0,1\n2026-01,45.60,3,0\n2026-02")
+  expect column_texts(tab, 7) == ["1.0 months Repaid Jan 2026"]
+  expect headlines(tab)[2] == "1.0 months"
+}
