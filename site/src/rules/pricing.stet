@@ -22,13 +22,38 @@ pub data Pricing {
   cost_per_sign_up: Money,
 }
 
-pub fn amount(money: Money) -> F64 { F64(money.units) / 100.0 }
+pub fn amount(money: Money) -> F64 {
+  claim identical(result, F64(money.units) / 100.0)
+  claim 0.0 <= result <= 1e12
+
+  F64(money.units) / 100.0
+}
 
 // What is left of one payment to put toward advertising.
-pub fn Pricing.margin(self) -> F64 { amount(@price) * F64(@margin_percent) / 100.0 }
+pub fn Pricing.margin(self) -> F64 {
+  claim identical(result, amount(@price) * F64(@margin_percent) / 100.0)
+
+  // A payment never repays more than was paid, apart from rounding.
+  claim 0.0 <= result <= amount(@price) + 0.001
+
+  amount(@price) * F64(@margin_percent) / 100.0
+}
+
+// What an intake adds to the cost of advertising.
+pub spec fn Pricing.spent_on(self, intake: Intake) -> F64 {
+  if intake.counts.is_empty() { return 0.0 }
+  match (intake.counts[0], intake.ad_spend) {
+    (none, _) => 0.0
+    (some(_), some(own)) => F64(own.units) / 100.0
+    (some(sign_ups), none) => F64(sign_ups) * (F64(@cost_per_sign_up.units) / 100.0)
+  }
+}
 
 // An intake's own ad spend, or else the usual cost of its sign-ups. Both need its size to be known.
 pub fn Pricing.ad_spend(self, intake: Intake) -> F64? {
+  claim (result is none) == (intake.counts[0] is none)
+  claim if result is some(spent) { identical(spent, @spent_on(intake)) }
+
   sign_ups = try intake.counts[0]
   match intake.ad_spend {
     some(spend) => amount(spend)
@@ -38,19 +63,70 @@ pub fn Pricing.ad_spend(self, intake: Intake) -> F64? {
 
 // All the ad spend, divided by all the sign-ups.
 pub fn Pricing.average_cost(self, counts: Triangle) -> F64 {
+  spec everyone = counts.intakes.sum(intake => Int(intake.counts[0] else 0))
+  claim if everyone == 0 { result == amount(@cost_per_sign_up) }
+  claim if everyone > 0 {
+    identical(result, counts.intakes.sum(intake => @spent_on(intake)) / F64(everyone))
+  }
+
   sign_ups = counts.intakes.sum(intake => Int(intake.counts[0] else 0))
   if sign_ups == 0 { return amount(@cost_per_sign_up) }
   counts.intakes.sum(intake => @ad_spend(intake) else 0.0) / F64(sign_ups)
 }
 
+// What is left of a cost after the margin on the first `months` months' payments.
+pub spec fn Pricing.owed_after(self, cost: F64, paying: [F64], months: Int) -> F64 {
+  require 0 <= months <= paying.size
+
+  if months == 0 { return cost }
+  @owed_after(cost, paying, months - 1) - paying[months - 1] * @margin()
+}
+
+pub spec fn Pricing.is_repaid_after(self, cost: F64, paying: [F64], months: Int) -> Bool {
+  0 <= months <= paying.size and @owed_after(cost, paying, months) <= cost * 1e-13
+}
+
 // How many months of payments cover a cost, counting the sign-up month and a part of the last.
 pub fn Pricing.payback(self, cost: F64, paying: [F64]) -> F64? {
+  claim if cost == 0.0 { result == 0.0 }
+  claim if cost != 0.0 {
+    (result is none) == every months in 1..121 { not @is_repaid_after(cost, paying, months) }
+  }
+
+  // It is the months that don't cover the cost, and the needed part of the first one that does.
+  claim every age in 0..120 {
+    is_first = every months in 1..age + 1 { not @is_repaid_after(cost, paying, months) }
+    if cost != 0.0 and is_first and @is_repaid_after(cost, paying, age + 1) {
+      part = @owed_after(cost, paying, age) / (paying[age] * @margin())
+      result is some(length) and identical(length, F64(age) + min(part, 1.0))
+    }
+  }
+
+  // The time is never negative or NaN, and payments that leave no margin repay nothing.
+  spec is_in_range = 1e-20 <= cost <= 1e30 and every payers in paying { 0.0 <= payers <= 1e9 }
+  claim if is_in_range and result is some(length) { 0.0 <= length <= 120.0 }
+  claim if is_in_range and @margin() == 0.0 { result is none }
+
   if cost == 0.0 { return 0.0 }
 
   var owed = cost
   for age in 0..min(paying.size, max_payback_months) {
+    invariant identical(owed, @owed_after(cost, paying, age))
+    invariant every months in 1..age + 1 { not @is_repaid_after(cost, paying, months) }
+    invariant if is_in_range { cost * rounding_error < owed <= cost }
+
     earned = paying[age] * @margin()
-    if owed - earned <= cost * rounding_error { return F64(age) + min(owed / earned, 1.0) }
+    if owed - earned <= cost * rounding_error {
+      prove @is_repaid_after(cost, paying, age + 1)
+      prove if is_in_range { 0.0 <= earned <= 1e22 }
+      prove if is_in_range { owed > 0.0 }
+      prove if is_in_range and earned == 0.0 { owed - earned == owed }
+      prove if is_in_range { earned > 0.0 }
+      prove if is_in_range { owed / earned >= 0.0 }
+      prove if is_in_range { 0.0 <= min(owed / earned, 1.0) <= 1.0 }
+      return F64(age) + min(owed / earned, 1.0)
+    }
+
     owed -= earned
   }
 
@@ -59,6 +135,11 @@ pub fn Pricing.payback(self, cost: F64, paying: [F64]) -> F64? {
 
 // The margin that has been earned after no payments, after one, after two and so on.
 pub fn Pricing.earnings(self, paying: [F64]) -> List<F64> {
+  claim result.size == paying.size + 1 and result[0] == 0.0
+  claim every month, payers in paying {
+    identical(result[month + 1], result[month] + payers * @margin())
+  }
+
   var totals: List<F64> = [0.0]
   for month, payers in paying { totals.push(totals[month] + payers * @margin()) }
 
