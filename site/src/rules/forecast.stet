@@ -19,6 +19,17 @@ pub data Forecast {
   total: Outlook,
 }
 
+// Whether an outlook is the one that a row's levels give. `now` is the row's age in the latest
+// month.
+pub spec fn IntakeForecast.adds_up(self, now: Int, prices: Pricing, horizon: Horizon) -> Bool {
+  later = now + horizon
+  if now < 0 or later >= @levels.size { return false }
+  payments = @levels[now + 1..later + 1].sum(level => F64(level))
+  identical(@outlook.paying_now, F64(@levels[now]))
+    and identical(@outlook.paying_later, F64(@levels[later]))
+    and identical(@outlook.revenue, payments * pricing.amount(prices.price))
+}
+
 // This is none while there is nothing to estimate survival from.
 pub fn Forecast.of(
   counts: Triangle,
@@ -42,6 +53,32 @@ pub fn Forecast.of(
     }
   }
 
+  // Every row is read off at the same calendar months, and repays its own spend from its own
+  // levels.
+  claim if result is some(found) {
+    every row, line in found.intakes { line.adds_up(counts.latest() - row, prices, horizon) }
+  }
+
+  claim if result is some(found) {
+    every row, line in found.intakes {
+      intake = counts.intakes[row]
+      if intake.counts[0] is none {
+        line.outlook.payback is none
+      } else {
+        identical(line.outlook.payback, prices.payback(prices.spent_on(intake), line.levels))
+      }
+    }
+  }
+
+  // The headlines are the sums over all rows, and the time in which the curve repays the average
+  // cost.
+  claim if result is some(found) {
+    identical(found.total.paying_now, found.intakes.sum(it => it.outlook.paying_now))
+      and identical(found.total.paying_later, found.intakes.sum(it => it.outlook.paying_later))
+      and identical(found.total.revenue, found.intakes.sum(it => it.outlook.revenue))
+      and identical(found.total.payback, prices.payback(prices.average_cost(counts), found.curve))
+  }
+
   ages = max(counts.months + horizon, pricing.max_payback_months)
   rates = try survival.rates(counts, excluded, ages)
   curve = survival.curve(rates)
@@ -62,6 +99,18 @@ fn IntakeForecast.of(
   prices: Pricing,
   horizon: Horizon,
 ) -> IntakeForecast {
+  claim result.levels == projection.levels(intake.counts, rates)
+  claim result.adds_up(intake.counts.size - 1, prices, horizon)
+
+  // No rate, and so no exclusion, changes a number who are known to be paying now.
+  claim if intake.counts.size > 0
+      and triangle.sound_count(intake.counts, intake.counts.size - 1) is some(count) {
+    result.outlook.paying_now == F64(count)
+  }
+
+  // Nobody is promised more subscribers than they have.
+  claim result.outlook.paying_later <= result.outlook.paying_now
+
   levels = projection.levels(intake.counts, rates)
   age_now = intake.counts.size - 1
   payments = levels[age_now + 1..age_now + 1 + horizon].sum(level => F64(level))
@@ -105,17 +154,67 @@ pub proof fn future_is_projected(
   }
 }
 
+// The sum of the first `rows` rows' levels, each at the age that it has in this calendar month.
+pub spec fn Forecast.paying_above(self, rows: Int, month: Int) -> F64 {
+  require 0 <= rows <= @intakes.size
+
+  if rows == 0 { return 0.0 }
+  (levels, age) = (@intakes[rows - 1].levels, month - (rows - 1))
+  above = @paying_above(rows - 1, month)
+  if 0 <= age < levels.size { above + levels[age] } else { above }
+}
+
 // Everyone who is paying in one calendar month, which is the sum along a diagonal.
 pub fn Forecast.paying_in(self, month: Size) -> F64 {
+  claim identical(result, @paying_above(@intakes.size, month))
+
   var paying = 0.0
   for row, intake in @intakes {
+    invariant identical(paying, @paying_above(row, month))
+
     if row <= month { paying += intake.levels[month - row] }
   }
 
   paying
 }
 
+// The headline's subscribers are those of the grid's foot and of the chart, in the same months.
+pub proof fn headline_matches_months(
+  counts: Triangle,
+  excluded: [Scope],
+  prices: Pricing,
+  horizon: Horizon,
+) {
+  claim if Forecast.of(counts, excluded, prices, horizon) returns some(found) {
+    if found.paying_in(counts.latest()) returns now
+        and found.paying_in(counts.latest() + horizon) returns later {
+      identical(found.total.paying_now, now) and identical(found.total.paying_later, later)
+    }
+  }
+
+  if Forecast.of(counts, excluded, prices, horizon) returns some(found) {
+    prove every rows in 0..found.intakes.size + 1 {
+      identical(
+        found.intakes[..rows].sum(it => it.outlook.paying_now),
+        found.paying_above(rows, counts.latest()),
+      )
+    }
+
+    prove every rows in 0..found.intakes.size + 1 {
+      identical(
+        found.intakes[..rows].sum(it => it.outlook.paying_later),
+        found.paying_above(rows, counts.latest() + horizon),
+      )
+    }
+  }
+}
+
 // The age at which the payment that clears the ad spend is made.
 pub fn Outlook.payback_age(self) -> Int? {
-  @payback.map(months => (months.ceil() - 1.0).to_int_clamped(low: 0))
+  claim (result is none) == (@payback is none)
+  claim if @payback is some(months) and 0.0 <= months <= 120.0 and result is some(age) {
+    F64(age + 1) == max(months.ceil(), 1.0)
+  }
+
+  @payback.map(months => months.ceil().to_int_clamped(low: 1) - 1)
 }
