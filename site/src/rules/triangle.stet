@@ -56,11 +56,23 @@ pub fn Triangle.count(self, place: Place) -> Count? {
   if @has(place) { @intakes[place.row].counts[place.age] } else { none }
 }
 
+pub spec fn Triangle.has_shape_of(self, other: Triangle) -> Bool {
+  @first_month == other.first_month
+    and @months == other.months
+    and @intakes.size == other.intakes.size
+}
+
+pub spec fn Triangle.differs_only_in_counts(self, other: Triangle) -> Bool {
+  @has_shape_of(other)
+    and every row, intake in @intakes { intake.ad_spend == other.intakes[row].ad_spend }
+}
+
 pub fn Triangle.set_count(edit self, place: Place, count: Count?) {
   require @has(place)
 
   claim @count(place) == count
   claim every other: Place { other == place or @count(other) == (old self).count(other) }
+  claim @differs_only_in_counts(old self)
 
   @intakes[place.row].counts[place.age] = count
 }

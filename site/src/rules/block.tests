@@ -1,0 +1,24 @@
+import ./fixtures { gap, triangle_of }
+
+const rows: List<List<Int>> = [[100, 80, 60], [300, 120], [40]]
+
+fn paste(lines: [List<Text>], columns: Layout) -> Triangle {
+  pasted(triangle_of(rows), lines, Place { row: 0, age: 1 }, columns)
+}
+
+test "a block goes straight down the columns that are shown" {
+  expect paste([["1", "2"], ["3"]], :age) == triangle_of([[100, 1, 2], [300, 3], [40]])
+  expect paste([["1", "2"], ["3", "4"], ["", "5"]], :calendar)
+    == triangle_of([[100, 1, 2], [3, 4], [5]])
+}
+
+test "a blank or a projection clears its cell, and may lie outside the triangle" {
+  expect paste([["", "~55", "~41"], ["0"], ["-"], [""]], :age)
+    == triangle_of([[100, gap, gap], [300, 0], [40]])
+}
+
+test "a count in the future, below the last row or before its sign-up month is refused" {
+  expect paste([["1", "2", "0"]], :age) fails Unreadable { .. }
+  expect paste([[""], [""], [""], ["1"]], :age) fails Unreadable { .. }
+  expect paste([["1"], ["2"], ["3"]], :calendar) fails Unreadable { .. }
+}
