@@ -1,6 +1,6 @@
 // Pastes bare counts over part of the grid, as a spreadsheet does.
-import ./importing { Unreadable }
 import ./layout { Layout }
+import ./placing { Unreadable }
 import ./reading
 import ./triangle { Place, Triangle }
 

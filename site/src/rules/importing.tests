@@ -55,8 +55,8 @@ test "an unclear table is refused, with the reason" {
   expect refusal(",Size,0\n2026-01,9,8") == "2026-01: month 0 is given as both 9 and 8."
   expect refusal(",0\n2026-01,9,8") == "2026-01: “8” is in a column that has no heading."
   expect refusal(",2025-12\n2026-01,9") == "2026-01: 9 are counted before they signed up."
-  expect refusal("2026-01,9\n2036-01,5") == too_long().message
-  expect refusal(",9223372036854775807\n2026-01,9") == "2026-01: {too_long().message}"
+  expect refusal("2026-01,9\n2036-01,5") == placing.too_long().message
+  expect refusal(",9223372036854775807\n2026-01,9") == "2026-01: {placing.too_long().message}"
   expect refusal("2026-01,9\n2035-12,5") == "accepted"
 }
 
@@ -143,14 +143,14 @@ fn table_of(columns: [Column]) -> Text {
   text
 }
 
-fn as_cells(amounts: [Money?]) -> List<Text> {
+fn as_cells(amounts: [triangle.Money?]) -> List<Text> {
   amounts.map(amount => amount.map(it => "{it}") else "")
 }
 
 test "the ad spend is just what its column says, and other costs change nothing, wherever they stand" (
   counted: Counted,
-  spend: (Position, SpendLabel, Ending, Money?, Money?)?,
-  costs: List<(Position, CostLabel, Money?, Money?)>,
+  spend: (Position, SpendLabel, Ending, triangle.Money?, triangle.Money?)?,
+  costs: List<(Position, CostLabel, triangle.Money?, triangle.Money?)>,
 ) {
   var columns = counted.columns(), expected = read(counted.text).counts
   if spend is some((at, label, ending, january, february)) {
@@ -173,7 +173,7 @@ test "any two ad spend columns are refused by name, even if they agree or are em
   counted: Counted,
   first: (Position, SpendLabel),
   second: (Position, SpendLabel),
-  amount: Money?,
+  amount: triangle.Money?,
 ) {
   var columns = counted.columns()
   for (at, label) in [first, second] { put(edit columns, at, label.text, as_cells([amount])) }
@@ -190,7 +190,7 @@ table OtherLabel | text: Str {
 }
 
 test "beside Sign-ups, a column of anything else is named and changes nothing, wherever it stands" (
-  others: List<(Position, OtherLabel, Money?, Money?)>,
+  others: List<(Position, OtherLabel, triangle.Money?, triangle.Money?)>,
 ) {
   var columns = Counted.sign_ups.columns()
   for (at, label, january, february) in others {
