@@ -13,6 +13,87 @@ pub type Heading = age(Int) | month(YearMonth) | ad_spend | left_out | missing
 // `counts` is keyed by age.
 data Row { month: YearMonth, counts: Map<Int, Count> = Map(), ad_spend: Money? = none }
 
+spec fn heading_of(headings: [Heading], column: Int) -> Heading {
+  if 1 <= column <= headings.size { headings[column - 1] } else { :missing }
+}
+
+spec fn months_between(from: YearMonth, to: YearMonth) -> Int {
+  12 * (to.year - from.year) + to.month - from.month
+}
+
+// The age that a column stands for, in the line of those who signed up in `start`.
+spec fn age_under(heading: Heading, start: YearMonth) -> Int? {
+  match heading {
+    :age(age) => age
+    :month(month) => months_between(start, month)
+    :ad_spend | :left_out | :missing => none
+  }
+}
+
+// The next four are what one cell says. The claims hold however its text is read.
+spec fn is_filled(cell: Str) -> Bool {
+  opaque
+
+  reading.is_blank(cell) returns _ and not reading.is_blank(cell)
+}
+
+spec fn count_in(cell: Str) -> Count? {
+  opaque
+
+  if is_filled(cell) and reading.entry(cell) returns count { count } else { none }
+}
+
+spec fn money_in(cell: Str) -> Money? {
+  opaque
+
+  if reading.money(cell) returns _ { reading.money(cell) } else { none }
+}
+
+spec fn month_in(line: [Text]) -> YearMonth? {
+  opaque
+
+  if line.size > 0 and sign_up_month(line[0]) returns _ { sign_up_month(line[0]) } else { none }
+}
+
+// Whether some column of the line gives this count for this age.
+spec fn gives_count(
+  line: [Text],
+  headings: [Heading],
+  start: YearMonth,
+  age: Int,
+  count: Count,
+) -> Bool {
+  any column in 1..line.size {
+    age_under(heading_of(headings, column), start) == age and count_in(line[column]) == count
+  }
+}
+
+// What the line has under the heading for the ad spend, in the columns before `end`.
+spec fn spend_in(line: [Text], headings: [Heading], end: Int) -> Money? {
+  require end <= line.size
+
+  if end <= 1 { return none }
+  is_spend = heading_of(headings, end - 1) == :ad_spend and is_filled(line[end - 1])
+  if is_spend { money_in(line[end - 1]) } else { spend_in(line, headings, end - 1) }
+}
+
+spec fn Row.is_read_from(self, line: [Text], headings: [Heading]) -> Bool {
+  month_in(line) == @month
+    and @ad_spend == spend_in(line, headings, line.size)
+    and (every age, count in @counts {
+      0 <= age <= 240 and gives_count(line, headings, @month, age, count)
+    })
+    and every column in 1..line.size { @has_cell(line[column], heading_of(headings, column)) }
+}
+
+// Whether a cell is accounted for. Only a zero may come before the sign-ups.
+spec fn Row.has_cell(self, cell: Str, heading: Heading) -> Bool {
+  if not is_filled(cell) or heading == :left_out { return true }
+  if heading == :ad_spend { return money_in(cell) is not none }
+  (some(age), some(count)) = (age_under(heading, @month), count_in(cell)) else return false
+  if age < 0 { count == 0 } else { age <= 240 and @counts.get(age) == count }
+}
+
 // Each line begins with its sign-up month, and `headings` are for the cells after that.
 pub fn place(lines: [List<Text>], headings: [Heading], keeps_trailing_zeros: Bool) -> Placed {
   var rows = lines.map(line => read_row(line, headings))
@@ -30,14 +111,29 @@ pub fn place(lines: [List<Text>], headings: [Heading], keeps_trailing_zeros: Boo
   }
 }
 
+fn row_label(cell: Str) -> Str { cell.trim().first_bytes(40) }
+
+fn sign_up_month(cell: Str) -> YearMonth? { reading.month(row_label(cell)) }
+
 fn read_row(line: [Text], headings: [Heading]) -> Row {
-  label = line[0].trim().first_bytes(40)
-  month = reading.month(label) else fail Unreadable {
+  claim if succeeds { result.is_read_from(line, headings) }
+
+  label = row_label(line[0])
+  month = sign_up_month(line[0]) else fail Unreadable {
     message: "“{label}” isn’t a sign-up month. Write one as 2026-03 or Mar 2026.",
   }
 
   var row = Row { month }
   for column, cell in line[1..] {
+    invariant row.month == month and row.ad_spend == spend_in(line, headings, column + 1)
+    invariant every age, count in row.counts {
+      0 <= age <= 240 and gives_count(line, headings, month, age, count)
+    }
+
+    invariant every done in 1..column + 1 { row.has_cell(line[done], heading_of(headings, done)) }
+
+    prove cell == line[column + 1]
+    prove (headings.get(column) else Heading.missing) == heading_of(headings, column + 1)
     if reading.is_blank(cell) { continue }
     row.add(cell, headings.get(column) else Heading.missing) catch problem {
       fail Unreadable { message: "{label}: {problem.message}" }
@@ -48,6 +144,27 @@ fn read_row(line: [Text], headings: [Heading]) -> Row {
 }
 
 fn Row.add(edit self, cell: Str, heading: Heading) {
+  proved require is_filled(cell)
+
+  // Whatever is in a column that is left out, it changes nothing and gets nothing refused.
+  claim if heading == :left_out { succeeds and identical(self, old self) }
+  claim if heading == :missing { fails }
+  claim @month == old @month
+  claim if succeeds {
+    if heading == :ad_spend {
+      @ad_spend == money_in(cell) and @ad_spend is not none
+    } else {
+      @ad_spend == old @ad_spend
+    }
+  }
+
+  claim if succeeds { @has_cell(cell, heading) }
+  claim every age, count in old @counts { @counts.get(age) == count }
+  claim every age, count in @counts {
+    (old @counts).get(age) == count
+      or (0 <= age <= 240 and age_under(heading, @month) == age and count_in(cell) == count)
+  }
+
   match heading {
     :age(age) => @add_count(cell, age)
     :month(month) => @add_count(cell, @month.months_until(month))

@@ -29,6 +29,9 @@ pub fn is_blank(text: Str) -> Bool {
 
 // What a cell holds, which is none if it is blank.
 pub fn entry(text: Str) -> Count? {
+  // Text that isn't a blank is a count or is refused, and is never passed over.
+  claim if succeeds { (result is none) == is_blank(text) }
+
   if is_blank(text) { return none }
   count(text) else fail NotACount { typed: unicode.trim(text).first_bytes(40) }
 }
