@@ -3,6 +3,8 @@ import time { YearMonth }
 import ./reading
 import ./triangle { Count, Money, MonthCount, Place, Triangle }
 
+part proofs/placing
+
 pub data Unreadable { message: Text }
 
 pub data Placed { counts: Triangle, trailing_zeros: Int }
@@ -75,23 +77,6 @@ spec fn spend_in(line: [Text], headings: [Heading], end: Int) -> Money? {
   if end <= 1 { return none }
   is_spend = heading_of(headings, end - 1) == :ad_spend and is_filled(line[end - 1])
   if is_spend { money_in(line[end - 1]) } else { spend_in(line, headings, end - 1) }
-}
-
-spec fn Row.is_read_from(self, line: [Text], headings: [Heading]) -> Bool {
-  month_in(line) == @month
-    and @ad_spend == spend_in(line, headings, line.size)
-    and (every age, count in @counts {
-      0 <= age <= 240 and gives_count(line, headings, @month, age, count)
-    })
-    and every column in 1..line.size { @has_cell(line[column], heading_of(headings, column)) }
-}
-
-// Whether a cell is accounted for. Only a zero may come before the sign-ups.
-spec fn Row.has_cell(self, cell: Str, heading: Heading) -> Bool {
-  if not is_filled(cell) or heading == :left_out { return true }
-  if heading == :ad_spend { return money_in(cell) is not none }
-  (some(age), some(count)) = (age_under(heading, @month), count_in(cell)) else return false
-  if age < 0 { count == 0 } else { age <= 240 and @counts.get(age) == count }
 }
 
 // Each line begins with its sign-up month, and `headings` are for the cells after that.
@@ -195,6 +180,14 @@ fn Row.add_count(edit self, cell: Str, age: Int) {
 
 // Drops the zeros that are dated after every sign-up month and every other count.
 fn without_trailing_zeros(take rows: List<Row>) -> List<Row> {
+  claim result.size == (old rows).size
+  claim every at, row in result {
+    row.is_cut_from(
+      (old rows)[at],
+      latest_month(old rows, least: 1) - months_between((old rows)[0].month, row.month),
+    )
+  }
+
   first = rows[0].month
   latest = latest_month(rows, least: 1)
   for edit row in rows {
@@ -207,6 +200,15 @@ fn without_trailing_zeros(take rows: List<Row>) -> List<Row> {
 
 // The number of the last month that has a row, or a count of at least `least`.
 fn latest_month(rows: [Row], least: Int = 0) -> Int {
+  claim result >= 0
+  claim every row in rows {
+    row.ends_by(result - months_between(rows[0].month, row.month), least)
+  }
+
+  claim result == 0 or any row in rows {
+    not row.ends_by(result - 1 - months_between(rows[0].month, row.month), least)
+  }
+
   var latest = 0
   for row in rows {
     start = rows[0].month.months_until(row.month)
@@ -220,17 +222,58 @@ fn latest_month(rows: [Row], least: Int = 0) -> Int {
 }
 
 fn assemble(rows: [Row]) -> Triangle {
+  proved require every later in 0..rows.size {
+    every earlier in 0..later { months_between(rows[earlier].month, rows[later].month) >= 0 }
+  }
+
+  claim if succeeds {
+    every given in rows { given.is_placed_in(result) }
+  }
+
+  claim if succeeds {
+    every row in 0..result.intakes.size {
+      is_blank_row(result, row)
+        or any given in rows { months_between(result.first_month, given.month) == row }
+    }
+  }
+
   first = rows[0].month
   months = MonthCount.of(latest_month(rows) + 1) else fail too_long()
   var counts = Triangle.blank(first, months, first.months_until(rows[rows.size - 1].month) + 1)
   for position, given in rows {
+    invariant counts.first_month == first
+    invariant every done in 0..position { rows[done].is_placed_in(counts) }
+    invariant every row in 0..counts.intakes.size {
+      is_blank_row(counts, row)
+        or any done in 0..position { months_between(first, rows[done].month) == row }
+    }
+
     if position > 0 and rows[position - 1].month == given.month {
       fail Unreadable { message: "There are two rows for {given.month}." }
     }
 
     row = first.months_until(given.month)
+    prove row == months_between(first, given.month)
+    prove every done in 0..position { months_between(first, rows[done].month) < row }
+    spec before = counts
     counts.set_ad_spend(row, given.ad_spend)
-    for age, count in given.counts { counts.set_count(Place { row, age }, count) }
+    prove is_blank_row(before, row)
+    spec with_spend = counts
+    for age, count in given.counts {
+      invariant counts.differs_only_in_counts(with_spend)
+      invariant every other: Place {
+        counts.count(other)
+          == if other.row == row and not _rest.has(other.age) {
+            given.counts.get(other.age)
+          } else {
+            before.count(other)
+          }
+      }
+
+      counts.set_count(Place { row, age }, count)
+    }
+
+    prove given.is_placed_in(counts)
   }
 
   counts

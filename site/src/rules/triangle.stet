@@ -35,6 +35,12 @@ pub Triangle is Json
 pub fn Triangle.blank(first_month: YearMonth, months: MonthCount, rows: Size) -> Triangle {
   require 1 <= rows <= months
 
+  claim result.first_month == first_month
+    and result.months == months
+    and result.intakes.size == rows
+  claim every place: Place { result.count(place) is none }
+  claim every intake in result.intakes { intake.ad_spend is none }
+
   intakes = List.filled_by(rows, row => blank_intake(months - row))
   Triangle { first_month, months, intakes }
 }
@@ -81,6 +87,10 @@ pub fn Triangle.set_ad_spend(edit self, row: Size, spend: Money?) {
   require row < @intakes.size
 
   claim every place: Place { @count(place) == (old self).count(place) }
+  claim @has_shape_of(old self)
+  claim every other, intake in @intakes {
+    intake.ad_spend == if other == row { spend } else { (old @intakes)[other].ad_spend }
+  }
 
   @intakes[row].ad_spend = spend
 }
