@@ -79,9 +79,82 @@ spec fn spend_in(line: [Text], headings: [Heading], end: Int) -> Money? {
   if is_spend { money_in(line[end - 1]) } else { spend_in(line, headings, end - 1) }
 }
 
+// Whether the triangle has the line's ad spend and all of its counts, each in its own place. Only a
+// zero may be missing, if it comes before the sign-ups or pads the months after the triangle's
+// last.
+spec fn has_line(counts: Triangle, line: [Text], headings: [Heading], keeps_zeros: Bool) -> Bool {
+  opaque
+
+  start = month_in(line) else return false
+  row = months_between(counts.first_month, start)
+  0 <= row < counts.intakes.size
+    and counts.intakes[row].ad_spend == spend_in(line, headings, line.size)
+    and every column in 1..line.size {
+      if age_under(heading_of(headings, column), start) is some(age)
+          and count_in(line[column]) is some(count) {
+        if 0 <= age < counts.months - row {
+          counts.count(Place { row, age }) == count
+        } else {
+          count == 0 and (age < 0 or not keeps_zeros)
+        }
+      }
+    }
+}
+
+// Whether this is the row's line, and gives every count that the row has.
+spec fn is_source_of(line: [Text], headings: [Heading], counts: Triangle, row: Int) -> Bool {
+  opaque
+
+  start = month_in(line) else return false
+  months_between(counts.first_month, start) == row and every cell: Place {
+    if cell.row == row and counts.count(cell) is some(count) {
+      gives_count(line, headings, start, cell.age, count)
+    }
+  }
+}
+
+spec fn is_blank_row(counts: Triangle, row: Size) -> Bool {
+  row < counts.intakes.size
+    and counts.intakes[row].ad_spend is none
+    and every cell: Place { cell.row != row or counts.count(cell) is none }
+}
+
+// Whether the latest month has a row or a count. A zero alone will do only if zeros are kept.
+spec fn ends_with_data(counts: Triangle, keeps_zeros: Bool) -> Bool {
+  counts.months == counts.intakes.size or any cell: Place {
+    cell.row + cell.age == counts.months - 1
+      and counts.count(cell) is some(count)
+      and (keeps_zeros or count > 0)
+  }
+}
+
+// Whether the triangle has every line and nothing else, with no spare row or month at either end.
+spec fn is_table_of(
+  counts: Triangle,
+  lines: [List<Text>],
+  headings: [Heading],
+  keeps_zeros: Bool,
+) -> Bool {
+  opaque
+
+  has_all = every line in lines { has_line(counts, line, headings, keeps_zeros) }
+  has_no_more = every row in 0..counts.intakes.size {
+    is_gap = 0 < row < counts.intakes.size - 1 and is_blank_row(counts, row)
+    is_gap or any line in lines { is_source_of(line, headings, counts, row) }
+  }
+
+  has_all and has_no_more and ends_with_data(counts, keeps_zeros)
+}
+
 // Each line begins with its sign-up month, and `headings` are for the cells after that.
 pub fn place(lines: [List<Text>], headings: [Heading], keeps_trailing_zeros: Bool) -> Placed {
+  claim if succeeds {
+    is_table_of(result.counts, lines, headings, keeps_trailing_zeros)
+  }
+
   var rows = lines.map(line => read_row(line, headings))
+  prove rows.size == lines.size
+    and every at, line in lines { rows[at].is_read_from(line, headings) }
   if rows.all(row => row.counts.is_empty()) {
     fail Unreadable {
       message: "No counts were found. Start each row with its sign-up month, and put tabs or commas between cells.",
@@ -89,10 +162,28 @@ pub fn place(lines: [List<Text>], headings: [Heading], keeps_trailing_zeros: Boo
   }
 
   rows.sort_by(row => row.month)
+  prove every line in lines {
+    any row in rows { row.is_read_from(line, headings) }
+  }
+
+  prove every row in rows {
+    any line in lines { row.is_read_from(line, headings) }
+  }
+
   trimmed = without_trailing_zeros(rows)
+  counts = assemble(if keeps_trailing_zeros { rows } else { trimmed })
+  prove are_kept_in(rows, counts, keeps_trailing_zeros) by {
+    if keeps_trailing_zeros {
+      whole_rows_are_kept(rows, counts)
+    } else {
+      cut_rows_are_kept(rows, trimmed, counts)
+    }
+  }
+
+  proof lines_arrive(lines, headings, rows, counts, keeps_trailing_zeros)
   Placed {
+    counts,
     trailing_zeros: rows.sum(row => row.counts.size) - trimmed.sum(row => row.counts.size),
-    counts: assemble(if keeps_trailing_zeros { rows } else { trimmed }),
   }
 }
 
@@ -180,13 +271,7 @@ fn Row.add_count(edit self, cell: Str, age: Int) {
 
 // Drops the zeros that are dated after every sign-up month and every other count.
 fn without_trailing_zeros(take rows: List<Row>) -> List<Row> {
-  claim result.size == (old rows).size
-  claim every at, row in result {
-    row.is_cut_from(
-      (old rows)[at],
-      latest_month(old rows, least: 1) - months_between((old rows)[0].month, row.month),
-    )
-  }
+  claim any latest: Int { are_cut_from(result, old rows, latest) }
 
   first = rows[0].month
   latest = latest_month(rows, least: 1)
@@ -195,19 +280,13 @@ fn without_trailing_zeros(take rows: List<Row>) -> List<Row> {
     row.counts.retain((age, _) => start + age <= latest)
   }
 
+  prove are_cut_from(rows, old rows, latest)
   rows
 }
 
 // The number of the last month that has a row, or a count of at least `least`.
 fn latest_month(rows: [Row], least: Int = 0) -> Int {
-  claim result >= 0
-  claim every row in rows {
-    row.ends_by(result - months_between(rows[0].month, row.month), least)
-  }
-
-  claim result == 0 or any row in rows {
-    not row.ends_by(result - 1 - months_between(rows[0].month, row.month), least)
-  }
+  claim is_latest(rows, result, least)
 
   var latest = 0
   for row in rows {
@@ -226,16 +305,7 @@ fn assemble(rows: [Row]) -> Triangle {
     every earlier in 0..later { months_between(rows[earlier].month, rows[later].month) >= 0 }
   }
 
-  claim if succeeds {
-    every given in rows { given.is_placed_in(result) }
-  }
-
-  claim if succeeds {
-    every row in 0..result.intakes.size {
-      is_blank_row(result, row)
-        or any given in rows { months_between(result.first_month, given.month) == row }
-    }
-  }
+  claim if succeeds { is_assembled_from(result, rows) }
 
   first = rows[0].month
   months = MonthCount.of(latest_month(rows) + 1) else fail too_long()

@@ -1,7 +1,9 @@
-// What each stage of placing a table tells the next one about a Row.
+// What each stage of placing a table tells the next one, and the lemmas that join the stages up.
 part of placing
 
 spec fn Row.is_read_from(self, line: [Text], headings: [Heading]) -> Bool {
+  opaque
+
   month_in(line) == @month
     and @ad_spend == spend_in(line, headings, line.size)
     and (every age, count in @counts {
@@ -32,6 +34,20 @@ spec fn Row.ends_by(self, last_age: Int, least: Int) -> Bool {
   last_age >= 0 and every age, count in @counts { count < least or age <= last_age }
 }
 
+spec fn is_latest(rows: [Row], month: Int, least: Int) -> Bool {
+  opaque
+
+  all_end = every row in rows {
+    row.ends_by(month - months_between(rows[0].month, row.month), least)
+  }
+
+  one_lasts = any row in rows {
+    not row.ends_by(month - 1 - months_between(rows[0].month, row.month), least)
+  }
+
+  month >= 0 and all_end and (month == 0 or one_lasts)
+}
+
 // Whether the row for this month has just these counts and this ad spend.
 spec fn Row.is_placed_in(self, counts: Triangle) -> Bool {
   row = months_between(counts.first_month, @month)
@@ -42,8 +58,200 @@ spec fn Row.is_placed_in(self, counts: Triangle) -> Bool {
     }
 }
 
-spec fn is_blank_row(counts: Triangle, row: Size) -> Bool {
-  row < counts.intakes.size
-    and counts.intakes[row].ad_spend is none
-    and every cell: Place { cell.row != row or counts.count(cell) is none }
+// Whether the triangle has all of this row but zeros past its last month, and nothing more there.
+spec fn Row.is_kept_in(self, counts: Triangle, keeps_zeros: Bool) -> Bool {
+  opaque
+
+  row = months_between(counts.first_month, @month)
+  if not (0 <= row < counts.intakes.size) { return false }
+  has_all = every age, count in @counts {
+    if 0 <= age < counts.months - row {
+      counts.count(Place { row, age }) == count
+    } else if 0 <= age <= 240 {
+      count == 0 and not keeps_zeros
+    }
+  }
+
+  has_no_more = every cell: Place {
+    if cell.row == row and counts.count(cell) is some(count) { @counts.get(cell.age) == count }
+  }
+
+  has_all and has_no_more and counts.intakes[row].ad_spend == @ad_spend
+}
+
+// Whether the triangle's rows run from the first of these to the last, and any others are blank.
+spec fn spans(counts: Triangle, rows: [Row]) -> Bool {
+  rows.size > 0
+    and counts.first_month == rows[0].month
+    and counts.intakes.size == months_between(rows[0].month, rows[rows.size - 1].month) + 1
+    and every row in 0..counts.intakes.size {
+      is_blank_row(counts, row)
+        or any given in rows { months_between(counts.first_month, given.month) == row }
+    }
+}
+
+spec fn is_assembled_from(counts: Triangle, rows: [Row]) -> Bool {
+  opaque
+
+  spans(counts, rows)
+    and is_latest(rows, counts.months - 1, 0)
+    and every given in rows { given.is_placed_in(counts) }
+}
+
+spec fn are_cut_from(trimmed: [Row], rows: [Row], latest: Int) -> Bool {
+  opaque
+
+  trimmed.size == rows.size and is_latest(rows, latest, 1) and every at, row in trimmed {
+    row.is_cut_from(rows[at], latest - months_between(rows[0].month, row.month))
+  }
+}
+
+spec fn are_kept_in(rows: [Row], counts: Triangle, keeps_zeros: Bool) -> Bool {
+  opaque
+
+  spans(counts, rows)
+    and is_latest(rows, counts.months - 1, if keeps_zeros { 0 } else { 1 })
+    and every row in rows { row.is_kept_in(counts, keeps_zeros) }
+}
+
+proof fn placed_cell(given: Row, counts: Triangle, cell: Place) {
+  require given.is_placed_in(counts) and cell.row == months_between(counts.first_month, given.month)
+  claim counts.count(cell) == given.counts.get(cell.age)
+}
+
+proof fn cut_rows_end_there(rows: [Row], trimmed: [Row], latest: Int, cut_latest: Int) {
+  require rows.size > 0
+    and are_cut_from(trimmed, rows, latest)
+    and is_latest(trimmed, cut_latest, 0)
+  claim cut_latest == latest
+
+  prove trimmed[0].month == rows[0].month
+  prove every row in trimmed {
+    row.ends_by(latest - months_between(rows[0].month, row.month), 0)
+  }
+
+  prove every at, row in rows {
+    trimmed[at].month == row.month
+      and row.ends_by(cut_latest - months_between(rows[0].month, row.month), 1)
+  }
+}
+
+proof fn whole_row_is_kept(whole: Row, counts: Triangle) {
+  require whole.is_placed_in(counts)
+  claim whole.is_kept_in(counts, true)
+
+  row = months_between(counts.first_month, whole.month)
+  prove every age in 0..241 { counts.count(Place { row, age }) == whole.counts.get(age) } by {
+    placed_cell(whole, counts, Place { row, age })
+  }
+}
+
+proof fn cut_row_is_kept(whole: Row, cut: Row, last_age: Int, counts: Triangle) {
+  require cut.is_cut_from(whole, last_age) and cut.is_placed_in(counts)
+  require counts.months - 1 <= months_between(counts.first_month, whole.month) + last_age
+  claim whole.is_kept_in(counts, false)
+
+  row = months_between(counts.first_month, whole.month)
+  prove every age in 0..241 { counts.count(Place { row, age }) == cut.counts.get(age) } by {
+    placed_cell(cut, counts, Place { row, age })
+  }
+}
+
+proof fn line_arrives(
+  line: [Text],
+  headings: [Heading],
+  given: Row,
+  counts: Triangle,
+  keeps_zeros: Bool,
+) {
+  require given.is_read_from(line, headings) and given.is_kept_in(counts, keeps_zeros)
+  claim has_line(counts, line, headings, keeps_zeros)
+  claim is_source_of(line, headings, counts, months_between(counts.first_month, given.month))
+}
+
+proof fn last_month_has_data(rows: [Row], counts: Triangle, keeps_zeros: Bool) {
+  require rows.size > 0 and counts.first_month == rows[0].month
+  require is_latest(rows, counts.months - 1, if keeps_zeros { 0 } else { 1 })
+  require every row in rows { row.is_kept_in(counts, keeps_zeros) }
+  claim ends_with_data(counts, keeps_zeros)
+
+  least = if keeps_zeros { 0 } else { 1 }
+  prove every given in rows {
+    row = months_between(counts.first_month, given.month)
+    given.ends_by(counts.months - 2 - row, least) or ends_with_data(counts, keeps_zeros)
+  } by {
+    last_row_has_data(given, counts, keeps_zeros)
+  }
+}
+
+proof fn last_row_has_data(given: Row, counts: Triangle, keeps_zeros: Bool) {
+  spec least = if keeps_zeros { 0 } else { 1 }
+  spec row = months_between(counts.first_month, given.month)
+
+  require given.is_kept_in(counts, keeps_zeros) and given.ends_by(counts.months - 1 - row, least)
+
+  claim given.ends_by(counts.months - 2 - row, least) or ends_with_data(counts, keeps_zeros)
+
+  prove 0 <= row < counts.intakes.size
+  cell = Place { row, age: counts.months - 1 - row }
+  prove if given.counts.get(cell.age) is some(count) { counts.count(cell) == count }
+}
+
+proof fn whole_rows_are_kept(rows: [Row], counts: Triangle) {
+  require is_assembled_from(counts, rows)
+  claim are_kept_in(rows, counts, true)
+
+  prove every row in rows { row.is_kept_in(counts, true) } by { whole_row_is_kept(row, counts) }
+}
+
+proof fn cut_rows_are_kept(rows: [Row], trimmed: [Row], counts: Triangle) {
+  require is_assembled_from(counts, trimmed)
+  require any latest: Int { are_cut_from(trimmed, rows, latest) }
+  claim are_kept_in(rows, counts, false)
+
+  prove every latest: Int {
+    if are_cut_from(trimmed, rows, latest) { latest == counts.months - 1 }
+  } by {
+    cut_rows_end_there(rows, trimmed, latest, counts.months - 1)
+  }
+
+  prove are_cut_from(trimmed, rows, counts.months - 1)
+  prove trimmed.size == rows.size and every at, row in rows { row.month == trimmed[at].month }
+  prove spans(counts, rows)
+  prove every at, row in rows { row.is_kept_in(counts, false) } by {
+    last_age = counts.months - 1 - months_between(counts.first_month, row.month)
+    cut_row_is_kept(row, trimmed[at], last_age, counts)
+  }
+}
+
+proof fn lines_arrive(
+  lines: [List<Text>],
+  headings: [Heading],
+  rows: [Row],
+  counts: Triangle,
+  keeps_zeros: Bool,
+) {
+  require are_kept_in(rows, counts, keeps_zeros)
+  require every line in lines {
+    any row in rows { row.is_read_from(line, headings) }
+  }
+
+  require every row in rows {
+    any line in lines { row.is_read_from(line, headings) }
+  }
+
+  claim is_table_of(counts, lines, headings, keeps_zeros)
+
+  prove every row in rows {
+    every line in lines {
+      if row.is_read_from(line, headings) {
+        has_line(counts, line, headings, keeps_zeros)
+          and is_source_of(line, headings, counts, months_between(counts.first_month, row.month))
+      }
+    }
+  } by {
+    line_arrives(line, headings, row, counts, keeps_zeros)
+  }
+
+  last_month_has_data(rows, counts, keeps_zeros)
 }
