@@ -4,6 +4,7 @@ import ./reading
 import ./triangle { Count, Money, MonthCount, Place, Triangle }
 
 part proofs/placing
+part proofs/left_out
 
 pub data Unreadable { message: Text }
 
@@ -101,16 +102,19 @@ spec fn has_line(counts: Triangle, line: [Text], headings: [Heading], keeps_zero
     }
 }
 
-// Whether this is the row's line, and gives every count that the row has.
+// Whether this is the row's line, and gives its ad spend and every count that it has.
 spec fn is_source_of(line: [Text], headings: [Heading], counts: Triangle, row: Int) -> Bool {
   opaque
 
   start = month_in(line) else return false
-  months_between(counts.first_month, start) == row and every cell: Place {
-    if cell.row == row and counts.count(cell) is some(count) {
-      gives_count(line, headings, start, cell.age, count)
+  months_between(counts.first_month, start) == row
+    and 0 <= row < counts.intakes.size
+    and counts.intakes[row].ad_spend == spend_in(line, headings, line.size)
+    and every cell: Place {
+      if cell.row == row and counts.count(cell) is some(count) {
+        gives_count(line, headings, start, cell.age, count)
+      }
     }
-  }
 }
 
 spec fn is_blank_row(counts: Triangle, row: Size) -> Bool {
@@ -184,6 +188,44 @@ pub fn place(lines: [List<Text>], headings: [Heading], keeps_trailing_zeros: Boo
   Placed {
     counts,
     trailing_zeros: rows.sum(row => row.counts.size) - trimmed.sum(row => row.counts.size),
+  }
+}
+
+// A table gives the same triangle with a column that is left out as it does without it, wherever
+// that column stands and whatever it holds.
+pub proof fn left_out_column_changes_nothing(
+  lines: [List<Text>],
+  headings: [Heading],
+  wider_lines: [List<Text>],
+  wider_headings: [Heading],
+  column: Size,
+  keeps_zeros: Bool,
+) {
+  require 1 <= column <= wider_headings.size and wider_headings[column - 1] == :left_out
+  require headings == wider_headings.without(column - 1) and lines.size == wider_lines.size
+  require every at, wider in wider_lines {
+    if column < wider.size { lines[at] == wider.without(column) } else { lines[at] == wider }
+  }
+
+  claim if place(lines, headings, keeps_zeros) returns narrow
+      and place(wider_lines, wider_headings, keeps_zeros) returns wide {
+    narrow.counts.differs_only_in_counts(wide.counts)
+      and every cell: Place { narrow.counts.count(cell) == wide.counts.count(cell) }
+  }
+
+  prove every at, wider in wider_lines {
+    is_repeated_by(lines[at], headings, wider, wider_headings)
+      and is_repeated_by(wider, wider_headings, lines[at], headings)
+  } by {
+    says_the_same(lines[at], headings, wider, wider_headings, column)
+  }
+
+  if place(lines, headings, keeps_zeros) returns narrow
+      and place(wider_lines, wider_headings, keeps_zeros) returns wide {
+    (a, b) = (narrow.counts, wide.counts)
+    rows_are_repeated(a, lines, headings, b, wider_lines, wider_headings, keeps_zeros)
+    rows_are_repeated(b, wider_lines, wider_headings, a, lines, headings, keeps_zeros)
+    one_triangle(a, b, keeps_zeros)
   }
 }
 
