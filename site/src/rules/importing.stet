@@ -104,7 +104,24 @@ fn is_header(line: [Text]) -> Bool {
   reading.month(line[0]) is none and numbers == numbers.sorted()
 }
 
+// Whether a column with this label may be read under this heading, wherever it stands.
+spec fn suits(heading: Heading, label: Str, table_has_sign_ups: Bool) -> Bool {
+  if is_ad_spend(label) { return heading == :ad_spend }
+  if mentions_cost(label) { return heading == :left_out }
+  if is_sign_ups(label) { return heading == :age(0) }
+  if period(label) is some(named) { return heading == named }
+  if label.is_blank() { return heading == :missing }
+  heading == :left_out or (heading == :age(0) and not table_has_sign_ups)
+}
+
 fn read_header(labels: [Text]) -> List<Heading> {
+  claim fails == (labels.count(label => is_ad_spend(label)) > 1)
+  claim if succeeds {
+    result.size == labels.size and every column, label in labels {
+      suits(result[column], label, labels.any(other => is_sign_ups(other)))
+    }
+  }
+
   spends = labels.filter(label => is_ad_spend(label))
   if spends.size > 1 {
     fail Unreadable {
@@ -113,7 +130,12 @@ fn read_header(labels: [Text]) -> List<Heading> {
   }
 
   var headings = List<Heading>(), may_guess_size = not labels.any(label => is_sign_ups(label))
-  for label in labels {
+  for column, label in labels {
+    spec has_sign_ups = labels.any(other => is_sign_ups(other))
+
+    invariant headings.size == column and not (may_guess_size and has_sign_ups)
+    invariant every done in 0..column { suits(headings[done], labels[done], has_sign_ups) }
+
     if is_ad_spend(label) {
       headings.push(:ad_spend)
     } else if mentions_cost(label) {
@@ -151,6 +173,8 @@ fn is_sign_ups(label: Str) -> Bool {
 
 // Reads a heading such as "Mar 2026", "Month 3", "M3" or "3".
 fn period(label: Str) -> Heading? {
+  claim if result is some(heading) { heading is :age(_) | :month(_) }
+
   if reading.month(label) is some(month) { return :month(month) }
   start = try label.bytes.find_where(byte => byte.is_digit())
   end = try label.bytes.find_last_where(byte => byte.is_digit())
