@@ -35,6 +35,10 @@ number or month, is left out wherever it stands too. Otherwise it is left out on
 months have begun. Before them it is taken for the sign-ups, as "Customers" would be, and the table
 is refused if two columns disagree on those.
 
+Beside "Sign-ups", months under "Month", "Sign-up month", "Signed up" or "Cohort" are the sign-up
+months, wherever they stand. With no such heading, a column of dates before them may be taken for
+them, and the dialog then names the real one as left out.
+
 - Pick a cell to see what is behind it. The arrows move, typing or Enter edits, Delete clears, X
   excludes, and Ctrl+Z undoes.
 - Press a finding's name to select its first cell that has a loss, and scroll there. A flagged count,

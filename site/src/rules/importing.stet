@@ -12,6 +12,7 @@ const ad_spend_labels = [
   "marketing spend",
 ]
 
+const month_labels = ["month", "sign-up month", "signed up", "cohort"]
 const currency_endings = ["($)", "(€)", "(£)"]
 
 pub data Imported {
@@ -62,19 +63,29 @@ fn split(text: Str) -> List<List<Text>> {
 }
 
 // Costs may stand before the sign-up months, and so may anything else if a column is headed
-// "Sign-ups". If no such column has months, they are first, under a heading like "Spend month".
+// "Sign-ups". Others may then hold dates too, so a heading such as "Month" settles it. If no column
+// is found to have the months, they are first, under a heading like "Spend month".
 fn month_column(lines: [List<Text>]) -> Size {
   labels = lines.first() else return 0
-  sign_ups = labels.find_where(label => is_sign_ups(label)) else 0
+  sign_ups = labels.find_where(label => is_sign_ups(label))
+  for column, label in labels {
+    is_named = month_labels.has(unicode.trim(label).lower_ascii())
+    if sign_ups is not none and is_named and months_in(lines, column) > 0 { return column }
+  }
+
   var best = 0, most = 0
   for column, label in labels {
     if mentions_cost(label) { continue }
-    months = lines[1..].count(line => reading.month(line.get(column) else "") is not none)
+    months = months_in(lines, column)
     if months > most { (best, most) = (column, months) }
-    if column >= sign_ups { break }
+    if column >= (sign_ups else 0) { break }
   }
 
   best
+}
+
+fn months_in(lines: [List<Text>], column: Size) -> Int {
+  lines[1..].count(line => reading.month(line.get(column) else "") is not none)
 }
 
 fn with_months_first(take lines: List<List<Text>>) -> List<List<Text>> {

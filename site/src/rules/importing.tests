@@ -1,5 +1,7 @@
+import time
 import unicode
 import ./fixtures { gap, triangle_of }
+import ./triangle { Count, Money, Place }
 
 fn refusal(text: Str) -> Text {
   _ = read(text) catch problem { return problem.message }
@@ -143,14 +145,14 @@ fn table_of(columns: [Column]) -> Text {
   text
 }
 
-fn as_cells(amounts: [triangle.Money?]) -> List<Text> {
+fn as_cells(amounts: [Money?]) -> List<Text> {
   amounts.map(amount => amount.map(it => "{it}") else "")
 }
 
 test "the ad spend is just what its column says, and other costs change nothing, wherever they stand" (
   counted: Counted,
-  spend: (Position, SpendLabel, Ending, triangle.Money?, triangle.Money?)?,
-  costs: List<(Position, CostLabel, triangle.Money?, triangle.Money?)>,
+  spend: (Position, SpendLabel, Ending, Money?, Money?)?,
+  costs: List<(Position, CostLabel, Money?, Money?)>,
 ) {
   var columns = counted.columns(), expected = read(counted.text).counts
   if spend is some((at, label, ending, january, february)) {
@@ -173,7 +175,7 @@ test "any two ad spend columns are refused by name, even if they agree or are em
   counted: Counted,
   first: (Position, SpendLabel),
   second: (Position, SpendLabel),
-  amount: triangle.Money?,
+  amount: Money?,
 ) {
   var columns = counted.columns()
   for (at, label) in [first, second] { put(edit columns, at, label.text, as_cells([amount])) }
@@ -190,7 +192,7 @@ table OtherLabel | text: Str {
 }
 
 test "beside Sign-ups, a column of anything else is named and changes nothing, wherever it stands" (
-  others: List<(Position, OtherLabel, triangle.Money?, triangle.Money?)>,
+  others: List<(Position, OtherLabel, Money?, Money?)>,
 ) {
   var columns = Counted.sign_ups.columns()
   for (at, label, january, february) in others {
@@ -209,4 +211,81 @@ test "no other column stands in for Sign-ups or for the months" {
     "Marketing,Month,Sign-ups,1\n2000.10,2026-01,,410\n9000,2026-02,620",
   )
   expect read(text).counts == triangle_of([[gap, 410], [620]])
+}
+
+test "beside Sign-ups, the column that is headed as the months has them, wherever it stands" {
+  text = each(
+    "Launched,Month,Sign-ups,1\n2025-10-03,2026-01,500,410\n2025-12-20,2026-02,620",
+    "Marketing,Cohort,Sign-ups,1\n2000.10,2026-01,500,410\n2000.11,2026-02,620",
+    "Sign-ups,Signed up,1\n500,2026-01,410\n620,2026-02",
+    "Cohort,Began,Sign-ups,1\nWinter,2026-01,500,410\nSpring,2026-02,620",
+  )
+  expect read(text).counts == triangle_of([[500, 410], [620]])
+}
+
+// What a column that is left out may hold, including what would mean something in any other.
+table Stray    | text: Str {
+  empty        | ""
+  number       | "7"
+  amount       | "1005.50"
+  like_a_month | "2000.10"
+  date         | "2025-10-03"
+  share        | "85%"
+  words        | "spring promo"
+  summary      | "Total"
+}
+
+table Separator | text: Str {
+  comma         | ","
+  semicolon     | ";"
+  tab           | "\t"
+}
+
+// The rows run across a new year.
+const sign_up_months: List<Text> = ["2025-11", "Dec 2025", "01/2026", "Feb-26"]
+
+test "every count and ad spend lands in its own place, however the table is laid out" (
+  typed: [[Count?; 4]; 4],
+  spends: [Money?; 4],
+  shape: Layout,
+  separator: Separator,
+  first_row: Position,
+  size_at: Position,
+  spend_at: Position,
+  others: List<(Position, OtherLabel, [Stray; 4])>,
+) {
+  var expected = Triangle.blank(time.YearMonth { year: 2025, month: 11 }, 4, 4)
+  var columns: List<Column> = [Column { label: "Month", cells: sign_up_months }]
+  for at, month in sign_up_months {
+    columns.push(Column {
+      label: if shape == :age { "M{at}" } else { month },
+      cells: ["", "", "", ""],
+    })
+  }
+
+  for row in 0..4 {
+    expected.set_ad_spend(row, spends[row])
+    for age in 0..4 - row {
+      count = typed[row][age] else continue
+      expected.set_count(Place { row, age }, count)
+      columns[1 + if shape == :age { age } else { row + age }].cells[row] = "{count}"
+    }
+  }
+
+  put(edit columns, size_at, "Sign-ups", typed.map(row => row[0].map(it => "{it}") else ""))
+  put(edit columns, spend_at, "Ad spend", as_cells(spends))
+  for (at, label, cells) in others {
+    put(edit columns, at, label.text, cells.map(cell => Text(cell.text)))
+  }
+
+  for edit column in columns {
+    column.cells = column.cells[first_row % 4..] + column.cells[..first_row % 4]
+  }
+
+  text = table_of(columns).replace(",", separator.text)
+  if expected.intakes.any(intake => intake.has_counts()) {
+    expect read(text).counts == expected and read(text).layout == shape
+  } else {
+    expect refusal(text).starts_with("No counts were found.")
+  }
 }
