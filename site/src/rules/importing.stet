@@ -101,8 +101,18 @@ fn with_months_first(take lines: List<List<Text>>) -> List<List<Text>> {
 // A header may begin with "Total" too. If it were dropped, every column would be read as counts.
 fn without_summaries(lines: [List<Text>]) -> List<List<Text>> {
   first = lines.first() else return []
-  kept = if first.any(label => mentions_cost(label) or is_sign_ups(label)) { 1 } else { 0 }
+  is_named = first.any(label => mentions_cost(label) or is_sign_ups(label))
+  kept = if is_named or counts_off_months(first) { 1 } else { 0 }
   lines[..kept] + lines[kept..].filter(line => not is_summary(line[0]))
+}
+
+// Whether a line runs 0, 1, 2 or 1, 2, 3, or from one calendar month to the next.
+fn counts_off_months(line: [Text]) -> Bool {
+  match line.filter_map(label => period(label)) {
+    [:age(0 | 1)] | [:age(0), :age(1), ..] | [:age(1), :age(2), ..] => true
+    [:month(first), :month(second), ..] => first.months_until(second) == 1
+    else => false
+  }
 }
 
 fn is_summary(label: Str) -> Bool {

@@ -44,6 +44,15 @@ test "a cost isn't read as a count, whatever the months are headed" {
   expect read("{corner},Sign-ups,1,{label}\n2026-01,500,410,40").counts == triangle_of([[500, 410]])
 }
 
+test "a header of ages is kept though it begins with Total, and a line of totals isn't" {
+  rows = "\n2026-01,410,365\n2026-02,498"
+  expect read(each("Total,1,2", "Total,M1,M2,Notes", "Total,1,2,Cost") + rows).counts
+    == triangle_of([[gap, 410, 365], [gap, 498]])
+  expect read(each("Total,908,365", "Average,454,455", "Average,2000.10") + rows).counts
+    == triangle_of([[410, 365], [498]])
+  expect read("Total,Feb 2026,Mar 2026\n2026-01,410,365").counts == triangle_of([[gap, 410, 365]])
+}
+
 test "a cost before the months doesn't decide which rows are totals" {
   expect read("Cost basis,Month,0\naverage,2026-01,500\n,Total,500").counts == triangle_of([[500]])
 }
