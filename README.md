@@ -87,6 +87,8 @@ those columns in any position.
   the gross margin, isn't discounted, and is looked for over ten years.
 - Zeros that pad the future of a pasted table are read as blank, unless you tick the box that then
   appears. A cell that begins with ~, as a download's projections do, is blank too.
+- A table is refused if quotation marks, such as ditto marks in its notes, enclose a line that has a
+  month and a count, since that row would be lost.
 
 ## The code
 

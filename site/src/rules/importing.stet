@@ -59,7 +59,25 @@ fn split(text: Str) -> List<List<Text>> {
     fail Unreadable { message: "This can’t be read as a table: {error}" }
   }
 
+  for line in lines {
+    for cell in line { refuse_row_inside(cell, separator) }
+  }
+
   lines.filter(line => line.any(cell => not cell.is_blank()))
+}
+
+// Two stray quotation marks, such as ditto marks, make one cell of all the rows between them.
+fn refuse_row_inside(cell: Str, separator: csv.Separator) {
+  (_, some(rest)) = cell.cut('\n') else return
+  for line in rest.lines() {
+    parts = line.split(separator).list()
+    month = parts.filter_map(part => reading.month(part)).first() else continue
+    if parts.any(part => reading.count(part) is not none) {
+      fail Unreadable {
+        message: "The row for {month} is inside another cell’s quotation marks. Take those out.",
+      }
+    }
+  }
 }
 
 // Costs may stand before the sign-up months, and so may anything else if a column is headed

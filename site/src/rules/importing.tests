@@ -71,6 +71,15 @@ test "an unclear table is refused, with the reason" {
   expect refusal("2026-01,9\n2035-12,5") == "accepted"
 }
 
+test "ditto marks in a column of notes don't swallow a row unnoticed" {
+  separator = each("\t", ",")
+  start = "Month,Sign-ups,Notes\n2026-01,500,promo\n2026-02,620,"
+  expect refusal((start + "\"\n2026-03,580,\"").replace(",", separator))
+    == "The row for 2026-03 is inside another cell’s quotation marks. Take those out."
+  expect read((start + "\"ended\nMar 2026, or so\"\n2026-03,580").replace(",", separator)).counts
+    == triangle_of([[500, gap, gap], [620], [580]])
+}
+
 table Piece | text: Str {
   january   | "2026-01"
   march     | "Mar 2026"
