@@ -22,3 +22,13 @@ test "a count in the future, below the last row or before its sign-up month is r
   expect paste([[""], [""], [""], ["1"]], :age) fails Unreadable { .. }
   expect paste([["1"], ["2"], ["3"]], :calendar) fails Unreadable { .. }
 }
+
+test "no count is taken for a month, however it is written" (count: triangle.Count) {
+  written = count.with_commas()
+  expect is_block([["{count}", written, written.replace(",", "."), "{written}.00"]])
+}
+
+test "1,005.00 is a count, and not the first of May 2000" {
+  expect is_block([[each("1,005.00", "13.005,00", "1 012.00")]])
+  expect not is_block([[each("1.5.00", "1/5/2000")]])
+}

@@ -73,7 +73,8 @@ pub fn month(text: Str) -> YearMonth? {
     [year, name, ..] if year.size == 4 and year[0].is_digit() => dated(year, try month_number(name))
     [name, year] if year.size == 2 => dated("20{year}", try named_month(name))
     [name, year] => dated(year, try month_number(name))
-    [first, second, year, ..] => {
+    // A number such as 1,005.00 has three parts too.
+    [first, second, year, ..] if number(text) is none => {
       dated(if year.size == 2 { "20{year}" } else { year }, try month_among(first, second))
     }
     else => none
