@@ -11,6 +11,18 @@ test "the example fills half a square with counts, and the other half with proje
   expect row_text(tab, 0) == "612|508|453|414|388|369|349|330|311|299|274|260|248|235"
 }
 
+test "by calendar month, every cell after the latest month is projected, as far as is asked" {
+  tab = open_small()
+  tab.click("By calendar month")
+  for ahead in [36, 3] {
+    tab.type("Look ahead", "{ahead} months")
+    future = tab.texts(css("#triangle tbody td:nth-of-type(n+4)"))
+    expect future.size == 3 * ahead and tab.texts(css("td.projected")) == future
+  }
+
+  expect tab.texts(css("td.projected")) == ["45", "34", "25", "90", "68", "51", "20", "15", "11"]
+}
+
 test "switching the columns moves the counts and changes none" {
   tab = open_tab("/")
   by_age = tab.texts(css("td.typed, td.flagged"))
