@@ -84,7 +84,8 @@ those columns in any position.
   needs four, or more where losses always swing widely. These are rules of thumb, and can miss
   trouble or find some by chance.
 - Revenue and subscribers assume no new sign-ups. Payback counts the sign-up month's payment, uses
-  the gross margin, isn't discounted, and is looked for over ten years.
+  the gross margin, isn't discounted, and is looked for over ten years. An intake is "Due", and not
+  "Repaid", until it has an unflagged count for that month or a later one.
 - Zeros that pad the future of a pasted table are read as blank, unless you tick the box that then
   appears. A cell that begins with ~, as a download's projections do, is blank too.
 - A table is refused if quotation marks, such as ditto marks in its notes, enclose a line that has a

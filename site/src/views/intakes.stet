@@ -115,7 +115,7 @@ view Payback(line: Line) {
   if line.sign_ups is none {
     "Needs its sign-ups"
   } else if line.outlook.payback_age() is some(age) {
-    is_repaid = line.row + age <= book.counts.latest()
+    is_repaid = book.counts.intakes[line.row].is_counted_to(age)
     <span class.estimate={not is_repaid}>"{wording.payback(line.outlook.payback)} "</span>
     <span class="badge when" class.success={is_repaid}>
       "{if is_repaid { "Repaid" } else { "Due" }} {book.month_text(line.row + age)}"

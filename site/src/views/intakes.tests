@@ -41,3 +41,12 @@ test "an intake that has earned just what it cost is repaid" {
   expect column_texts(tab, 7) == ["1.0 months Repaid Jan 2026"]
   expect headlines(tab)[2] == "1.0 months"
 }
+
+test "an intake isn't called repaid on a projection, just because its month was added" {
+  tab = open_priced()
+  tab.click("Add Apr 2026")
+  expect column_texts(tab, 7)[2] == "1.4 months Due Apr 2026"
+  tab.click(driving.cell(2, 1))
+  driving.press_each(tab, "2 0 enter")
+  expect column_texts(tab, 7)[2] == "1.4 months Repaid Apr 2026"
+}
