@@ -101,6 +101,8 @@ pub fn Triangle.add_month(edit self) {
 
   claim @months == old @months + 1
   claim every place: Place { @count(place) == (old self).count(place) }
+  claim @first_month == old @first_month and @intakes.size == old @intakes.size + 1
+  claim every row, intake in @intakes { intake.ad_spend == (old @intakes).get(row)?.ad_spend }
 
   for edit intake in @intakes { intake.counts.push(none) }
   @months += 1
@@ -114,6 +116,9 @@ pub fn Triangle.remove_month(edit self) {
   claim every place: Place {
     place.row + place.age >= @months or @count(place) == (old self).count(place)
   }
+
+  claim @first_month == old @first_month and @intakes.size == min(old @intakes.size, @months)
+  claim every row, intake in @intakes { intake.ad_spend == (old @intakes)[row].ad_spend }
 
   @months -= 1
   @intakes.truncate(@months)
