@@ -69,16 +69,7 @@ pub fn pasted(
   claim if succeeds { result.differs_only_in_counts(old counts) }
 
   for down, line in lines {
-    invariant counts.differs_only_in_counts(old counts)
-    invariant is_pasted(old counts, counts, lines, corner, columns, (down, 0))
-    invariant every above in 0..down {
-      every across, text in lines[above] {
-        fits(old counts, text, corner.row + above, age_under(corner, columns, above, across))
-      }
-    }
-
     for across, text in line {
-      invariant counts.differs_only_in_counts(old counts)
       invariant is_pasted(old counts, counts, lines, corner, columns, (down, across))
       invariant every left in 0..across {
         fits(old counts, line[left], corner.row + down, age_under(corner, columns, down, left))

@@ -170,8 +170,6 @@ pub fn Forecast.paying_in(self, month: Size) -> F64 {
 
   var paying = 0.0
   for row, intake in @intakes {
-    invariant identical(paying, @paying_above(row, month))
-
     if row <= month { paying += intake.levels[month - row] }
   }
 

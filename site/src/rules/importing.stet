@@ -173,7 +173,6 @@ fn read_header(labels: [Text]) -> List<Heading> {
     spec has_sign_ups = labels.any(other => is_sign_ups(other))
 
     invariant headings.size == column and not (may_guess_size and has_sign_ups)
-    invariant every done in 0..column { suits(headings[done], labels[done], has_sign_ups) }
 
     if is_ad_spend(label) {
       headings.push(:ad_spend)

@@ -157,8 +157,6 @@ pub fn place(lines: [List<Text>], headings: [Heading], keeps_trailing_zeros: Boo
   }
 
   var rows = lines.map(line => read_row(line, headings))
-  prove rows.size == lines.size
-    and every at, line in lines { rows[at].is_read_from(line, headings) }
   if rows.all(row => row.counts.is_empty()) {
     fail Unreadable {
       message: "No counts were found. Start each row with its sign-up month, and put tabs or commas between cells.",
@@ -166,13 +164,6 @@ pub fn place(lines: [List<Text>], headings: [Heading], keeps_trailing_zeros: Boo
   }
 
   rows.sort_by(row => row.month)
-  prove every line in lines {
-    any row in rows { row.is_read_from(line, headings) }
-  }
-
-  prove every row in rows {
-    any line in lines { row.is_read_from(line, headings) }
-  }
 
   trimmed = without_trailing_zeros(rows)
   counts = assemble(if keeps_trailing_zeros { rows } else { trimmed })

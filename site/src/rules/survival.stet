@@ -96,8 +96,6 @@ pub fn evidence(counts: Triangle, excluded: [Scope], age: Size) -> List<Step> {
 
   var steps = List<Step>()
   for row in 0..counts.intakes.size {
-    invariant steps == admitted_above(counts, excluded, age, row)
-
     place = Place { row, age }
     if step_into(counts, place) is some(step) and not is_covered(excluded, place) {
       steps.push(step)
@@ -124,10 +122,6 @@ pub proof fn excluded_intake_has_no_say(
   prove every row in 0..counts.intakes.size {
     admitted(counts, excluded, Place { row, age })
       == admitted(retyped, excluded, Place { row, age })
-  }
-
-  prove every row in 0..counts.intakes.size + 1 {
-    admitted_above(counts, excluded, age, row) == admitted_above(retyped, excluded, age, row)
   }
 }
 

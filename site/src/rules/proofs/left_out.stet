@@ -43,18 +43,6 @@ proof fn says_the_same(
     line[at] == wider[moved] and heading_of(headings, at) == heading_of(wider_headings, moved)
   }
 
-  prove every at in 0..wider.size {
-    moved = if at < column { at } else { at - 1 }
-    at == column
-      or (wider[at] == line[moved]
-        and heading_of(wider_headings, at) == heading_of(headings, moved))
-  }
-
-  prove month_in(line) == month_in(wider)
-  prove every end in 0..min(column, line.size) + 1 {
-    spend_in(line, headings, end) == spend_in(wider, wider_headings, end)
-  }
-
   prove every end in column..wider.size {
     spend_in(line, headings, end) == spend_in(wider, wider_headings, end + 1)
   }
@@ -129,11 +117,6 @@ proof fn one_triangle(a: Triangle, b: Triangle, keeps_zeros: Bool) {
   claim a.differs_only_in_counts(b)
   claim every cell: Place { a.count(cell) == b.count(cell) }
 
-  prove has_row_of(b, a, 0, keeps_zeros) and has_row_of(a, b, 0, keeps_zeros)
-  prove a.first_month == b.first_month
-  prove has_row_of(b, a, a.intakes.size - 1, keeps_zeros)
-    and has_row_of(a, b, b.intakes.size - 1, keeps_zeros)
-  prove a.intakes.size == b.intakes.size
-  prove a.months <= b.months
-  prove b.months <= a.months
+  // Each has the other's first row and its last, and neither has a spare month after those.
+  prove a.first_month == b.first_month and a.intakes.size == b.intakes.size and a.months == b.months
 }

@@ -119,23 +119,6 @@ proof fn placed_cell(given: Row, counts: Triangle, cell: Place) {
   claim counts.count(cell) == given.counts.get(cell.age)
 }
 
-proof fn cut_rows_end_there(rows: [Row], trimmed: [Row], latest: Int, cut_latest: Int) {
-  require rows.size > 0
-    and are_cut_from(trimmed, rows, latest)
-    and is_latest(trimmed, cut_latest, 0)
-  claim cut_latest == latest
-
-  prove trimmed[0].month == rows[0].month
-  prove every row in trimmed {
-    row.ends_by(latest - months_between(rows[0].month, row.month), 0)
-  }
-
-  prove every at, row in rows {
-    trimmed[at].month == row.month
-      and row.ends_by(cut_latest - months_between(rows[0].month, row.month), 1)
-  }
-}
-
 proof fn whole_row_is_kept(whole: Row, counts: Triangle) {
   require whole.is_placed_in(counts)
   claim whole.is_kept_in(counts, true)
@@ -209,15 +192,6 @@ proof fn cut_rows_are_kept(rows: [Row], trimmed: [Row], counts: Triangle) {
   require any latest: Int { are_cut_from(trimmed, rows, latest) }
   claim are_kept_in(rows, counts, false)
 
-  prove every latest: Int {
-    if are_cut_from(trimmed, rows, latest) { latest == counts.months - 1 }
-  } by {
-    cut_rows_end_there(rows, trimmed, latest, counts.months - 1)
-  }
-
-  prove are_cut_from(trimmed, rows, counts.months - 1)
-  prove trimmed.size == rows.size and every at, row in rows { row.month == trimmed[at].month }
-  prove spans(counts, rows)
   prove every at, row in rows { row.is_kept_in(counts, false) } by {
     last_age = counts.months - 1 - months_between(counts.first_month, row.month)
     cut_row_is_kept(row, trimmed[at], last_age, counts)
