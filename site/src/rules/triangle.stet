@@ -177,7 +177,11 @@ pub fn Triangle.is_fully_counted(self, month: Size) -> Bool {
   true
 }
 
-pub fn Intake.has_counts(self) -> Bool { @counts.any(count => count is not none) }
+pub fn Intake.has_counts(self) -> Bool {
+  claim result == not every count in @counts { count is none }
+
+  @counts.any(count => count is not none)
+}
 
 // Whether the row has a sound count at this age or a later one.
 pub fn Intake.is_counted_to(self, age: Size) -> Bool {
