@@ -49,29 +49,77 @@ them, and the dialog then names the real one as left out.
 
 ## Its rules, and what is proved
 
-The proofs are about the functions in site/src/rules, for the calls that return. That the page gives
-them the right values, and draws their answers, is only tested.
+The proofs are about the functions in site/src/rules, for the calls that return. That they don't
+panic, and that the page gives them the right values and draws their answers, is only tested. Sums
+and products are proved as floating point works them out, and not to be near the exact ones.
 
 **A group's count never grows with age, and entries that say so are flagged.** It is proved that a
 cell is flagged exactly when its count is above an earlier one in its row. It is also proved that
 the numbers a row is projected with never rise from one age to the next, even across a blank or a
 flagged count. A flagged count is kept as it was typed.
 
-**Projected cells never feed the survival estimates.** It is proved that an age's rate is those who
-stayed divided by those who could have, over exactly the pairs of neighboring counts that are typed,
-unflagged and not excluded. It is proved that each future cell is the one before it times that
-age's rate, and that adding a month stores no count. Rates that are borrowed for an age with no such
-pairs are only tested. So is it that neither the cell editor nor a download that is opened again
-turns a projection into a count.
+**Projected cells never feed the survival estimates.** It is proved that:
+
+- An age's rate is those who stayed divided by those who could have, over exactly the pairs of
+  neighboring counts that are typed, unflagged and not excluded. Adding a month stores no count.
+- An age with no such pairs pools those of the ages named under "What it decides for you", and is
+  marked as measured on no intake.
+- The survival curve starts at 100%, and is the product of the rates up to each age.
+
+**The unknown cells are filled in.** There is a forecast exactly when there is a pair to learn from.
+It is proved that a row with any count then shows a projection in every future cell, in either
+layout, and that each is the one before it times that age's rate. A blank or flagged cell inside a
+row is worked out the same way, but as no less than any unflagged count after it. A blank is shown
+as projected exactly when a count comes before it. Tests check which cells the page marks as
+projected, but not that the style sheet draws them lighter.
+
+**An exclusion covers its row, its diagonal or its one cell.** That is proved, and so is it that
+switching one on or off changes no count, and puts no other cell in or out. Whatever is typed in an
+excluded intake, the rates are made from the same pairs.
+
+**The figures follow from those rows.** It is proved that:
+
+- An intake's subscribers are its row's in the latest month and at the horizon. Its revenue is the
+  price times its subscribers in each month after the latest, up to the horizon.
+- The headline subscribers and revenue are the sums over all intakes, and the subscribers agree with
+  the totals by calendar month.
+- No intake has more subscribers later than now. If its latest month has an unflagged count, that is
+  who is paying now, whatever is excluded.
+- The average cost is the ad spend divided by the sign-ups, over the intakes of known size. Each has
+  its own ad spend, or else the usual cost for each sign-up.
+- The time to repay runs into the first month by which the margins cover the cost, for the part of
+  it that is needed. There is none exactly when 120 months don't cover it. An intake repays its own
+  spend from its own row, and the headline repays the average cost from the survival curve.
+
+Rounding these for display, and how far the exclusions have moved them, are only tested. The whole
+forecast is also compared with a plain one, on generated triangles of up to eight months.
 
 **Switching columns preserves every typed count exactly.** It is proved that both layouts put every
 typed count in its column unchanged, show nothing else as typed, and tie each cell to the right row
-and age. It is proved that setting one count changes no other, and that an exclusion changes none.
+and age. It is proved that setting one count or ad spend changes no other, and that adding or
+removing a month leaves the other months' alone.
 
-Everything else is only tested: reading tables, the findings, totals, revenue, payback, the charts,
-saving and Undo. The findings are tried on simulated businesses with known troubles and with none.
-The rules for the ad spend and for columns that are left out are tried on generated tables, with
-those columns in any position.
+**What is pasted lands unchanged in its own place.** These proofs start from cells. It is proved that:
+
+- A block sets exactly the cells under it, in either layout. It is refused exactly when a cell can't
+  be read, or a count would fall outside the triangle.
+- If a table is accepted, each line's ad spend is in its month's row, and each count is there at its
+  column's age. Only a zero can be dropped, if it comes before the sign-ups or pads the future. The
+  triangle has nothing else in it, and no spare row or month at either end.
+- If a table is accepted both with and without a column that is left out, the triangle is the same,
+  wherever that column stands and whatever it holds.
+- A column whose label is recognized as the ad spend is read as that, and two are refused. Any other
+  cost is left out, and so is an unknown label beside "Sign-ups".
+
+All that comes before is only tested: splitting text into cells, telling a block from a table,
+finding the header, the months' column and the lines of totals, recognizing a label, guessing the
+columns when there is no header or no "Sign-ups", and reading one number or month. So is it that a
+good table is accepted, and that the dialog names its columns. Generated tables try these from the
+text on, with the ad spend and the left-out columns in any position.
+
+Everything else is only tested: the findings, the charts, saving and Undo, and that neither the cell
+editor nor a download that is opened again turns a projection into a count. The findings are tried
+on simulated businesses with known troubles and with none.
 
 ## What it decides for you
 
@@ -86,6 +134,11 @@ those columns in any position.
 - Revenue and subscribers assume no new sign-ups. Payback counts the sign-up month's payment, uses
   the gross margin, isn't discounted, and is looked for over ten years. An intake is "Due", and not
   "Repaid", until it has an unflagged count for that month or a later one.
+- A cost counts as covered when no more than a ten-trillionth of it is left, so that rounding can't
+  hide one that was met to the cent.
+- The average cost takes in excluded intakes, but not one whose sign-ups are blank. If nobody is
+  known to have signed up, it is the usual cost.
+- Blanks before a row's first count are shown empty, and go into the months' totals as that count.
 - Zeros that pad the future of a pasted table are read as blank, unless you tick the box that then
   appears. A cell that begins with ~, as a download's projections do, is blank too.
 - A table is refused if quotation marks, such as ditto marks in its notes, enclose a line that has a
@@ -94,7 +147,8 @@ those columns in any position.
 ## The code
 
 site/src/rules has the arithmetic and the claims, state has what is saved and selected, and views
-draws it. Tests sit beside what they test.
+draws it. The longer proofs are in site/src/rules/proofs, and `stet prove` keeps those that took a
+long search in proofs/found. Tests sit beside what they test.
 
 The table of intakes is extra/data_table. The triangle uses that package's rules for moving and for
 the clipboard, but not its `Grid`, which edits a record's named fields: a triangle's columns depend
