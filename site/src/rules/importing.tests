@@ -241,6 +241,12 @@ test "beside Sign-ups, the column that is headed as the months has them, whereve
   expect read(text).counts == triangle_of([[500, 410], [620]])
 }
 
+test "a column headed LTV 12 isn't the subscribers at month 12" {
+  imported = read("Month,Sign-ups,1,LTV 12\n2026-01,500,410,140\n2026-02,620,,150")
+  expect imported.left_out_labels == ["LTV 12"]
+  expect imported.counts == triangle_of([[500, 410], [620]])
+}
+
 // What a column that is left out may hold, including what would mean something in any other.
 table Stray    | text: Str {
   empty        | ""
