@@ -247,6 +247,59 @@ test "a column headed LTV 12 isn't the subscribers at month 12" {
   expect imported.counts == triangle_of([[500, 410], [620]])
 }
 
+// Each of these is the third month in the life of January's intake.
+table PeriodLabel | text: Str {
+  bare            | "2"
+  short           | "M2"
+  plus            | "M+2"
+  month           | "Month 2"
+  no_break        | "MONTH\u{a0}2"
+  field           | "month_2"
+  age             | "Age 2"
+  later           | "2 months later"
+  ordinal         | "2nd month"
+  numbered        | "2026-03"
+  named           | "2026 March"
+  clipped         | "Mar ’26"
+  day             | "Mar 1, 2026"
+  moment          | "2026-03-01T00:00:00Z"
+}
+
+fn read_under(label: Str) -> Imported {
+  read("Month\tSign-ups\t1\t{label}\n2026-01\t500\t410\t365")
+}
+
+test "a heading that is just an age or a month has that month's counts" (label: PeriodLabel) {
+  expect read_under(label.text).counts == triangle_of([[500, 410, 365]])
+}
+
+table Qualifier | text: Str {
+  value         | "LTV"
+  week          | "Week"
+  year          | "year"
+  quarter       | "Q"
+  lost          | "churned"
+  forecast      | "(forecast)"
+  share         | "%"
+  money         | "€"
+  foreign       | "売上"
+}
+
+test "a heading that says anything more is named as left out, and changes nothing" (
+  named: PeriodLabel,
+  qualifier: Qualifier,
+  comes_first: Bool,
+) {
+  label = if comes_first {
+    "{qualifier.text} {named.text}"
+  } else {
+    "{named.text} {qualifier.text}"
+  }
+
+  imported = read_under(label)
+  expect imported.left_out_labels == [label] and imported.counts == triangle_of([[500, 410]])
+}
+
 // What a column that is left out may hold, including what would mean something in any other.
 table Stray    | text: Str {
   empty        | ""
