@@ -30,8 +30,11 @@ whose heading has "spend", "cost" or "advert" in it is left out wherever it stan
 becomes counts. Before you accept a table, the dialog names its ad spend column and every column
 that is left out.
 
-If a column is headed "Sign-ups", then one such as "Marketing" or "Notes", whose heading has no
-number or month, is left out wherever it stands too. Otherwise it is left out only once the ages or
+A column has counts if its whole heading is an age in months, such as "3", "M3", "Month 3" or "3
+months later", or a calendar month. "LTV 12", "Week 4" and "2026-03 forecast" are neither.
+
+If a column is headed "Sign-ups", then any other, such as "Marketing" or "Notes",
+is left out wherever it stands too. Otherwise it is left out only once the ages or
 months have begun. Before them it is taken for the sign-ups, as "Customers" would be, and the table
 is refused if two columns disagree on those.
 

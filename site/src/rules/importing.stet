@@ -15,6 +15,10 @@ const ad_spend_labels = [
 const month_labels = ["month", "sign-up month", "signed up", "cohort"]
 const currency_endings = ["($)", "(€)", "(£)"]
 
+// The only words that a heading may have beside its age, or beside its month.
+const age_words = ["m", "mo", "mth", "month", "months", "age", "period", "after", "later"]
+const time_words = ["t", "z", "am", "pm", "utc"]
+
 pub data Imported {
   counts: Triangle,
   layout: Layout,
@@ -209,14 +213,31 @@ fn is_sign_ups(label: Str) -> Bool {
   unicode.trim(label).lower_ascii() is "sign-ups" | "sign ups" | "signups"
 }
 
-// Reads a heading such as "Mar 2026", "Month 3", "M3" or "3".
+// Reads a heading such as "Mar 2026", "Month 3", "M3" or "3", but not "LTV 3" or "Week 3".
 fn period(label: Str) -> Heading? {
   claim if result is some(heading) { heading is :age(_) | :month(_) }
 
-  if reading.month(label) is some(month) { return :month(month) }
+  words = words_in(label)
+  if reading.month(label) is some(month) {
+    is_plain = words.all(word => time_words.has(word) or reading.named_month(word) is not none)
+    return if is_plain { :month(month) } else { none }
+  }
+
+  if not words.all(word => age_words.has(word)) { return none }
   start = try label.bytes.find_where(byte => byte.is_digit())
   end = try label.bytes.find_last_where(byte => byte.is_digit())
   :age(try label[start..end + 1].parse_digits(10))
+}
+
+// What a label says apart from its numbers, such as 3 or 3rd, and its punctuation.
+fn words_in(label: Str) -> List<Text> {
+  var spaced = label.lower_ascii()
+  for mark in "0123456789+-_/.,:#()'’\u{a0}".chars { spaced = spaced.replace("{mark}", " ") }
+
+  spaced.words()
+    .list()
+    .filter(word => word is not "st" | "nd" | "rd" | "th")
+    .map(word => Text(word))
 }
 
 // With no header, columns are ages, unless each row is indented by one more blank for each month.

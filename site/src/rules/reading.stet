@@ -92,7 +92,7 @@ fn dated(year_text: Str, number_in_year: Int) -> YearMonth? {
 
 fn month_number(word: Str) -> Int? { named_month(word) else try word.parse_digits(10) }
 
-fn named_month(word: Str) -> Int? {
+pub fn named_month(word: Str) -> Int? {
   if word.size < 3 { return none }
   month_names.find_where(name => name.starts_with(word)).map(position => position + 1)
 }

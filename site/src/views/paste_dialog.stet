@@ -54,8 +54,9 @@ pub view PasteDialog(pasted: Str, on.close) {
         <h2>"Paste your counts"</h2>
         <p class="muted">
           "One row for each sign-up month: the month, how many signed up, and how many were still "
-          "paying 1, 2, 3… months later. Columns headed by calendar months work too, and so does "
-          "one headed “Ad spend”. Nothing leaves this browser."
+          "paying 1, 2, 3… months later, under headings such as “Sign-ups” and “Month 1”. Columns "
+          "headed by calendar months work too, and so does one headed “Ad spend”. Nothing leaves "
+          "this browser."
         </p>
         <textarea
           aria-label="Table"
