@@ -222,6 +222,14 @@ test "beside Sign-ups, a column of anything else is named and changes nothing, w
   expect imported.left_out_labels.sorted() == others.map(it => Text(it.1.text)).sorted()
 }
 
+test "with no Sign-ups, moving Marketing to the front doesn't make it the sign-ups" {
+  imported = read(
+    each("Month,1,2,Marketing\n2026-01,410,365,9000", "Month,Marketing,1,2\n2026-01,9000,410,365")
+  )
+  expect imported.left_out_labels == ["Marketing"]
+  expect imported.counts == triangle_of([[gap, 410, 365]])
+}
+
 test "no other column stands in for Sign-ups or for the months" {
   text = each(
     "Month,Marketing,Sign-ups,1\n2026-01,9000,,410\n2026-02,,620",
