@@ -12,6 +12,12 @@ const ad_spend_labels = [
   "marketing spend",
 ]
 
+// These have the sign-ups in a table that has no column headed "Sign-ups".
+const size_labels = [
+  "customers", "new customers", "subscribers", "new subscribers", "users", "new users",
+  "new sign-ups", "new signups", "signed up", "size", "cohort size",
+]
+
 const month_labels = ["month", "sign-up month", "signed up", "cohort"]
 const currency_endings = ["($)", "(€)", "(£)"]
 
@@ -147,14 +153,15 @@ fn is_header(line: [Text]) -> Bool {
   reading.month(line[0]) is none and numbers == numbers.sorted()
 }
 
-// Whether a column with this label may be read under this heading, wherever it stands.
+// Whether a column with this label is to be read under this heading, wherever it stands.
 spec fn suits(heading: Heading, label: Str, table_has_sign_ups: Bool) -> Bool {
   if is_ad_spend(label) { return heading == :ad_spend }
   if mentions_cost(label) { return heading == :left_out }
   if is_sign_ups(label) { return heading == :age(0) }
   if period(label) is some(named) { return heading == named }
   if label.is_blank() { return heading == :missing }
-  heading == :left_out or (heading == :age(0) and not table_has_sign_ups)
+  if is_size(label) and not table_has_sign_ups { return heading == :age(0) }
+  heading == :left_out
 }
 
 fn read_header(labels: [Text]) -> List<Heading> {
@@ -212,6 +219,8 @@ fn mentions_cost(label: Str) -> Bool {
 fn is_sign_ups(label: Str) -> Bool {
   unicode.trim(label).lower_ascii() is "sign-ups" | "sign ups" | "signups"
 }
+
+fn is_size(label: Str) -> Bool { size_labels.has(label.lower_ascii()) }
 
 // Reads a heading such as "Mar 2026", "Month 3", "M3" or "3", but not "LTV 3" or "Week 3".
 fn period(label: Str) -> Heading? {

@@ -209,16 +209,23 @@ table OtherLabel | text: Str {
   notes          | "Notes"
 }
 
-test "beside Sign-ups, a column of anything else is named and changes nothing, wherever it stands" (
+test "a column of anything else is named and changes nothing, wherever it stands" (
+  counted: Counted,
   others: List<(Position, OtherLabel, Money?, Money?)>,
 ) {
-  var columns = Counted.sign_ups.columns()
+  var columns = counted.columns()
   for (at, label, january, february) in others {
     put(edit columns, at, label.text, as_cells([january, february]))
   }
 
   imported = read(table_of(columns))
-  expect imported.counts == triangle_of([[500, 410], [620]])
+  rows: List<List<Int>> = if counted == :no_sign_ups {
+    [[gap, 410, 365], [gap, 498]]
+  } else {
+    [[500, 410], [620]]
+  }
+
+  expect imported.counts == triangle_of(rows)
   expect imported.left_out_labels.sorted() == others.map(it => Text(it.1.text)).sorted()
 }
 
