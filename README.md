@@ -33,12 +33,12 @@ that is left out.
 A column has counts if its whole heading is an age in months, such as "3", "M3", "Month 3" or "3
 months later", or a calendar month. "LTV 12", "Week 4" and "2026-03 forecast" are neither.
 
-If a column is headed "Sign-ups", then any other, such as "Marketing" or "Notes",
-is left out wherever it stands too. Otherwise it is left out only once the ages or
-months have begun. Before them it is taken for the sign-ups, as "Customers" would be, and the table
-is refused if two columns disagree on those.
+The sign-ups are under "Sign-ups". In a table without that heading, they may be under "Customers",
+"Subscribers" or "Users", with or without "New", or "New sign-ups", "Signed up", "Size" or "Cohort
+size", and the dialog says so. The table is refused if two columns disagree on a count. Any other
+column, such as "Marketing" or "Notes", is left out wherever it stands.
 
-Beside "Sign-ups", months under "Month", "Sign-up month", "Signed up" or "Cohort" are the sign-up
+The months under "Month", "Sign-up month", "Signed up" or "Cohort" are the sign-up
 months, wherever they stand. With no such heading, a column of dates before them may be taken for
 them, and the dialog then names the real one as left out.
 

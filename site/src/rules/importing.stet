@@ -25,10 +25,12 @@ const currency_endings = ["($)", "(€)", "(£)"]
 const age_words = ["m", "mo", "mth", "month", "months", "age", "period", "after", "later"]
 const time_words = ["t", "z", "am", "pm", "utc"]
 
+// `size_label` is a heading such as "Customers", if one was taken for the sign-ups.
 pub data Imported {
   counts: Triangle,
   layout: Layout,
   trailing_zeros: Int,
+  size_label: Text?,
   ad_spend_label: Text?,
   left_out_labels: List<Text>,
 }
@@ -49,6 +51,7 @@ pub fn read(text: Str, keeps_trailing_zeros: Bool = false) -> Imported {
     counts: placed.counts,
     trailing_zeros: placed.trailing_zeros,
     layout: if headings.any(heading => heading is :month(_)) { :calendar } else { :age },
+    size_label: labels_of(:age(0), labels, headings).first_where(label => is_size(label)),
     ad_spend_label: labels_of(:ad_spend, labels, headings).first(),
     left_out_labels: labels_of(:left_out, labels, headings),
   }
@@ -90,15 +93,13 @@ fn refuse_row_inside(cell: Str, separator: csv.Separator) {
   }
 }
 
-// Costs may stand before the sign-up months, and so may anything else if a column is headed
-// "Sign-ups". Others may then hold dates too, so a heading such as "Month" settles it. If no column
-// is found to have the months, they are first, under a heading like "Spend month".
+// Other columns may hold dates too, so a heading such as "Month" settles it. If no column is found
+// to have the months, they are first, under a heading like "Spend month".
 fn month_column(lines: [List<Text>]) -> Size {
   labels = lines.first() else return 0
-  sign_ups = labels.find_where(label => is_sign_ups(label))
   for column, label in labels {
     is_named = month_labels.has(unicode.trim(label).lower_ascii())
-    if sign_ups is not none and is_named and months_in(lines, column) > 0 { return column }
+    if is_named and months_in(lines, column) > 0 { return column }
   }
 
   var best = 0, most = 0
@@ -106,7 +107,6 @@ fn month_column(lines: [List<Text>]) -> Size {
     if mentions_cost(label) { continue }
     months = months_in(lines, column)
     if months > most { (best, most) = (column, months) }
-    if column >= (sign_ups else 0) { break }
   }
 
   best
@@ -179,12 +179,9 @@ fn read_header(labels: [Text]) -> List<Heading> {
     }
   }
 
-  var headings = List<Heading>(), may_guess_size = not labels.any(label => is_sign_ups(label))
-  for column, label in labels {
-    spec has_sign_ups = labels.any(other => is_sign_ups(other))
-
-    invariant headings.size == column and not (may_guess_size and has_sign_ups)
-
+  has_sign_ups = labels.any(label => is_sign_ups(label))
+  var headings = List<Heading>()
+  for label in labels {
     if is_ad_spend(label) {
       headings.push(:ad_spend)
     } else if mentions_cost(label) {
@@ -193,12 +190,10 @@ fn read_header(labels: [Text]) -> List<Heading> {
       headings.push(:age(0))
     } else if period(label) is some(heading) {
       headings.push(heading)
-      may_guess_size = false
     } else if label.is_blank() {
       headings.push(:missing)
     } else {
-      // With no "Sign-ups", a leading column such as "Customers" is the size of the intake.
-      headings.push(if may_guess_size { :age(0) } else { :left_out })
+      headings.push(if is_size(label) and not has_sign_ups { :age(0) } else { :left_out })
     }
   }
 

@@ -107,6 +107,9 @@ pub view PasteDialog(pasted: Str, on.close) {
 view Columns(imported: Imported) {
   left_out = imported.left_out_labels
 
+  if imported.size_label is some(label) {
+    <p class="alert success">"“{label}” is taken for the sign-ups."</p>
+  }
   if imported.ad_spend_label is some(label) {
     <p class="alert success ad-spend">"“{label}” is the ad spend."</p>
   }

@@ -29,6 +29,15 @@ test "the dialog says what it read, or why it can't" {
   expect tab.is_visible("Example data")
 }
 
+test "the dialog names a column that stands in for Sign-ups" {
+  tab = open_tab("/")
+  tab.paste(css("h1"), "Month,1,Customers\n2026-01,410,500")
+  expect tab.is_visible("“Customers” is taken for the sign-ups.")
+  tab.type("Table", "Month,Customers,Sign-ups\n2026-01,7000,500")
+  expect not tab.is_visible("“Customers” is taken for the sign-ups.")
+  expect tab.has_text(css("dialog .left-out"), "“Customers” is left out.")
+}
+
 test "zeros at the end are counts if the person says so" {
   tab = open_tab("/")
   tab.paste(css("h1"), "2026-01,10,5,0\n2026-02,8,0")
