@@ -256,6 +256,11 @@ test "beside Sign-ups, the column that is headed as the months has them, whereve
   expect read(text).counts == triangle_of([[500, 410], [620]])
 }
 
+test "a column of launch dates isn't taken for the months" {
+  expect refusal("Launched,Began,Sign-ups,1\n2025-10-03,2026-01,500,410\n2025-12-20,2026-02,620")
+    == "“Launched” and “Began” could each be the sign-up months. Keep just one such column."
+}
+
 test "a column headed LTV 12 isn't the subscribers at month 12" {
   imported = read("Month,Sign-ups,1,LTV 12\n2026-01,500,410,140\n2026-02,620,,150")
   expect imported.left_out_labels == ["LTV 12"]
