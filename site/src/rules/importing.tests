@@ -332,6 +332,38 @@ table Stray    | text: Str {
   summary      | "Total"
 }
 
+table DateLabel | text: Str     | is_for_months: Bool {
+  month         | "Month"       | true
+  cohort        | " COHORT"     | true
+  began         | "Began"       | false
+  last_seen     | "Last seen"   | false
+  cost          | "Spend month" | false
+}
+
+test "no other dates replace the months, and the table is refused unless their headings settle it" (
+  counted: Counted,
+  own: DateLabel,
+  others: List<(Position, DateLabel, [Stray; 2])>,
+) {
+  var columns = counted.columns(), rivals = List<DateLabel>()
+  columns[0].label = own.text
+  for (at, label, cells) in others {
+    // A column that is headed as the months, and has some, is rightly taken for them.
+    if label.is_for_months and not own.is_for_months { continue }
+    put(edit columns, at, label.text, cells.map(cell => Text(cell.text)))
+    has_dates = cells.has(:date) or (cells.has(:like_a_month) and label != :cost)
+    if has_dates and label.is_for_months == own.is_for_months { rivals.push(label) }
+  }
+
+  if rivals.is_empty() {
+    expect read(table_of(columns)).counts == read(counted.text).counts
+  } else {
+    for label in rivals + [own] {
+      expect refusal(table_of(columns)).contains("“{label.text.trim()}”")
+    }
+  }
+}
+
 table Separator | text: Str {
   comma         | ","
   semicolon     | ";"
