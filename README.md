@@ -38,9 +38,8 @@ The sign-ups are under "Sign-ups". In a table without that heading, they may be 
 size", and the dialog says so. The table is refused if two columns disagree on a count. Any other
 column, such as "Marketing" or "Notes", is left out wherever it stands.
 
-The months under "Month", "Sign-up month", "Signed up" or "Cohort" are the sign-up
-months, wherever they stand. With no such heading, a column of dates before them may be taken for
-them, and the dialog then names the real one as left out.
+If several columns have dates, the sign-up months are those under "Month", "Sign-up month", "Signed
+up", "Cohort" or a blank heading. Unless that leaves just one, the table is refused.
 
 - Pick a cell to see what is behind it. The arrows move, typing or Enter edits, Delete clears, X
   excludes, and Ctrl+Z undoes.

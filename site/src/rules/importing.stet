@@ -93,27 +93,33 @@ fn refuse_row_inside(cell: Str, separator: csv.Separator) {
   }
 }
 
-// Other columns may hold dates too, so a heading such as "Month" settles it. If no column is found
-// to have the months, they are first, under a heading like "Spend month".
+// If several columns have dates, only a heading such as "Month", or a blank one, can settle it.
 fn month_column(lines: [List<Text>]) -> Size {
   labels = lines.first() else return 0
+  var named = List<Size>(), others = List<Size>()
   for column, label in labels {
-    is_named = month_labels.has(unicode.trim(label).lower_ascii())
-    if is_named and months_in(lines, column) > 0 { return column }
+    if not has_dates(lines[1..], column, label) { continue }
+    if is_month_label(label) or label.is_blank() { named.push(column) } else { others.push(column) }
   }
 
-  var best = 0, most = 0
-  for column, label in labels {
-    if mentions_cost(label) { continue }
-    months = months_in(lines, column)
-    if months > most { (best, most) = (column, months) }
+  choices = if named.is_empty() { others } else { named }
+  if choices.size > 1 {
+    names = wording.quoted(choices.map(column => Text(unicode.trim(labels[column]))))
+    fail Unreadable {
+      message: "{names} could each be the sign-up months. Keep just one such column.",
+    }
   }
 
-  best
+  choices.first() else 0
 }
 
-fn months_in(lines: [List<Text>], column: Size) -> Int {
-  lines[1..].count(line => reading.month(line.get(column) else "") is not none)
+// Whether there are dates under a heading. A cost of 2000.10 isn't October 2000.
+fn has_dates(lines: [List<Text>], column: Size, label: Str) -> Bool {
+  reading.month(label) is none and lines.any(line => {
+    cell = line.get(column) else ""
+    is_amount = mentions_cost(label) and reading.money(cell) is not none
+    reading.month(cell) is not none and not is_amount
+  })
 }
 
 fn with_months_first(take lines: List<List<Text>>) -> List<List<Text>> {
@@ -210,6 +216,8 @@ fn mentions_cost(label: Str) -> Bool {
   lowered = label.lower_ascii()
   ["spend", "cost", "advert"].any(word => lowered.contains(word))
 }
+
+fn is_month_label(label: Str) -> Bool { month_labels.has(unicode.trim(label).lower_ascii()) }
 
 fn is_sign_ups(label: Str) -> Bool {
   unicode.trim(label).lower_ascii() is "sign-ups" | "sign ups" | "signups"

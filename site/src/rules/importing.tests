@@ -246,11 +246,14 @@ test "no other column stands in for Sign-ups or for the months" {
   expect read(text).counts == triangle_of([[gap, 410], [620]])
 }
 
-test "beside Sign-ups, the column that is headed as the months has them, wherever it stands" {
+test "the column that is headed as the months has them, wherever it stands" {
   text = each(
     "Launched,Month,Sign-ups,1\n2025-10-03,2026-01,500,410\n2025-12-20,2026-02,620",
     "Marketing,Cohort,Sign-ups,1\n2000.10,2026-01,500,410\n2000.11,2026-02,620",
     "Sign-ups,Signed up,1\n500,2026-01,410\n620,2026-02",
+    "Launched,0,1,Month\n2025-10-03,500,410,2026-01\n2025-12-20,620,,2026-02",
+    ",0,1,Launched\n2026-01,500,410,2025-10-03\n2026-02,620,,2025-12-20",
+    "Marketing,,0,1\n2152.01,2026-01,500,410\n,2026-02,620",
     "Cohort,Began,Sign-ups,1\nWinter,2026-01,500,410\nSpring,2026-02,620",
   )
   expect read(text).counts == triangle_of([[500, 410], [620]])
