@@ -71,6 +71,10 @@ test "an unclear table is refused, with the reason" {
   expect refusal("2026-01,9\n2035-12,5") == "accepted"
 }
 
+test "a first row whose month is misspelled isn't a header, though nobody in it has left" {
+  expect refusal("Jna 2026,5,5\nFeb 2026,4").starts_with("“Jna 2026” isn’t a sign-up month.")
+}
+
 test "ditto marks in a column of notes don't swallow a row unnoticed" {
   separator = each("\t", ",")
   start = "Month,Sign-ups,Notes\n2026-01,500,promo\n2026-02,620,"
