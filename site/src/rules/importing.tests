@@ -75,6 +75,20 @@ test "a first row whose month is misspelled isn't a header, though nobody in it 
   expect refusal("Jna 2026,5,5\nFeb 2026,4").starts_with("“Jna 2026” isn’t a sign-up month.")
 }
 
+// A row that begins with 0 or 1, and never falls, can't be told from a header of ages.
+type Several = Int where 2 <= it <= 9
+
+test "a row whose month can't be read is refused by name, whatever its counts and its place" (
+  sign_ups: Several,
+  later: List<Several?>,
+) {
+  label = each("Jna 2026", "Earlier", "")
+  var lines: List<Text> = ["Feb 2026,4", "Mar 2026,6"]
+  cells = later.map(count => count.map(it => ",{it}") else ",-").join("")
+  lines.insert(each(0..3), "{label},{sign_ups}{cells}")
+  expect refusal(lines.join("\n")).starts_with("“{label}” isn’t a sign-up month.")
+}
+
 test "ditto marks in a column of notes don't swallow a row unnoticed" {
   separator = each("\t", ",")
   start = "Month,Sign-ups,Notes\n2026-01,500,promo\n2026-02,620,"
