@@ -153,10 +153,15 @@ fn is_summary(label: Str) -> Bool {
   label.trim().lower_ascii() is "total" | "totals" | "grand total" | "average"
 }
 
-// Ages rise along a header. Numbers that fall are counts, in a row whose month is misspelled.
+// Ages rise along a header, from 0 or 1 unless it has labels too. Any other numbers are counts, in
+// a row whose month is misspelled.
 fn is_header(line: [Text]) -> Bool {
   numbers = line.filter_map(cell => reading.count(cell))
-  reading.month(line[0]) is none and numbers == numbers.sorted()
+  has_labels = is_month_label(line[0])
+    or line[1..].any(cell => not reading.is_blank(cell) and reading.count(cell) is none)
+  reading.month(line[0]) is none
+    and numbers == numbers.sorted()
+    and (has_labels or numbers is [] | [0 | 1, ..])
 }
 
 // Whether a column with this label is to be read under this heading, wherever it stands.

@@ -89,6 +89,11 @@ test "a row whose month can't be read is refused by name, whatever its counts an
   expect refusal(lines.join("\n")).starts_with("“{label}” isn’t a sign-up month.")
 }
 
+test "a header's ages may start late if it has a label" {
+  expect read(each("Month,2,3", "Began,M2,M3") + "\n2026-01,9,8").counts
+    == triangle_of([[gap, gap, 9, 8]])
+}
+
 test "ditto marks in a column of notes don't swallow a row unnoticed" {
   separator = each("\t", ",")
   start = "Month,Sign-ups,Notes\n2026-01,500,promo\n2026-02,620,"
