@@ -33,6 +33,11 @@ test "only zeros past the latest month are dropped, and they can be kept" {
   expect read(text, keeps_trailing_zeros: true).counts == triangle_of([[10, 0, 0], [5, 0]])
 }
 
+test "zeros that pad the future are blank, though the months to come have rows too" {
+  text = "2026-01,500,410,0\n2026-02,620,0,0\n" + each("2026-03,0,0,0", "2026-03")
+  expect read(text).counts == triangle_of([[500, 410, gap], [620], []])
+}
+
 test "a column of ad spend is read as money" {
   intake = read("Month\tAd spend\tSign-ups\n2026-01\t$1,500.50\t30").counts.intakes[0]
   expect intake.ad_spend == 1500.50 and intake.counts == [some(30)]
