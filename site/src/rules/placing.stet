@@ -80,6 +80,19 @@ spec fn spend_in(line: [Text], headings: [Heading], end: Int) -> Money? {
   if is_spend { money_in(line[end - 1]) } else { spend_in(line, headings, end - 1) }
 }
 
+// Whether a month after the first is yet to come, since nobody is counted in it or in a later one.
+spec fn is_to_come(counts: Triangle, month: Int) -> Bool {
+  month > 0 and every cell: Place {
+    cell.row + cell.age < month or (counts.count(cell) else 0) == 0
+  }
+}
+
+spec fn has_no_padding(counts: Triangle) -> Bool {
+  every cell: Place {
+    counts.count(cell) is none or not is_to_come(counts, cell.row + cell.age)
+  }
+}
+
 // Whether the triangle has the line's ad spend and all of its counts, each in its own place. Only a
 // zero may be missing, if it comes before the sign-ups or pads the months after the triangle's
 // last.
@@ -155,6 +168,9 @@ pub fn place(lines: [List<Text>], headings: [Heading], keeps_trailing_zeros: Boo
   claim if succeeds {
     is_table_of(result.counts, lines, headings, keeps_trailing_zeros)
   }
+
+  // Unless the person says so, zeros never make it seem that everyone has left.
+  claim if succeeds and not keeps_trailing_zeros { has_no_padding(result.counts) }
 
   var rows = lines.map(line => read_row(line, headings))
   if rows.all(row => row.counts.is_empty()) {
