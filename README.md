@@ -106,8 +106,9 @@ removing a month leaves the other months' alone.
 - A block sets exactly the cells under it, in either layout. It is refused exactly when a cell can't
   be read, or a count would fall outside the triangle.
 - If a table is accepted, each line's ad spend is in its month's row, and each count is there at its
-  column's age. Only a zero can be dropped, if it comes before the sign-ups or pads the future. The
-  triangle has nothing else in it, and no spare row or month at either end.
+  column's age. Only a zero can be dropped, if it comes before the sign-ups or pads the future, and
+  no padding is kept unless you ask. The triangle has nothing else in it, and no spare row or month
+  at either end.
 - If a table is accepted both with and without a column that is left out, the triangle is the same,
   wherever that column stands and whatever it holds.
 - A column whose label is recognized as the ad spend is read as that, and two are refused. Any other
@@ -141,8 +142,9 @@ on simulated businesses with known troubles and with none.
 - The average cost takes in excluded intakes, but not one whose sign-ups are blank. If nobody is
   known to have signed up, it is the usual cost.
 - Blanks before a row's first count are shown empty, and go into the months' totals as that count.
-- Zeros that pad the future of a pasted table are read as blank, unless you tick the box that then
-  appears. A cell that begins with ~, as a download's projections do, is blank too.
+- In a pasted table, zeros after the last month in which anyone is counted are taken to pad the
+  future. They are read as blank, unless you tick the box that then appears. A cell that begins with
+  ~, as a download's projections do, is blank too.
 - A table is refused if quotation marks, such as ditto marks in its notes, enclose a line that has a
   month and a count, since that row would be lost.
 

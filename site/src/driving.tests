@@ -4,10 +4,12 @@ import test_tabs { BrowserTab, css, open_tab }
 // Survival here is a half into month 1, and three quarters into each month after it.
 pub const small_table = "2026-01,100,80,60\n2026-02,300,120\n2026-03,40"
 
-pub fn open_with(table_text: Str) -> BrowserTab {
+pub fn open_with(table_text: Str, keeps_zeros: Bool = false) -> BrowserTab {
   tab = open_tab("/")
   tab.click("Paste your counts")
   tab.type("Table", table_text)
+  zeros_box = css("dialog input[type=checkbox]")
+  if keeps_zeros and tab.is_visible(zeros_box) { tab.click(zeros_box) }
   tab.click("Use these counts")
   tab
 }

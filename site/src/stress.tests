@@ -13,7 +13,8 @@ test "every cell of an odd table can be picked, excluded and cleared" {
       "2026-01,1,2,3\n2026-02,0,999999999",
       "2026-01,999999999,999999999\n2026-02,999999999",
       "Month,0,1,2\n2199-10,,7,6\n2199-12,3",
-    )
+    ),
+    keeps_zeros: true,
   )
   driving.enter(tab, "Monthly price ($)", each("0", "999999999999"))
   tab.type("Cells show", "% lost that month")

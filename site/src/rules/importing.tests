@@ -404,6 +404,17 @@ table Separator | text: Str {
 // The rows run across a new year.
 const sign_up_months: List<Text> = ["2025-11", "Dec 2025", "01/2026", "Feb-26"]
 
+// Clears the months from the latest back, until one has anyone in it or is the first.
+fn without_padding(take counts: Triangle) -> Triangle {
+  for month in reverse 1..counts.months {
+    diagonal = List.filled_by(month + 1, row => Place { row, age: month - row })
+    if diagonal.any(place => (counts.count(place) else 0) > 0) { break }
+    for place in diagonal { counts.set_count(place, none) }
+  }
+
+  counts
+}
+
 test "every count and ad spend lands in its own place, however the table is laid out" (
   typed: [[Count?; 4]; 4],
   spends: [Money?; 4],
@@ -444,7 +455,8 @@ test "every count and ad spend lands in its own place, however the table is laid
 
   text = table_of(columns).replace(",", separator.text)
   if expected.intakes.any(intake => intake.has_counts()) {
-    expect read(text).counts == expected and read(text).layout == shape
+    expect read(text, keeps_trailing_zeros: true).counts == expected
+    expect read(text).counts == without_padding(expected) and read(text).layout == shape
   } else {
     expect refusal(text).starts_with("No counts were found.")
   }

@@ -82,6 +82,8 @@ spec fn spend_in(line: [Text], headings: [Heading], end: Int) -> Money? {
 
 // Whether a month after the first is yet to come, since nobody is counted in it or in a later one.
 spec fn is_to_come(counts: Triangle, month: Int) -> Bool {
+  opaque
+
   month > 0 and every cell: Place {
     cell.row + cell.age < month or (counts.count(cell) else 0) == 0
   }
@@ -93,9 +95,14 @@ spec fn has_no_padding(counts: Triangle) -> Bool {
   }
 }
 
+// Whether a count is in its place, or else is a zero that may be dropped as padding.
+spec fn has_count(counts: Triangle, row: Size, age: Int, count: Count, keeps_zeros: Bool) -> Bool {
+  (0 <= age < counts.months - row and counts.count(Place { row, age }) == count)
+    or (count == 0 and not keeps_zeros and is_to_come(counts, row + age))
+}
+
 // Whether the triangle has the line's ad spend and all of its counts, each in its own place. Only a
-// zero may be missing, if it comes before the sign-ups or pads the months after the triangle's
-// last.
+// zero may be missing, if it comes before the sign-ups or pads a month to come.
 spec fn has_line(counts: Triangle, line: [Text], headings: [Heading], keeps_zeros: Bool) -> Bool {
   opaque
 
@@ -106,11 +113,7 @@ spec fn has_line(counts: Triangle, line: [Text], headings: [Heading], keeps_zero
     and every column in 1..line.size {
       if age_under(heading_of(headings, column), start) is some(age)
           and count_in(line[column]) is some(count) {
-        if 0 <= age < counts.months - row {
-          counts.count(Place { row, age }) == count
-        } else {
-          count == 0 and (age < 0 or not keeps_zeros)
-        }
+        if age < 0 { count == 0 } else { has_count(counts, row, age, count, keeps_zeros) }
       }
     }
 }
@@ -181,13 +184,16 @@ pub fn place(lines: [List<Text>], headings: [Heading], keeps_trailing_zeros: Boo
 
   rows.sort_by(row => row.month)
 
-  trimmed = without_trailing_zeros(rows)
+  // Months to come may have rows too, so only a count above zero shows that a month has happened.
+  last_counted = latest_month(rows, least: 1)
+  trimmed = without_trailing_zeros(rows, last_counted)
   counts = assemble(if keeps_trailing_zeros { rows } else { trimmed })
-  prove are_kept_in(rows, counts, keeps_trailing_zeros) by {
+  prove are_kept_in(rows, counts, keeps_trailing_zeros)
+      and (keeps_trailing_zeros or has_no_padding(counts)) by {
     if keeps_trailing_zeros {
       whole_rows_are_kept(rows, counts)
     } else {
-      cut_rows_are_kept(rows, trimmed, counts)
+      cut_rows_are_kept(rows, trimmed, counts, last_counted)
     }
   }
 
@@ -318,29 +324,29 @@ fn Row.add_count(edit self, cell: Str, age: Int) {
   @counts[age] = count
 }
 
-// Drops the zeros that are dated after every sign-up month and every other count.
-fn without_trailing_zeros(take rows: List<Row>) -> List<Row> {
-  claim any latest: Int { are_cut_from(result, old rows, latest) }
+// Drops the zeros that are dated after every other count.
+fn without_trailing_zeros(take rows: List<Row>, latest: Int) -> List<Row> {
+  proved require is_latest(rows, latest, 1)
+
+  claim are_cut_from(result, old rows, latest)
 
   first = rows[0].month
-  latest = latest_month(rows, least: 1)
   for edit row in rows {
     start = first.months_until(row.month)
     row.counts.retain((age, _) => start + age <= latest)
   }
 
-  prove are_cut_from(rows, old rows, latest)
   rows
 }
 
-// The number of the last month that has a row, or a count of at least `least`.
+// The number of the last month that has a count of at least `least`. A row alone counts as a zero.
 fn latest_month(rows: [Row], least: Int = 0) -> Int {
   claim is_latest(rows, result, least)
 
   var latest = 0
   for row in rows {
     start = rows[0].month.months_until(row.month)
-    latest = max(latest, start)
+    if least <= 0 { latest = max(latest, start) }
     for age, count in row.counts {
       if count >= least { latest = max(latest, start + age) }
     }

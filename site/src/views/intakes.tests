@@ -37,7 +37,7 @@ test "an intake of unknown size says what it lacks" {
 }
 
 test "an intake that has earned just what it cost is repaid" {
-  tab = open_with("Month,Ad spend,0,1\n2026-01,45.60,3,0\n2026-02")
+  tab = open_with("Month,Ad spend,0,1\n2026-01,45.60,3,0\n2026-02", keeps_zeros: true)
   expect column_texts(tab, 7) == ["1.0 months Repaid Jan 2026"]
   expect headlines(tab)[2] == "1.0 months"
 }

@@ -48,18 +48,14 @@ proof fn says_the_same(
   }
 }
 
-// Whether `b` has the row of `a`, apart from zeros after its own last month.
+// Whether `b` has the row of `a`, apart from zeros that it takes for padding.
 spec fn has_row_of(b: Triangle, a: Triangle, row: Int, keeps_zeros: Bool) -> Bool {
   shift = months_between(b.first_month, a.first_month)
   if not (0 <= row < a.intakes.size and 0 <= row + shift < b.intakes.size) { return false }
   if shift != 0 { return true }
   a.intakes[row].ad_spend == b.intakes[row].ad_spend and every cell: Place {
     if cell.row == row and a.count(cell) is some(count) {
-      if row + cell.age < b.months {
-        b.count(cell) == count
-      } else {
-        count == 0 and not keeps_zeros
-      }
+      has_count(b, row, cell.age, count, keeps_zeros)
     }
   }
 }
@@ -114,9 +110,12 @@ proof fn rows_are_repeated(
 
 proof fn one_triangle(a: Triangle, b: Triangle, keeps_zeros: Bool) {
   require has_rows_of(b, a, keeps_zeros) and has_rows_of(a, b, keeps_zeros)
+  require keeps_zeros or (has_no_padding(a) and has_no_padding(b))
   claim a.differs_only_in_counts(b)
   claim every cell: Place { a.count(cell) == b.count(cell) }
 
   // Each has the other's first row and its last, and neither has a spare month after those.
   prove a.first_month == b.first_month and a.intakes.size == b.intakes.size and a.months == b.months
+  prove every cell: Place { (a.count(cell) else 0) == (b.count(cell) else 0) }
+  prove every month: Int { is_to_come(a, month) == is_to_come(b, month) }
 }

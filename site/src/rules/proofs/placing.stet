@@ -31,7 +31,7 @@ spec fn Row.is_cut_from(self, whole: Row, last_age: Int) -> Bool {
 }
 
 spec fn Row.ends_by(self, last_age: Int, least: Int) -> Bool {
-  last_age >= 0 and every age, count in @counts { count < least or age <= last_age }
+  (least > 0 or last_age >= 0) and every age, count in @counts { count < least or age <= last_age }
 }
 
 spec fn is_latest(rows: [Row], month: Int, least: Int) -> Bool {
@@ -58,18 +58,14 @@ spec fn Row.is_placed_in(self, counts: Triangle) -> Bool {
     }
 }
 
-// Whether the triangle has all of this row but zeros past its last month, and nothing more there.
+// Whether the triangle has all of this row but its padding, and nothing more there.
 spec fn Row.is_kept_in(self, counts: Triangle, keeps_zeros: Bool) -> Bool {
   opaque
 
   row = months_between(counts.first_month, @month)
   if not (0 <= row < counts.intakes.size) { return false }
   has_all = every age, count in @counts {
-    if 0 <= age < counts.months - row {
-      counts.count(Place { row, age }) == count
-    } else if 0 <= age <= 240 {
-      count == 0 and not keeps_zeros
-    }
+    if 0 <= age <= 240 { has_count(counts, row, age, count, keeps_zeros) }
   }
 
   has_no_more = every cell: Place {
@@ -110,8 +106,13 @@ spec fn are_kept_in(rows: [Row], counts: Triangle, keeps_zeros: Bool) -> Bool {
   opaque
 
   spans(counts, rows)
-    and is_latest(rows, counts.months - 1, if keeps_zeros { 0 } else { 1 })
+    and ends_with_data(counts, keeps_zeros)
     and every row in rows { row.is_kept_in(counts, keeps_zeros) }
+}
+
+// Whether the triangle has no count, not even a zero, after this month.
+spec fn is_counted_up_to(counts: Triangle, month: Int) -> Bool {
+  month >= 0 and every cell: Place { counts.count(cell) is none or cell.row + cell.age <= month }
 }
 
 proof fn placed_cell(given: Row, counts: Triangle, cell: Place) {
@@ -131,7 +132,7 @@ proof fn whole_row_is_kept(whole: Row, counts: Triangle) {
 
 proof fn cut_row_is_kept(whole: Row, cut: Row, last_age: Int, counts: Triangle) {
   require cut.is_cut_from(whole, last_age) and cut.is_placed_in(counts)
-  require counts.months - 1 <= months_between(counts.first_month, whole.month) + last_age
+  require is_counted_up_to(counts, months_between(counts.first_month, whole.month) + last_age)
   claim whole.is_kept_in(counts, false)
 
   row = months_between(counts.first_month, whole.month)
@@ -152,32 +153,14 @@ proof fn line_arrives(
   claim is_source_of(line, headings, counts, months_between(counts.first_month, given.month))
 }
 
-proof fn last_month_has_data(rows: [Row], counts: Triangle, keeps_zeros: Bool) {
-  require rows.size > 0 and counts.first_month == rows[0].month
-  require is_latest(rows, counts.months - 1, if keeps_zeros { 0 } else { 1 })
-  require every row in rows { row.is_kept_in(counts, keeps_zeros) }
-  claim ends_with_data(counts, keeps_zeros)
-
-  least = if keeps_zeros { 0 } else { 1 }
-  prove every given in rows {
-    row = months_between(counts.first_month, given.month)
-    given.ends_by(counts.months - 2 - row, least) or ends_with_data(counts, keeps_zeros)
-  } by {
-    last_row_has_data(given, counts, keeps_zeros)
-  }
-}
-
-proof fn last_row_has_data(given: Row, counts: Triangle, keeps_zeros: Bool) {
-  spec least = if keeps_zeros { 0 } else { 1 }
+proof fn last_row_has_data(given: Row, counts: Triangle) {
   spec row = months_between(counts.first_month, given.month)
 
-  require given.is_kept_in(counts, keeps_zeros) and given.ends_by(counts.months - 1 - row, least)
+  require given.is_placed_in(counts) and given.ends_by(counts.months - 1 - row, 0)
 
-  claim given.ends_by(counts.months - 2 - row, least) or ends_with_data(counts, keeps_zeros)
+  claim given.ends_by(counts.months - 2 - row, 0) or ends_with_data(counts, true)
 
-  prove 0 <= row < counts.intakes.size
-  cell = Place { row, age: counts.months - 1 - row }
-  prove if given.counts.get(cell.age) is some(count) { counts.count(cell) == count }
+  placed_cell(given, counts, Place { row, age: counts.months - 1 - row })
 }
 
 proof fn whole_rows_are_kept(rows: [Row], counts: Triangle) {
@@ -185,15 +168,48 @@ proof fn whole_rows_are_kept(rows: [Row], counts: Triangle) {
   claim are_kept_in(rows, counts, true)
 
   prove every row in rows { row.is_kept_in(counts, true) } by { whole_row_is_kept(row, counts) }
+  prove every given in rows {
+    row = months_between(counts.first_month, given.month)
+    given.ends_by(counts.months - 2 - row, 0) or ends_with_data(counts, true)
+  } by {
+    last_row_has_data(given, counts)
+  }
 }
 
-proof fn cut_rows_are_kept(rows: [Row], trimmed: [Row], counts: Triangle) {
-  require is_assembled_from(counts, trimmed)
-  require any latest: Int { are_cut_from(trimmed, rows, latest) }
-  claim are_kept_in(rows, counts, false)
+// A month in which a row counts anyone isn't to come.
+proof fn counted_month_has_come(whole: Row, cut: Row, counts: Triangle, month: Int) {
+  spec row = months_between(counts.first_month, whole.month)
 
+  require cut.is_cut_from(whole, month - row) and cut.is_placed_in(counts)
+  require cut.ends_by(counts.months - 1 - row, 0) and every age, _ in whole.counts { age >= 0 }
+
+  claim whole.ends_by(month - 1 - row, 1) or not is_to_come(counts, month)
+
+  if row <= month < counts.months { placed_cell(cut, counts, Place { row, age: month - row }) }
+}
+
+proof fn cut_rows_are_kept(rows: [Row], trimmed: [Row], counts: Triangle, latest: Int) {
+  require is_assembled_from(counts, trimmed) and are_cut_from(trimmed, rows, latest)
+  require every row in rows {
+    every age, _ in row.counts { age >= 0 }
+  }
+
+  claim are_kept_in(rows, counts, false) and has_no_padding(counts)
+
+  prove is_counted_up_to(counts, latest)
+  prove every at, row in rows {
+    row.ends_by(latest - 1 - months_between(counts.first_month, row.month), 1)
+      or not is_to_come(counts, latest)
+  } by {
+    counted_month_has_come(row, trimmed[at], counts, latest)
+  }
+
+  prove not is_to_come(counts, latest)
+  prove has_no_padding(counts)
+  prove ends_with_data(counts, true) by { whole_rows_are_kept(trimmed, counts) }
+  prove ends_with_data(counts, false)
   prove every at, row in rows { row.is_kept_in(counts, false) } by {
-    last_age = counts.months - 1 - months_between(counts.first_month, row.month)
+    last_age = latest - months_between(counts.first_month, row.month)
     cut_row_is_kept(row, trimmed[at], last_age, counts)
   }
 }
@@ -226,6 +242,4 @@ proof fn lines_arrive(
   } by {
     line_arrives(line, headings, row, counts, keeps_zeros)
   }
-
-  last_month_has_data(rows, counts, keeps_zeros)
 }
