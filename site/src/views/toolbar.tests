@@ -1,4 +1,4 @@
-import test_tabs { css }
+import test_tabs { css, open_tab }
 import ../driving { cell, open_small, row_text, selected_cell }
 
 with test_tabs
@@ -87,6 +87,15 @@ test "the example only replaces someone's counts if they agree" {
   tab.click("Go back to the example")
   tab.click(answer)
   expect tab.is_visible("Example data") == (answer == "Replace")
+}
+
+test "counts that were pasted over the example's aren't replaced unasked" {
+  tab = open_tab("/")
+  tab.click(cell(0, 0))
+  tab.paste(css("#triangle"), "900\t800")
+  tab.click("More")
+  tab.click("Go back to the example")
+  expect row_text(tab, 0, columns: 2) == "900|800"
 }
 
 test "the currency changes the sign, and not the amounts" {
