@@ -98,6 +98,30 @@ test "counts that were pasted over the example's aren't replaced unasked" {
   expect row_text(tab, 0, columns: 2) == "900|800"
 }
 
+type Work = count | ad_spend | month | exclusion | price
+
+test "going back to the example asks exactly when there is any work to lose" {
+  tab = open_tab("/")
+  match Work.all[each(0..Work.all.size)] {
+    :count => {
+      tab.click(cell(0, 0))
+      tab.press("delete")
+    }
+    :ad_spend => driving.enter(tab, "Ad spend for Nov 2025", "5")
+    :month => tab.click("Add Jan 2027")
+    :exclusion => tab.click("Exclude Apr 2026 sign-ups")
+    :price => driving.enter(tab, "Monthly price ($)", "5")
+  }
+
+  is_undone = each(false, true)
+  if is_undone { tab.click("Undo") }
+  tab.reload()
+  saved = tab.stored(:local, "workbook")
+  tab.click("More")
+  tab.click("Go back to the example")
+  expect tab.is_visible("Replace") != is_undone and tab.stored(:local, "workbook") == saved
+}
+
 test "the currency changes the sign, and not the amounts" {
   tab = driving.open_priced()
   tab.click("More")
