@@ -24,6 +24,7 @@ pub live counts = @saved.value.counts
 pub live excluded = @saved.value.excluded
 pub live prices = @saved.value.prices
 pub live is_example = @saved.value.is_example
+pub live has_own_work = @saved.value != example.book()
 
 pub live can_add_month = @counts.months < triangle.max_months
 pub live can_remove_month = @counts.months > 1

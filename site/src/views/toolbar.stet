@@ -54,11 +54,11 @@ fn download() {
   Files.download(File([text], "retention.csv"))
 }
 
-// Undo doesn't outlast a reload, so this asks before it replaces someone's own counts.
+// Undo doesn't outlast a reload, so this asks before it replaces anything that someone entered.
 action show_example() {
   skip if running
 
-  if book.is_example
+  if not book.has_own_work
       or await dialog.confirm(
         "Replace your counts and prices with the example?",
         accept: "Replace",
