@@ -1,0 +1,22 @@
+import test_tabs { BrowserTab, css }
+import ../driving { open_small }
+
+with test_tabs
+
+// Drags the mouse across all of the rows, and takes them to the dialog by the clipboard.
+fn copy_rows_and_paste_them(tab: BrowserTab) {
+  tab.point_at(css("#triangle tbody tr:first-child th"), 1.0, 5.0)
+  tab.pointer_down()
+  tab.point_at(css("#triangle tfoot th"), 1.0, 5.0)
+  tab.pointer_up()
+  tab.press("ctrl+c")
+  tab.click("Paste your counts")
+  tab.press("ctrl+v")
+  tab.click("Use these counts")
+}
+
+test "projections that are copied from the grid don't come back as counts" {
+  tab = open_small()
+  copy_rows_and_paste_them(tab)
+  expect tab.texts(css("td.typed")) == ["100", "80", "60", "300", "120", "40"]
+}
