@@ -1,5 +1,5 @@
 import test_tabs { BrowserTab, css }
-import ../driving { open_small }
+import ../driving { open_small, open_with }
 
 with test_tabs
 
@@ -19,4 +19,13 @@ test "projections that are copied from the grid don't come back as counts" {
   tab = open_small()
   copy_rows_and_paste_them(tab)
   expect tab.texts(css("td.typed")) == ["100", "80", "60", "300", "120", "40"]
+}
+
+test "rows with every kind of cell read back from the clipboard as just what was typed" {
+  set_time_limit(120s)
+  tab = open_with("Month,0,1,2,3\n2026-01,1000,,600,700\n2026-02,,120,90\n2026-04,40")
+  tab.click(each("By age", "By calendar month"))
+  typed = tab.stored(:local, "workbook")
+  copy_rows_and_paste_them(tab)
+  expect tab.count(css("dialog")) == 0 and tab.stored(:local, "workbook") == typed
 }
