@@ -120,9 +120,9 @@ columns when there is no header or no "Sign-ups", and reading one number or mont
 good table is accepted, and that the dialog names its columns. Generated tables try these from the
 text on, with the ad spend and the left-out columns in any position.
 
-Everything else is only tested: the findings, the charts, saving and Undo, and that neither the cell
-editor nor a download that is opened again turns a projection into a count. The findings are tried
-on simulated businesses with known troubles and with none.
+Everything else is only tested: the findings, the charts, saving and Undo, and that no projection
+becomes a count by way of the cell editor, a download or the clipboard. The findings are tried on
+simulated businesses with known troubles and with none.
 
 ## What it decides for you
 
@@ -144,7 +144,7 @@ on simulated businesses with known troubles and with none.
 - Blanks before a row's first count are shown empty, and go into the months' totals as that count.
 - In a pasted table, zeros after the last month in which anyone is counted are taken to pad the
   future. They are read as blank, unless you tick the box that then appears. A cell that begins with
-  ~, as a download's projections do, is blank too.
+  ~, as a download's projections do, is blank too. Copying from the grid leaves projections blank.
 - A table is refused if quotation marks, such as ditto marks in its notes, enclose a line that has a
   month and a count, since that row would be lost.
 

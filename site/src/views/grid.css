@@ -39,6 +39,10 @@ tfoot :is(th, td) { border-top: 1px solid var(--border); border-radius: 0; font-
 .flagged { box-shadow: inset 0 0 0 1.5px var(--flagged); color: var(--flagged); font-weight: 700 }
 .flagged::before { content: "▲" / "Flagged: "; margin-right: 0.2rem; font-size: 0.55rem; vertical-align: 0.1rem }
 
+/* A projection is copied as a blank, or it could be pasted back as a count. This is on the text,
+   since a cell that can't be selected loses its column on the clipboard. */
+.projected span { -webkit-user-select: none; user-select: none }
+
 .in-intake { background-color: var(--intake-fill) }
 .in-month { background-color: var(--month-fill) }
 .in-intake.in-month { background: var(--hatching, none), linear-gradient(150deg, var(--intake-fill) 50%, var(--month-fill) 50%) }

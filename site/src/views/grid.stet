@@ -123,7 +123,7 @@ view GridCell(cell: Cell, is_selected: Bool, text: Str, share: F64) {
     on.click={cursor.select(cell.place)}
     on.dblclick={if cursor.draft is none { cursor.begin_edit() }}
   >
-    {text}
+    <span>{text}</span>
     if is_selected { <Editor/> }
   </td>
 }
