@@ -44,6 +44,12 @@ test "cells can show the share that is left, or that was lost" {
   expect row_text(tab, 0).starts_with("–|17.0%|10.8%|")
 }
 
+test "a count that follows a blank has no loss to show" {
+  tab = driving.open_with("Month,0,1,2\n2026-01,,400,300\n2026-02,600,,100\n2026-03,500,400")
+  tab.type("Cells show", "% lost that month")
+  expect [0, 1].map(row => row_text(tab, row, columns: 3)) == ["|–|25.0%", "–|20.0%|–"]
+}
+
 test "the foot of the grid has each age's survival, or each month's total" {
   tab = open_small()
   expect tab.texts(css("#triangle tfoot td"))[..4] == ["", "50.0%", "75.0%", "75.0%"]
