@@ -24,6 +24,21 @@ pub fn Measure.text(self, cell: Cell, intake: Intake, levels: [Level]) -> Text {
   }
 }
 
+// What is shown for a typed count owes nothing to the projection, in any measure.
+pub proof fn counted_text_is_never_projected(
+  shown: Measure,
+  cell: Cell,
+  intake: Intake,
+  levels: [Level],
+) {
+  require cell.figure.typed_count() is not none
+
+  claim if shown.text(cell, intake, levels) returns text
+      and shown.text(cell, intake, []) returns plain {
+    text == plain
+  }
+}
+
 // The share of the row's sign-ups that the cell has.
 pub fn share_left(cell: Cell, intake: Intake) -> F64? {
   sign_ups = try intake.counts[0]
