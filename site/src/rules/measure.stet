@@ -13,12 +13,11 @@ pub table Measure | label: Str {
 // `levels` are the row's, and are empty if nothing is projected.
 pub fn Measure.text(self, cell: Cell, intake: Intake, levels: [Level]) -> Text {
   paying = subscribers(cell) else return ""
-  age = cell.place.age
   match self {
     :subscribers => wording.whole(paying)
     :share_left => share_left(cell, intake).map(share => wording.percent(share)) else "–"
     :share_lost => {
-      before = if age == 0 { 0.0 } else { paying_at(age - 1, intake, levels) }
+      before = paying_before(cell, intake, levels) else 0.0
       if before == 0.0 { "–" } else { wording.percent(1.0 - paying / before, places: 1) }
     }
   }
@@ -53,6 +52,10 @@ fn subscribers(cell: Cell) -> F64? {
   }
 }
 
-fn paying_at(age: Size, intake: Intake, levels: [Level]) -> F64 {
-  levels.get(age) else F64(triangle.sound_count(intake.counts, age) else 0)
+// A count is only compared with another count, since its loss is drawn as counted.
+fn paying_before(cell: Cell, intake: Intake, levels: [Level]) -> F64? {
+  age = cell.place.age
+  if age == 0 { return none }
+  if cell.figure is :projected(_) { return levels[age - 1] }
+  F64(try triangle.sound_count(intake.counts, age - 1))
 }
