@@ -19,6 +19,16 @@ test "each kind of cell is explained" {
     == "Projected at 45. The renewal rate at month 3 is 75.0%, borrowed from nearby ages."
 }
 
+test "a count with no loss is told what the month before really has" {
+  tab = open_with("2026-01,100,120,90,,70\n2026-02,0,0")
+  expect explained(tab, 0, 4)
+    == "70 were paying. The month before is blank, so no loss is measured."
+  expect explained(tab, 0, 2)
+    == "90 were paying. The month before is flagged, so no loss is measured."
+  expect explained(tab, 1, 1)
+    == "0 were paying. The month before had nobody, so no loss is measured."
+}
+
 test "a loss is compared with the other intakes' at that age" {
   tab = open_with("2026-01,1000,800\n2026-02,1000,820\n2026-03,1000,790")
   expect explained(tab, 2, 1) == "Lost 210 of 1,000, or 21.0%. About 19.0% is usual at month 1."
