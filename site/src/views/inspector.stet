@@ -55,8 +55,15 @@ fn explanation(place: Place) -> Text {
 
   match survival.step_into(book.counts, place) {
     some(step) => explain_step(step)
-    none =>
-      "{count.with_commas()} were paying. The month before has no count to measure a loss from."
+    none => {
+      reason = match row[place.age - 1] {
+        none => "is blank"
+        some(0) => "had nobody"
+        some(_) => "is flagged"
+      }
+
+      "{count.with_commas()} were paying. The month before {reason}, so no loss is measured."
+    }
   }
 }
 
