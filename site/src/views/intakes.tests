@@ -50,3 +50,9 @@ test "an intake isn't called repaid on a projection, just because its month was 
   driving.press_each(tab, "2 0 enter")
   expect column_texts(tab, 7)[2] == "1.4 months Repaid Apr 2026"
 }
+
+test "an intake isn't called repaid on a guess at its blank months" {
+  // January's counts show only 103 payments, which come to $1,566.
+  tab = open_with("Month,Ad spend,0,1,2,3\n2026-01,4000,100,,,1\n2026-02,,100,95,90")
+  expect column_texts(tab, 7)[0] == "2.8 months Due Mar 2026"
+}
