@@ -9,7 +9,7 @@ import ./triangle { Intake, Triangle }
 // Revenue covers the months after the latest one, up to the horizon.
 pub data Outlook { paying_now: F64, paying_later: F64, revenue: F64, payback: F64? }
 
-pub data IntakeForecast { levels: List<Level>, outlook: Outlook }
+pub data IntakeForecast { levels: List<Level>, outlook: Outlook, is_repaid: Bool }
 
 // The `total` counts nobody who has yet to sign up, and its payback is that of an average sign-up.
 pub data Forecast {
@@ -125,7 +125,8 @@ fn IntakeForecast.of(
     },
   }
 
-  IntakeForecast { levels, outlook }
+  is_repaid = outlook.payback_age() is some(age) and intake.is_counted_to(age)
+  IntakeForecast { levels, outlook, is_repaid }
 }
 
 // A row's levels, of which there are none if nothing is projected.

@@ -31,6 +31,29 @@ test "an intake repays its own ad spend from its own counts" {
   expect prices.average_cost(counts) == (1200.0 + 1800.0 + 240.0) / 440.0
 }
 
+type Few = Int where 0 <= it <= 20
+
+test "an intake is called repaid only if it really is, whichever counts were never entered" (
+  months: [(Few, Bool); 4],
+  spend_in_hundreds: Few,
+) {
+  var real: List<Int> = [80], entered: List<Int> = [80]
+  for age, (lost, is_entered) in months {
+    real.push(real[age] - lost)
+    entered.push(if is_entered { real[age + 1] } else { gap })
+  }
+
+  // The other intake loses nobody, so each blank is filled as hopefully as it can be.
+  var counts = triangle_of([entered, [900, 900, 900, 900]])
+  counts.set_ad_spend(0, triangle.Cents.units(spend_in_hundreds * 10_000))
+  is_called_repaid = forecast_of(counts).intakes[0].is_repaid
+  is_really_repaid = 5 * real.sum() >= 100 * spend_in_hundreds
+  expect is_really_repaid or not is_called_repaid
+  if 5 * entered.filter(count => count != gap).sum() >= 100 * spend_in_hundreds {
+    expect is_called_repaid
+  }
+}
+
 test "an intake of unknown size has no payback, and doesn't change the average cost" {
   var counts = triangle_of([[100, 80], [gap]])
   counts.set_ad_spend(1, 5000)

@@ -22,6 +22,7 @@ data Line {
   ad_spend: F64?,
   own_spend: Money?,
   outlook: Outlook,
+  is_repaid: Bool,
 }
 
 Line is fields.Fields
@@ -64,6 +65,7 @@ fn lines(projected: Forecast) -> List<Line> {
       ad_spend: book.prices.ad_spend(intake),
       own_spend: intake.ad_spend,
       outlook: projected.intakes[row].outlook,
+      is_repaid: projected.intakes[row].is_repaid,
     })
   }
 
@@ -115,10 +117,9 @@ view Payback(line: Line) {
   if line.sign_ups is none {
     "Needs its sign-ups"
   } else if line.outlook.payback_age() is some(age) {
-    is_repaid = book.counts.intakes[line.row].is_counted_to(age)
-    <span class.estimate={not is_repaid}>"{wording.payback(line.outlook.payback)} "</span>
-    <span class="badge when" class.success={is_repaid}>
-      "{if is_repaid { "Repaid" } else { "Due" }} {book.month_text(line.row + age)}"
+    <span class.estimate={not line.is_repaid}>"{wording.payback(line.outlook.payback)} "</span>
+    <span class="badge when" class.success={line.is_repaid}>
+      "{if line.is_repaid { "Repaid" } else { "Due" }} {book.month_text(line.row + age)}"
     </span>
   } else {
     <span class="badge when danger">{wording.payback(none)}</span>
