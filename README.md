@@ -93,8 +93,9 @@ excluded intake, the rates are made from the same pairs.
   it that is needed. There is none exactly when 120 months don't cover it. An intake repays its own
   spend from its own row, and the headline repays the average cost from the survival curve.
 
-Rounding these for display, and how far the exclusions have moved them, are only tested. The whole
-forecast is also compared with a plain one, on generated triangles of up to eight months.
+Rounding these for display, how far the exclusions have moved them, and "Repaid" or "Due" are only
+tested. The whole forecast is also compared with a plain one, on generated triangles of up to eight
+months.
 
 **Switching columns preserves every typed count exactly.** It is proved that both layouts put every
 typed count in its column unchanged, show nothing else as typed, and tie each cell to the right row
@@ -136,7 +137,8 @@ simulated businesses with known troubles and with none.
   trouble or find some by chance.
 - Revenue and subscribers assume no new sign-ups. Payback counts the sign-up month's payment, uses
   the gross margin, isn't discounted, and is looked for over ten years. An intake is "Due", and not
-  "Repaid", until it has an unflagged count for that month or a later one.
+  "Repaid", until its counts alone cover its spend. For that, a blank or flagged month has only those
+  who are counted later.
 - A cost counts as covered when no more than a ten-trillionth of it is left, so that rounding can't
   hide one that was met to the cent.
 - The average cost takes in excluded intakes, but not one whose sign-ups are blank. If nobody is

@@ -125,8 +125,15 @@ fn IntakeForecast.of(
     },
   }
 
-  is_repaid = outlook.payback_age() is some(age) and intake.is_counted_to(age)
-  IntakeForecast { levels, outlook, is_repaid }
+  IntakeForecast { levels, outlook, is_repaid: is_known_to_be_repaid(intake, prices) }
+}
+
+// Whether the payments that the counts vouch for, with nothing projected, cover the ad spend.
+fn is_known_to_be_repaid(intake: Intake, prices: Pricing) -> Bool {
+  spend = prices.ad_spend(intake) else return false
+  paid =
+    List.filled_by(intake.counts.size, age => F64(projection.known_to_stay(intake.counts, age)))
+  prices.payback(spend, paid) is not none
 }
 
 // A row's levels, of which there are none if nothing is projected.

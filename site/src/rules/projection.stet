@@ -54,7 +54,7 @@ pub fn levels(counts: [Count?], rates: [Rate]) -> List<Level> {
 }
 
 // Whoever is counted at a later age must have been paying at this one.
-fn known_to_stay(counts: [Count?], age: Size) -> Count {
+pub fn known_to_stay(counts: [Count?], age: Size) -> Count {
   // It is the largest sound count from this age on, or 0 if there is none.
   claim every later in age..counts.size { (sound_count(counts, later) else 0) <= result }
   claim result == 0 or any later in age..counts.size { sound_count(counts, later) == result }

@@ -183,17 +183,6 @@ pub fn Intake.has_counts(self) -> Bool {
   @counts.any(count => count is not none)
 }
 
-// Whether the row has a sound count at this age or a later one.
-pub fn Intake.is_counted_to(self, age: Size) -> Bool {
-  claim result == any later in age..@counts.size { sound_count(@counts, later) is not none }
-
-  for later in age..@counts.size {
-    if sound_count(@counts, later) is not none { return true }
-  }
-
-  false
-}
-
 // Each age that has a sound count, with that count as a share of the sign-ups.
 pub fn Intake.shares_left(self) -> List<(Int, F64)> {
   sign_ups = @counts[0] else 0
