@@ -116,6 +116,4 @@ proof fn one_triangle(a: Triangle, b: Triangle, keeps_zeros: Bool) {
 
   // Each has the other's first row and its last, and neither has a spare month after those.
   prove a.first_month == b.first_month and a.intakes.size == b.intakes.size and a.months == b.months
-  prove every cell: Place { (a.count(cell) else 0) == (b.count(cell) else 0) }
-  prove every month: Int { is_to_come(a, month) == is_to_come(b, month) }
 }

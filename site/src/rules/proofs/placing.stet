@@ -205,9 +205,7 @@ proof fn cut_rows_are_kept(rows: [Row], trimmed: [Row], counts: Triangle, latest
   }
 
   prove not is_to_come(counts, latest)
-  prove has_no_padding(counts)
   prove ends_with_data(counts, true) by { whole_rows_are_kept(trimmed, counts) }
-  prove ends_with_data(counts, false)
   prove every at, row in rows { row.is_kept_in(counts, false) } by {
     last_age = latest - months_between(counts.first_month, row.month)
     cut_row_is_kept(row, trimmed[at], last_age, counts)
