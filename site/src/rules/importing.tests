@@ -58,6 +58,10 @@ test "a header of ages is kept though it begins with Total, and a line of totals
   expect read("Total,Feb 2026,Mar 2026\n2026-01,410,365").counts == triangle_of([[gap, 410, 365]])
 }
 
+test "a header of words is kept though it begins with Total" {
+  expect read("Total,Customers,Marketing\n2026-01,500,410").counts == triangle_of([[500]])
+}
+
 test "a cost before the months doesn't decide which rows are totals" {
   expect read("Cost basis,Month,0\naverage,2026-01,500\n,Total,500").counts == triangle_of([[500]])
 }
