@@ -399,6 +399,21 @@ test "no other dates replace the months, and the table is refused unless their h
   }
 }
 
+const some_labels: List<Text> = [
+  "Sign-ups", "Customers", "Ad spend", "Cost", "Marketing", "Week 1", "M3", "Apr 2026",
+]
+
+test "a table reads the same under a corner of Total as under Month" (
+  first: Position,
+  second: Position,
+) {
+  labels = [first, second].map(at => some_labels[at % some_labels.size])
+  rest = ",{labels.join(",")}\n2026-01,5,5"
+  text = each("Total", "Average") + rest
+  expect refusal(text) == refusal("Month" + rest)
+  if refusal(text) == "accepted" { expect read(text) == read("Month" + rest) }
+}
+
 table Separator | text: Str {
   comma         | ","
   semicolon     | ";"
