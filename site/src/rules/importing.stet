@@ -135,9 +135,13 @@ fn with_months_first(take lines: List<List<Text>>) -> List<List<Text>> {
 // A header may begin with "Total" too. If it were dropped, every column would be read as counts.
 fn without_summaries(lines: [List<Text>]) -> List<List<Text>> {
   first = lines.first() else return []
-  is_named = first.any(label => mentions_cost(label) or is_sign_ups(label))
+  is_named = first[1..].any(cell => has_words(cell))
   kept = if is_named or counts_off_months(first) { 1 } else { 0 }
   lines[..kept] + lines[kept..].filter(line => not is_summary(line[0]))
+}
+
+fn has_words(cell: Str) -> Bool {
+  not reading.is_blank(cell) and cell.bytes.any(byte => byte is 'a'..='z' | 'A'..='Z')
 }
 
 // Whether a line runs 0, 1, 2 or 1, 2, 3, or from one calendar month to the next.
