@@ -103,6 +103,9 @@ fn month_column(lines: [List<Text>]) -> Size {
   }
 
   choices = if named.is_empty() { others } else { named }
+
+  // Dates under several blanks are a header beneath a title, which is refused as a row.
+  if choices.size > 1 and choices.all(column => labels[column].is_blank()) { return 0 }
   if choices.size > 1 {
     names = wording.quoted(choices.map(column => Text(unicode.trim(labels[column]))))
     fail Unreadable {

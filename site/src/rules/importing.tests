@@ -70,6 +70,7 @@ test "an unclear table is refused, with the reason" {
   expect refusal(each("", "hello", "2026-01 10 8")).starts_with("No counts were found.")
   expect refusal("2026-01,9\nSpring,5").starts_with("“Spring” isn’t a sign-up month.")
   expect refusal("Jna 2026,9,8\nFeb 2026,5").starts_with("“Jna 2026” isn’t a sign-up month.")
+  expect refusal("Report,,\nMonth,Jan 2026,Feb 2026\n2026-01,9,8").starts_with("“Month” isn’t a")
   expect refusal("2026-01,100%").starts_with("2026-01: “100%” is a percentage")
   expect refusal("2026-01,9\nJan 2026,5") == "There are two rows for 2026-01."
   expect refusal(",Size,0\n2026-01,9,8") == "2026-01: month 0 is given as both 9 and 8."
