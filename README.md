@@ -99,8 +99,9 @@ months.
 
 **Switching columns preserves every typed count exactly.** It is proved that both layouts put every
 typed count in its column unchanged, show nothing else as typed, and tie each cell to the right row
-and age. It is proved that setting one count or ad spend changes no other, and that adding or
-removing a month leaves the other months' alone.
+and age. It is proved that setting one count or ad spend changes no other, that adding or removing a
+month leaves the other months' alone, and that a typed count's percentages owe nothing to the
+projection.
 
 **What is pasted lands unchanged in its own place.** These proofs start from cells. It is proved that:
 
@@ -113,13 +114,13 @@ removing a month leaves the other months' alone.
 - If a table is accepted both with and without a column that is left out, the triangle is the same,
   wherever that column stands and whatever it holds.
 - A column whose label is recognized as the ad spend is read as that, and two are refused. Any other
-  cost is left out, and so is an unknown label beside "Sign-ups".
+  cost is left out, and so is an unknown label, wherever it stands.
 
 All that comes before is only tested: splitting text into cells, telling a block from a table,
 finding the header, the months' column and the lines of totals, recognizing a label, guessing the
-columns when there is no header or no "Sign-ups", and reading one number or month. So is it that a
-good table is accepted, and that the dialog names its columns. Generated tables try these from the
-text on, with the ad spend and the left-out columns in any position.
+columns when there is no header, and reading one number or month. So is it that a good table is
+accepted, and that the dialog names its columns. Generated tables try these from the text on, with
+the ad spend and the left-out columns in any position.
 
 Everything else is only tested: the findings, the charts, saving and Undo, and that no projection
 becomes a count by way of the cell editor, a download or the clipboard. The findings are tried on
@@ -137,8 +138,8 @@ simulated businesses with known troubles and with none.
   trouble or find some by chance.
 - Revenue and subscribers assume no new sign-ups. Payback counts the sign-up month's payment, uses
   the gross margin, isn't discounted, and is looked for over ten years. An intake is "Due", and not
-  "Repaid", until its counts alone cover its spend. For that, a blank or flagged month has only those
-  who are counted later.
+  "Repaid", until its counts alone cover its spend. For that, a blank or flagged month has only
+  those who are counted later.
 - A cost counts as covered when no more than a ten-trillionth of it is left, so that rounding can't
   hide one that was met to the cent.
 - The average cost takes in excluded intakes, but not one whose sign-ups are blank. If nobody is
@@ -149,6 +150,19 @@ simulated businesses with known troubles and with none.
   ~, as a download's projections do, is blank too. Copying from the grid leaves projections blank.
 - A table is refused if quotation marks, such as ditto marks in its notes, enclose a line that has a
   month and a count, since that row would be lost.
+
+## Open questions for the owner
+
+1. Should an excluded intake leave the average cost too? Excluding a cheap, weak promotion drops its
+   losses but keeps its cheap sign-ups, so the headline can repay sooner than any remaining intake.
+2. Should a count that is too low be the one that is flagged? In 500, 41, 365, 340, the last two are
+   flagged, and the 41 feeds the rates.
+3. Should a table's rows for months to come be dropped? They are kept, and the outlook starts after
+   the last of them, until they are removed from the **⋯** menu.
+4. Should unclear numbers and dates be refused? 950.125 is read as 950,125, "Jan 31" as January 2031,
+   and 25-11-01 as November 2001. The dialog shows the span of months, but no amounts.
+5. Should a table need a header? Without one, calendar columns that are padded with zeros are read
+   as ages, and two rows that lack their sign-ups as calendar months. The dialog says which it chose.
 
 ## The code
 
