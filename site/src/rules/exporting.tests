@@ -12,6 +12,12 @@ test "a file marks its projections" {
     == "Signed up,Ad spend,Month 0,Month 1\r\n2026-01,,1000,800\r\n2026-02,,50,\"~40\"\r\n"
 }
 
+test "a zero that is the latest month's only count reads back, with a forecast or without" {
+  counts = triangle_of([[9, each(8, fixtures.gap), 0], [], []])
+  imported = importing.read(written(counts, each(Layout.age, Layout.calendar)))
+  expect imported.counts == counts and imported.trailing_zeros == 0
+}
+
 type Position = Int where 0 <= it < 4
 
 test "a file reads back as just what was typed" (
