@@ -147,7 +147,8 @@ simulated businesses with known troubles and with none.
 - Blanks before a row's first count are shown empty, and go into the months' totals as that count.
 - In a pasted table, zeros after the last month in which anyone is counted are taken to pad the
   future. They are read as blank, unless you tick the box that then appears. A cell that begins with
-  ~, as a download's projections do, is blank too. Copying from the grid leaves projections blank.
+  ~, as a download's future cells do, is blank too, and a table that ends in one keeps its zeros.
+  Copying from the grid leaves projections blank.
 - A table is refused if quotation marks, such as ditto marks in its notes, enclose a line that has a
   month and a count, since that row would be lost.
 

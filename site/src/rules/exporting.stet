@@ -1,8 +1,7 @@
 // Writes the grid as a CSV file, which can be opened here again.
 import csv
 import ./forecast { Forecast }
-import ./layout { Horizon, Layout }
-import ./projection { Figure }
+import ./layout { Cell, Horizon, Layout }
 import ./triangle { Triangle }
 
 pub fn write(counts: Triangle, projected: Forecast?, columns: Layout, horizon: Horizon) -> Text {
@@ -18,7 +17,7 @@ pub fn write(counts: Triangle, projected: Forecast?, columns: Layout, horizon: H
     file.write_cell("{counts.month(row)}")
     file.write_cell(intake.ad_spend.map(spend => "{spend}") else "")
     for cell in columns.cells(counts, row, forecast.levels_in(projected, row), horizon) {
-      file.write_cell(cell_text(cell?.figure else Figure.unknown))
+      file.write_cell(cell.map(it => cell_text(it, counts)) else "")
     }
   }
 
@@ -26,10 +25,10 @@ pub fn write(counts: Triangle, projected: Forecast?, columns: Layout, horizon: H
 }
 
 // The ~ tells a reader, and this page, that the figure was never counted.
-fn cell_text(figure: Figure) -> Text {
-  match figure {
+fn cell_text(cell: Cell, counts: Triangle) -> Text {
+  match cell.figure {
     :typed(count) | :flagged(count) => "{count}"
     :projected(level) => "~{level.round().to_fixed(0)}"
-    :unknown => ""
+    :unknown => if counts.has(cell.place) { "" } else { "~" }
   }
 }

@@ -46,15 +46,22 @@ pub fn read(text: Str, keeps_trailing_zeros: Bool = false) -> Imported {
   }
 
   headings = if has_header { read_header(labels) } else { guess_headings(lines) }
-  placed = placing.place(lines, headings, keeps_trailing_zeros)
+  is_download = ends_in_projection(lines, headings)
+  placed = placing.place(lines, headings, keeps_trailing_zeros or is_download)
   Imported {
     counts: placed.counts,
-    trailing_zeros: placed.trailing_zeros,
+    trailing_zeros: if is_download { 0 } else { placed.trailing_zeros },
     layout: if headings.any(heading => heading is :month(_)) { :calendar } else { :age },
     size_label: labels_of(:age(0), labels, headings).first_where(label => is_size(label)),
     ad_spend_label: labels_of(:ad_spend, labels, headings).first(),
     left_out_labels: labels_of(:left_out, labels, headings),
   }
+}
+
+// A download marks its future with ~, so none of its zeros is padding.
+fn ends_in_projection(lines: [List<Text>], headings: [Heading]) -> Bool {
+  line = lines.last() else return false
+  headings.get(line.size - 2) is some(:age(_) | :month(_)) and line[line.size - 1].starts_with("~")
 }
 
 fn labels_of(wanted: Heading, labels: [Text], headings: [Heading]) -> List<Text> {

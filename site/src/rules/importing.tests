@@ -38,6 +38,11 @@ test "zeros that pad the future are blank, though the months to come have rows t
   expect read(text).counts == triangle_of([[500, 410, gap], [620], []])
 }
 
+test "a ~ in the last note doesn't make the padding real" {
+  expect read("Month,0,1,Notes\n2026-01,500,410\n2026-02,620,0,~5 refunds").counts
+    == triangle_of([[500, 410], [620]])
+}
+
 test "a column of ad spend is read as money" {
   intake = read("Month\tAd spend\tSign-ups\n2026-01\t$1,500.50\t30").counts.intakes[0]
   expect intake.ad_spend == 1500.50 and intake.counts == [some(30)]
