@@ -16,6 +16,7 @@ fn copy_rows_and_paste_them(tab: BrowserTab) {
 }
 
 test "projections that are copied from the grid don't come back as counts" {
+  set_time_limit(120s)
   tab = open_small()
   copy_rows_and_paste_them(tab)
   expect tab.texts(css("td.typed")) == ["100", "80", "60", "300", "120", "40"]

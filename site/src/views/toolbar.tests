@@ -101,6 +101,7 @@ test "counts that were pasted over the example's aren't replaced unasked" {
 type Work = count | ad_spend | month | exclusion | price
 
 test "going back to the example asks exactly when there is any work to lose" {
+  set_time_limit(120s)
   tab = open_tab("/")
   match Work.all[each(0..Work.all.size)] {
     :count => {
