@@ -106,3 +106,43 @@ test "a download keeps the ad spend, in either layout" {
   tab.click("Use these counts")
   expect_own_ad_spend(tab)
 }
+
+// February's sign-ups were cheap, and few of them stayed.
+const promotion = """
+  Month,Ad spend,Sign-ups,1,2,3
+  2026-01,10000,100,90,81,73
+  2026-02,10000,1000,300,150
+  2026-03,10000,100,90
+  2026-04,10000,100
+  """
+
+test "an excluded intake leaves the average cost, and keeps its own time to repay" {
+  tab = open_with(promotion)
+  tab.click(driving.cell(1, 1))
+  tab.click("Exclude intake")
+  expect headlines(tab) == ["118", "$50,856", "10.2 months"]
+  expect tab.is_visible("at an average of $100.00 a sign-up")
+  expect tab.texts(css("#intakes tbody tr > :last-child"))[1] == "0.7 months Repaid Feb 2026"
+
+  // The chart runs from $0 at 192 up to $150 at 12.
+  expect tab.texts(css("#payback .y")).last() == "$150"
+  expect tab.attribute(css("#payback .cost"), "y1") == "72"
+
+  tab.click("Exclude intake")
+  expect headlines(tab) == ["2", "$15,624", "5.4 months"]
+  expect tab.is_visible("at an average of $30.77 a sign-up")
+}
+
+test "excluding cells or calendar months leaves the average cost alone" {
+  tab = open_with(promotion)
+  for age in [1, 2] {
+    tab.click(driving.cell(1, age))
+    tab.click("Exclude cell")
+  }
+
+  expect headlines(tab) == ["118", "$50,856", "2.2 months"]
+  expect tab.is_visible("at an average of $30.77 a sign-up")
+  tab.click(driving.cell(0, 1))
+  tab.click("Exclude month")
+  expect tab.is_visible("at an average of $30.77 a sign-up")
+}
