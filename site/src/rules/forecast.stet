@@ -215,6 +215,25 @@ pub proof fn headline_matches_months(
   }
 }
 
+// Whatever is typed in an excluded intake, counts or ad spend, the headline repays in the same time.
+pub proof fn excluded_intake_never_moves_payback(
+  counts: Triangle,
+  retyped: Triangle,
+  excluded: [Scope],
+  prices: Pricing,
+  horizon: Horizon,
+) {
+  require counts.has_shape_of(retyped)
+  require every row, intake in counts.intakes {
+    excluded.has(:intake(row)) or intake == retyped.intakes[row]
+  }
+
+  claim if Forecast.of(counts, excluded, prices, horizon) returns before
+      and Forecast.of(retyped, excluded, prices, horizon) returns after {
+    (before is none) == (after is none) and identical(before?.total.payback, after?.total.payback)
+  }
+}
+
 // The age at which the payment that clears the ad spend is made.
 pub fn Outlook.payback_age(self) -> Int? {
   claim (result is none) == (@payback is none)

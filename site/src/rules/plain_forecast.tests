@@ -141,6 +141,7 @@ test "the forecast agrees with a plain one" (
     size = F64(line.sign_ups else continue)
     cost = line.ad_spend.map(dollars) else (size * dollars(prices.cost_per_sign_up))
     expect_repaid(found.intakes[row].outlook.payback, cost, levels, prices)
+    if excluded.any(exclusion => exclusion is :row(down) and down == row) { continue }
     spent += cost
     signed_up += size
   }
