@@ -87,11 +87,13 @@ excluded intake, the rates are made from the same pairs.
   the totals by calendar month.
 - No intake has more subscribers later than now. If its latest month has an unflagged count, that is
   who is paying now, whatever is excluded.
-- The average cost is the ad spend divided by the sign-ups, over the intakes of known size. Each has
-  its own ad spend, or else the usual cost for each sign-up.
+- The average cost is the ad spend divided by the sign-ups, over the intakes of known size that
+  aren't excluded. Each has its own ad spend, or else the usual cost for each sign-up. If no sign-ups
+  remain, it is the usual cost. Excluding cells or calendar months never changes it.
 - The time to repay runs into the first month by which the margins cover the cost, for the part of
   it that is needed. There is none exactly when 120 months don't cover it. An intake repays its own
   spend from its own row, and the headline repays the average cost from the survival curve.
+- Nothing typed in an excluded intake, whether counts or ad spend, moves the headline time to repay.
 
 Rounding these for display, how far the exclusions have moved them, and "Repaid" or "Due" are only
 tested. The whole forecast is also compared with a plain one, on generated triangles of up to eight
@@ -142,8 +144,8 @@ simulated businesses with known troubles and with none.
   those who are counted later.
 - A cost counts as covered when no more than a ten-trillionth of it is left, so that rounding can't
   hide one that was met to the cent.
-- The average cost takes in excluded intakes, but not one whose sign-ups are blank. If nobody is
-  known to have signed up, it is the usual cost.
+- An excluded intake leaves the rates and the average cost. It still counts in subscribers and
+  revenue, and keeps its own time to repay.
 - Blanks before a row's first count are shown empty, and go into the months' totals as that count.
 - In a pasted table, zeros after the last month in which anyone is counted are taken to pad the
   future. They are read as blank, unless you tick the box that then appears. A cell that begins with
@@ -154,8 +156,6 @@ simulated businesses with known troubles and with none.
 
 ## Open questions for the owner
 
-1. Should an excluded intake leave the average cost too? Excluding a cheap, weak promotion drops its
-   losses but keeps its cheap sign-ups, so the headline can repay sooner than any remaining intake.
 2. Should a count that is too low be the one that is flagged? In 500, 41, 365, 340, the last two are
    flagged, and the 41 feeds the rates.
 3. Should a table's rows for months to come be dropped? They are kept, and the outlook starts after

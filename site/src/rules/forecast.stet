@@ -76,7 +76,10 @@ pub fn Forecast.of(
     identical(found.total.paying_now, found.intakes.sum(it => it.outlook.paying_now))
       and identical(found.total.paying_later, found.intakes.sum(it => it.outlook.paying_later))
       and identical(found.total.revenue, found.intakes.sum(it => it.outlook.revenue))
-      and identical(found.total.payback, prices.payback(prices.average_cost(counts), found.curve))
+      and identical(
+        found.total.payback,
+        prices.payback(prices.average_cost(counts, excluded), found.curve),
+      )
   }
 
   ages = max(counts.months + horizon, pricing.max_payback_months)
@@ -87,7 +90,7 @@ pub fn Forecast.of(
     paying_now: intakes.sum(it => it.outlook.paying_now),
     paying_later: intakes.sum(it => it.outlook.paying_later),
     revenue: intakes.sum(it => it.outlook.revenue),
-    payback: prices.payback(prices.average_cost(counts), curve),
+    payback: prices.payback(prices.average_cost(counts, excluded), curve),
   }
 
   Forecast { rates, curve, intakes, total }
@@ -215,7 +218,8 @@ pub proof fn headline_matches_months(
   }
 }
 
-// Whatever is typed in an excluded intake, counts or ad spend, the headline repays in the same time.
+// Whatever is typed in an excluded intake, counts or ad spend, the headline repays in the same
+// time.
 pub proof fn excluded_intake_never_moves_payback(
   counts: Triangle,
   retyped: Triangle,
@@ -231,6 +235,24 @@ pub proof fn excluded_intake_never_moves_payback(
   claim if Forecast.of(counts, excluded, prices, horizon) returns before
       and Forecast.of(retyped, excluded, prices, horizon) returns after {
     (before is none) == (after is none) and identical(before?.total.payback, after?.total.payback)
+  }
+
+  prove every rows in 0..counts.intakes.size + 1 {
+    pricing.included_above(counts, excluded, rows)
+      == pricing.included_above(retyped, excluded, rows)
+  }
+
+  survival.excluded_intake_moves_no_rate(
+    counts,
+    retyped,
+    excluded,
+    max(counts.months + horizon, 120),
+  )
+  if Forecast.of(counts, excluded, prices, horizon) returns some(before)
+      and Forecast.of(retyped, excluded, prices, horizon) returns some(after) {
+    prove identical(before.rates, after.rates)
+    prove identical(before.curve, after.curve)
+    prove identical(prices.average_cost(counts, excluded), prices.average_cost(retyped, excluded))
   }
 }
 

@@ -28,7 +28,7 @@ test "an intake repays its own ad spend from its own counts" {
   found = forecast_of(counts)
   expect found.intakes.filter_map(it => it.outlook.payback) == [3.0, 1.5, 1.4]
   expect found.intakes.filter_map(it => it.outlook.payback_age()) == [2, 1, 1]
-  expect prices.average_cost(counts) == (1200.0 + 1800.0 + 240.0) / 440.0
+  expect prices.average_cost(counts, []) == (1200.0 + 1800.0 + 240.0) / 440.0
 }
 
 type Few = Int where 0 <= it <= 20
@@ -58,7 +58,14 @@ test "an intake of unknown size has no payback, and doesn't change the average c
   var counts = triangle_of([[100, 80], [gap]])
   counts.set_ad_spend(1, 5000)
   expect forecast_of(counts).intakes[1].outlook.payback is none
-  expect prices.average_cost(counts) == 6.0
+  expect prices.average_cost(counts, []) == 6.0
+}
+
+test "with no sign-ups outside the excluded intakes, the average is the usual cost" {
+  var counts = triangle_of([[100, 80], [each(gap, 0)]])
+  for row in 0..2 { counts.set_ad_spend(row, 5000) }
+
+  expect prices.average_cost(counts, [:intake(0)]) == 6.0
 }
 
 test "free advertising is repaid at once, and some is never repaid" {

@@ -1,4 +1,5 @@
 // What a subscriber pays and costs, and how long they take to repay that cost.
+import ./scope { Scope }
 import ./triangle { Intake, Money, Triangle }
 
 // Advertising that isn't repaid in ten years is taken never to be.
@@ -61,17 +62,43 @@ pub fn Pricing.ad_spend(self, intake: Intake) -> F64? {
   }
 }
 
-// All the ad spend, divided by all the sign-ups.
-pub fn Pricing.average_cost(self, counts: Triangle) -> F64 {
-  spec everyone = counts.intakes.sum(intake => Int(intake.counts[0] else 0))
-  claim if everyone == 0 { result == amount(@cost_per_sign_up) }
-  claim if everyone > 0 {
-    identical(result, counts.intakes.sum(intake => @spent_on(intake)) / F64(everyone))
+// Those of the first `rows` intakes that aren't excluded. Excluded cells and months play no part.
+pub spec fn included_above(counts: Triangle, excluded: [Scope], rows: Size) -> [Intake] {
+  require rows <= counts.intakes.size
+
+  claim result.size <= rows and every intake in result { intake.counts.size > 0 }
+
+  if rows == 0 { return [] }
+  above = included_above(counts, excluded, rows - 1)
+  if excluded.has(:intake(rows - 1)) { above } else { above + [counts.intakes[rows - 1]] }
+}
+
+// The ad spend divided by the sign-ups, or the usual cost if nobody signed up.
+pub spec fn Pricing.average_over(self, intakes: [Intake]) -> F64 {
+  require intakes.size <= triangle.max_months and every intake in intakes { intake.counts.size > 0 }
+
+  everyone = intakes.sum(intake => Int(intake.counts[0] else 0))
+  if everyone == 0 { return amount(@cost_per_sign_up) }
+  intakes.sum(intake => @spent_on(intake)) / F64(everyone)
+}
+
+// What a sign-up costs, in the intakes that aren't excluded.
+pub fn Pricing.average_cost(self, counts: Triangle, excluded: [Scope]) -> F64 {
+  claim identical(result, @average_over(included_above(counts, excluded, counts.intakes.size)))
+
+  var intakes = List<Intake>()
+  for row, intake in counts.intakes {
+    invariant identical(intakes[..], included_above(counts, excluded, row))
+
+    if not excluded.has(:intake(row)) { intakes.push(intake) }
   }
 
-  sign_ups = counts.intakes.sum(intake => Int(intake.counts[0] else 0))
+  sign_ups = intakes.sum(intake => Int(intake.counts[0] else 0))
   if sign_ups == 0 { return amount(@cost_per_sign_up) }
-  counts.intakes.sum(intake => @ad_spend(intake) else 0.0) / F64(sign_ups)
+  spent = intakes.sum(intake => @ad_spend(intake) else 0.0)
+  prove identical(spent, intakes.sum(intake => @spent_on(intake)))
+  prove identical(spent / F64(sign_ups), @average_over(intakes))
+  spent / F64(sign_ups)
 }
 
 // What is left of a cost after the margin on the first `months` months' payments.

@@ -225,6 +225,29 @@ pub fn rates(counts: Triangle, excluded: [Scope], ages: Size) -> List<Rate>? {
   List.filled_by(ages, age => rate_into(pools, age))
 }
 
+// The same steps give the same rates, borrowed ones included.
+pub proof fn excluded_intake_moves_no_rate(
+  counts: Triangle,
+  retyped: Triangle,
+  excluded: [Scope],
+  ages: Size,
+) {
+  require counts.months == retyped.months and counts.intakes.size == retyped.intakes.size
+  require every row, intake in counts.intakes {
+    excluded.has(:intake(row)) or intake.counts == retyped.intakes[row].counts
+  }
+
+  claim if rates(counts, excluded, ages) returns before and rates(retyped, excluded, ages) returns after {
+    identical(before, after)
+  }
+
+  prove every age in 0..counts.months {
+    evidence(counts, excluded, age) == evidence(retyped, excluded, age)
+  } by {
+    excluded_intake_has_no_say(counts, retyped, excluded, age)
+  }
+}
+
 fn rate_into(pools: [Pool], age: Size) -> Rate {
   if age == 0 { return Rate { kept: 1.0, intakes: 0 } }
   if pools.get(age) is some(pool) and pool.intakes > 0 {

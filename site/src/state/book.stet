@@ -33,7 +33,7 @@ pub live diagnosed = diagnosis.diagnose(@counts)
 pub live blamed = @diagnosed.findings.map(finding => finding.scope)
 pub live projected = Forecast.of(@counts, @excluded, @prices, display.horizon)
 pub live with_nothing_excluded = Forecast.of(@counts, [], @prices, display.horizon)
-pub live average_cost = @prices.average_cost(@counts)
+pub live average_cost = @prices.average_cost(@counts, @excluded)
 
 pub fn month_text(number: Int) -> Text { wording.month(@counts.month(number)) }
 

@@ -30,11 +30,11 @@ test "exclusions move all three headlines, and each says by how much" {
   expect headlines(tab) == ["2,995", "$934,842", "9.3 months"] and tab.count(css(".effect")) == 0
   tab.click("Exclude All of Sep 2026")
   tab.click("Exclude Apr 2026 sign-ups")
-  expect headlines(tab) == ["3,276", "$996,658", "8.2 months"]
+  expect headlines(tab) == ["3,276", "$996,658", "8.3 months"]
   expect tab.texts(css(".effect")) == [
     "281 more with exclusions",
     "$61,816 more with exclusions",
-    "1.1 months sooner with exclusions",
+    "1.0 months sooner with exclusions",
   ]
 }
 

@@ -23,8 +23,9 @@ pub view Method() {
       <h2>"What excluding does"</h2>
       <p>
         "It says that a loss won’t be repeated, so the rates leave it out. The people who left are "
-        "still gone. If a count is simply wrong, type over it or delete it instead. Your work is "
-        "kept in this browser, and sent nowhere."
+        "still gone. An excluded intake’s ad spend and sign-ups also leave the average cost. If a "
+        "count is simply wrong, type over it or delete it instead. Your work is kept in this "
+        "browser, and sent nowhere."
       </p>
     </section>
   </footer>
