@@ -8,7 +8,7 @@ import ./scope { Scope }
 import ./triangle { Count, Money, Place }
 
 type Position = Int where 0 <= it < 8
-type Move = keep(Percent) | lose_one | lose_a_tenth | blank | grow
+type Move = keep(Percent) | lose_one | lose_a_tenth | blank | grow | drop_a_digit
 type Exclusion = row(Position) | diagonal(Position) | cell(Position, Position)
 data Line { sign_ups: Count?, moves: [Move; 7], ad_spend: Money? }
 type Lines = List<Line> where 1 <= it.size <= 8
@@ -28,6 +28,7 @@ fn rows_of(lines: [Line], months: Size) -> List<List<Int>> {
       counts.push(match move {
         :blank => gap
         :grow => min(2 * paying + 1, triangle.max_count)
+        :drop_a_digit => paying / 10
         else => paying
       })
     }
@@ -38,7 +39,15 @@ fn rows_of(lines: [Line], months: Size) -> List<List<Int>> {
 
 fn trusted(row: [Int], age: Int) -> F64? {
   count = try row.get(age)
-  if count == gap or row[..age].any(earlier => earlier != gap and earlier < count) { return none }
+  if count == gap { return none }
+  for earlier in reverse 0..age {
+    last = trusted(row, earlier) else continue
+    later = row[age + 1..].filter(next => next != gap)
+    is_low = later.size >= 2 and later[..2].all(next => count < next and F64(next) <= last)
+    if F64(count) > last or is_low { return none }
+    break
+  }
+
   F64(count)
 }
 

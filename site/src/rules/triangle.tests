@@ -9,6 +9,34 @@ test "a count is flagged if it is above any earlier one" {
   expect flagged([gap, 80, gap, 81]) == [3]
 }
 
+type Loss = Int where 0 <= it <= 100
+type Position = Int where 1 <= it <= 5
+type Typo = dropped_digit | zero | extra_digit
+
+test "one mistyped count, with two good ones after it, is the only one flagged" (
+  months: [(Loss, Bool); 8],
+  mistyped: Position,
+  typo: Typo,
+) {
+  var typed = List<Int>(), wrong_ages = List<Size>(), paying = 1000
+  for at, (lost, follows_a_blank) in months {
+    paying -= lost
+    if follows_a_blank { typed.push(gap) }
+    if at == mistyped {
+      wrong_ages.push(typed.size)
+      typed.push(match typo {
+        :dropped_digit => paying / 10
+        :zero => 0
+        :extra_digit => paying * 10
+      })
+    } else {
+      typed.push(paying)
+    }
+  }
+
+  expect flagged(typed) == wrong_ages
+}
+
 test "adding a month adds a blank diagonal and a row" {
   var grown = triangle_of([[100, 80], [50]])
   grown.add_month()
