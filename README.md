@@ -55,10 +55,30 @@ The proofs are about the functions in site/src/rules, for the calls that return.
 panic, and that the page gives them the right values and draws their answers, is only tested. Sums
 and products are proved as floating point works them out, and not to be near the exact ones.
 
-**A group's count never grows with age, and entries that say so are flagged.** It is proved that a
-cell is flagged exactly when its count is above an earlier one in its row. It is also proved that
-the numbers a row is projected with never rise from one age to the next, even across a blank or a
-flagged count. A flagged count is kept as it was typed.
+**A group's count never grows with age, and entries that say so are flagged.** Each row is read from
+its start, skipping blanks. The first count is never flagged. Each later one is:
+
+- too high (▲), if it is above the last unflagged count before it;
+- too low (▼), if two more counts follow, and each of the next two is above it but no higher than
+  the last unflagged count before it;
+- otherwise unflagged.
+
+A flagged count is kept as it was typed, and the estimates skip it. It is proved that each count is
+judged against the last unflagged one and the next two, and that of any two counts where the later is
+higher, at least one is flagged. It is proved that a first count has no flag, nor has a row that never
+rises, and that the numbers a row is projected with never rise, even across a blank or a flagged
+count. The comparisons that choose which count to blame, and the marks and messages, are only tested.
+
+Which count is wrong is a guess. In 500, 41, 365, 340 it is rightly the 41. But a low count is trusted,
+and the good ones after it are flagged, if:
+
+- it comes first, as in 50, 410, 365, 340;
+- only one count follows, as in 500, 41, 365;
+- either of the next two is as low, or is above the last unflagged count, as in 500, 41, 36, 340, 320
+  or 500, 41, 3650, 340.
+
+A low count that ends its row isn't flagged at all. And a true count is called too low if the next
+two are both a little too high, as is the 400 in 500, 400, 450, 420.
 
 **Projected cells never feed the survival estimates.** It is proved that:
 
@@ -156,8 +176,6 @@ simulated businesses with known troubles and with none.
 
 ## Open questions for the owner
 
-2. Should a count that is too low be the one that is flagged? In 500, 41, 365, 340, the last two are
-   flagged, and the 41 feeds the rates.
 3. Should a table's rows for months to come be dropped? They are kept, and the outlook starts after
    the last of them, until they are removed from the **⋯** menu.
 4. Should unclear numbers and dates be refused? 950.125 is read as 950,125, "Jan 31" as January 2031,

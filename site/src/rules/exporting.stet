@@ -27,7 +27,7 @@ pub fn write(counts: Triangle, projected: Forecast?, columns: Layout, horizon: H
 // The ~ tells a reader, and this page, that the figure was never counted.
 fn cell_text(cell: Cell, counts: Triangle) -> Text {
   match cell.figure {
-    :typed(count) | :flagged(count) => "{count}"
+    :typed(count) | :flagged(count, _) => "{count}"
     :projected(level) => "~{level.round().to_fixed(0)}"
     :unknown => if counts.has(cell.place) { "" } else { "~" }
   }

@@ -68,8 +68,7 @@ pub fn Layout.cells(
   // Flags and projections go to the right cells too.
   claim every shown in result {
     if shown is some(cell) and counts.has(cell.place) {
-      (cell.figure is :flagged(_))
-        == triangle.is_flagged(counts.intakes[row].counts, cell.place.age)
+      cell.figure.flag() == triangle.flag_at(counts.intakes[row].counts, cell.place.age)
     }
   }
 

@@ -46,7 +46,7 @@ pub fn share_left(cell: Cell, intake: Intake) -> F64? {
 
 fn subscribers(cell: Cell) -> F64? {
   match cell.figure {
-    :typed(count) | :flagged(count) => F64(count)
+    :typed(count) | :flagged(count, _) => F64(count)
     :projected(level) => level
     :unknown => none
   }

@@ -1,18 +1,22 @@
 // Fills in the cells of a row that have no count.
 import ./survival { Rate }
-import ./triangle { Count, is_flagged, sound_count }
+import ./triangle { Count, Flag, flag_at, is_flagged, sound_count }
 
 // An expected number of subscribers. It isn't rounded, or a small group would never shrink.
 pub type Level = F64 where 0.0 <= it <= 1e9
 
 // What a cell shows.
-pub type Figure = unknown | typed(Count) | flagged(Count) | projected(Level)
+pub type Figure = unknown | typed(Count) | flagged(Count, Flag) | projected(Level)
 
 pub fn Figure.typed_count(self) -> Count? {
   match self {
-    :typed(count) | :flagged(count) => count
+    :typed(count) | :flagged(count, _) => count
     :unknown | :projected(_) => none
   }
+}
+
+pub fn Figure.flag(self) -> Flag? {
+  if self is :flagged(_, flag) { flag } else { none }
 }
 
 // How many are taken to be paying at each age that has a rate. A count that is missing or flagged
@@ -79,7 +83,7 @@ pub fn figures(counts: [Count?], projected: [Level], ages: Size) -> List<Figure>
   claim result.size == ages
   claim every age, count in counts { result[age].typed_count() == count }
   claim every age in counts.size..ages { result[age].typed_count() is none }
-  claim every age in 0..counts.size { (result[age] is :flagged(_)) == is_flagged(counts, age) }
+  claim every age in 0..counts.size { result[age].flag() == flag_at(counts, age) }
   claim every age, figure in result {
     if figure is :projected(level) { level == projected[age] }
   }
@@ -92,7 +96,11 @@ pub fn figures(counts: [Count?], projected: [Level], ages: Size) -> List<Figure>
   first_typed = counts.find_where(count => count is not none) else ages
   List.filled_by(ages, age => {
     if age < counts.size and counts[age] is some(count) {
-      if is_flagged(counts, age) { Figure.flagged(count) } else { Figure.typed(count) }
+      if flag_at(counts, age) is some(flag) {
+        Figure.flagged(count, flag)
+      } else {
+        Figure.typed(count)
+      }
     } else if first_typed < age < projected.size {
       Figure.projected(projected[age])
     } else {

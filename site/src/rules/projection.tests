@@ -21,7 +21,7 @@ test "a flagged count is filled as a gap is, and blanks before the first count t
 test "a row shows what was typed, and is unknown before its first count" {
   counts: List<Count?> = [none, 80, 90]
   expect figures(counts, levels(counts, halving(4)), 4)
-    == [:unknown, :typed(80), :flagged(90), :projected(20.0)]
+    == [:unknown, :typed(80), :flagged(90, :too_high), :projected(20.0)]
 }
 
 test "nothing is projected without rates, or without a count" {

@@ -2,7 +2,7 @@
 import time { YearMonth }
 import ./pricing { Currency }
 import ./scope { Scope }
-import ./triangle { Count, Triangle }
+import ./triangle { Count, Flag, Triangle }
 
 const short_months = [
   "Jan", "Feb", "Mar", "Apr", "May", "Jun", "Jul", "Aug", "Sep", "Oct", "Nov", "Dec",
@@ -48,8 +48,27 @@ pub fn scope_name(part: Scope, counts: Triangle) -> Text {
   }
 }
 
-// Says why the count at this age is flagged.
-pub fn growth(counts: [Count?], age: Size) -> Text {
+pub table flag_mark(flag: Flag) -> Str {
+  :too_high => "▲"
+  :too_low => "▼"
+}
+
+// Says why the count at this age has this flag.
+pub fn flag_reason(counts: [Count?], age: Size, flag: Flag) -> Text {
+  match flag {
+    :too_high => growth(counts, age)
+    :too_low => dip(counts, age)
+  }
+}
+
+fn dip(counts: [Count?], age: Size) -> Text {
+  (some(low), some((first, second))) = (counts[age], triangle.next_two(counts, age))
+    else panic("a count is only too low if two more follow")
+  "{low.with_commas()} is below the counts after it, {first.with_commas()} and {second.with_commas()},"
+    + " so it is probably wrong. The estimates skip the {low.with_commas()}."
+}
+
+fn growth(counts: [Count?], age: Size) -> Text {
   earlier = triangle.contradicted_age(counts, age) else return ""
   (some(high), some(low)) = (counts[age], counts[earlier]) else panic("only counts contradict")
   "{high.with_commas()} is more than the {low.with_commas()} at month {earlier}, so one of them is wrong."

@@ -2,14 +2,14 @@
 import ../rules/diagnosis { Finding }
 import ../rules/scope { Scope }
 import ../rules/survival
-import ../rules/triangle { Place }
+import ../rules/triangle { Flag, Place }
 import ../rules/wording
 import ../state/book
 import ../state/cursor
 
 pub view Findings() {
   live findings = book.diagnosed.findings
-  live flagged = book.counts.flagged_total()
+  live flagged = Flag.all.sum(flag => book.counts.flagged_total(flag))
   live by_hand = book.excluded.filter(part => not book.blamed.has(part))
 
   <section class="panel" aria-labelledby="findings-title">
@@ -31,7 +31,9 @@ pub view Findings() {
         <Card part={finding.scope} verdict={verdict(finding.scope)} detail={detail(finding)}/>
       }
       for part in @by_hand key part { <Card part={part} verdict="Your choice" detail=""/> }
-      for row in 0..book.counts.intakes.size { <Growth row={row}/> }
+      for row in 0..book.counts.intakes.size {
+        for flag in Flag.all { <Flagged row={row} flag={flag}/> }
+      }
     </ul>
   </section>
 }
@@ -116,18 +118,23 @@ view Shape(part: Scope) {
   </svg>
 }
 
-// One card covers all of a row's flagged counts, since one typo can flag several.
-view Growth(row: Size) {
+table flag_verdict(flag: Flag) -> Str {
+  :too_high => "A count that grows"
+  :too_low  => "A count that is too low"
+}
+
+// One card covers all of a row's counts with the same flag, since one typo can flag several.
+view Flagged(row: Size, flag: Flag) {
   intake = book.counts.intakes[row]
-  flagged = intake.flagged_ages()
+  flagged = intake.flagged_ages(flag)
   first = flagged.first() else return
   place = Place { row, age: first }
   name = wording.scope_name(:cell(place), book.counts)
 
   <li class="tone-flagged">
-    <span class="mark" aria-hidden="true">"▲"</span>
+    <span class="mark" aria-hidden="true">{wording.flag_mark(flag)}</span>
     <div>
-      <small>"A count that grows"</small>
+      <small>{flag_verdict(flag)}</small>
       <Name part={:cell(place)}/>
     </div>
     <button
@@ -141,7 +148,7 @@ view Growth(row: Size) {
       "Fix"
     </button>
     <p class="detail">
-      {wording.growth(intake.counts, first)}
+      {wording.flag_reason(intake.counts, first, flag)}
       if flagged.size > 1 { " This row has {flagged.size} such counts." }
     </p>
   </li>

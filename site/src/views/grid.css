@@ -38,6 +38,7 @@ tfoot :is(th, td) { border-top: 1px solid var(--border); border-radius: 0; font-
 .missing { outline: 1px dashed var(--input); outline-offset: -1px }
 .flagged { box-shadow: inset 0 0 0 1.5px var(--flagged); color: var(--flagged); font-weight: 700 }
 .flagged::before { content: "▲" / "Flagged: "; margin-right: 0.2rem; font-size: 0.55rem; vertical-align: 0.1rem }
+.flagged.too-low::before { content: "▼" / "Flagged: " }
 
 /* A projection is copied as a blank, or it could be pasted back as a count. This is on the text,
    since a cell that can't be selected loses its column on the clipboard. */

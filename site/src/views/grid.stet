@@ -112,7 +112,8 @@ view GridCell(cell: Cell, is_selected: Bool, text: Str, share: F64) {
     role="gridcell"
     aria-selected={is_selected}
     class.typed={cell.figure is :typed(_)}
-    class.flagged={cell.figure is :flagged(_)}
+    class.flagged={cell.figure.flag() is not none}
+    class.too-low={cell.figure.flag() == :too_low}
     class.projected={cell.figure is :projected(_)}
     class.missing={cell.figure.typed_count() is none and book.counts.has(cell.place)}
     class.in-intake={blamed.any(part => part is :intake(_))}

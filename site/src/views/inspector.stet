@@ -50,7 +50,10 @@ view Exclude(part: Scope, noun: Str) {
 fn explanation(place: Place) -> Text {
   row = book.counts.intakes[place.row].counts
   count = book.counts.count(place) else return explain_blank(place)
-  if triangle.is_flagged(row, place.age) { return wording.growth(row, place.age) }
+  if triangle.flag_at(row, place.age) is some(flag) {
+    return wording.flag_reason(row, place.age, flag)
+  }
+
   if place.age == 0 { return "{count.with_commas()} signed up." }
 
   match survival.step_into(book.counts, place) {

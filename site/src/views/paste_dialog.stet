@@ -126,9 +126,11 @@ view Columns(imported: Imported) {
 fn summary(imported: Imported) -> Text {
   counts = imported.counts
   typed = counts.intakes.sum(intake => intake.counts.count(count => count is not none))
-  flagged = counts.flagged_total()
+  (high, low) = (counts.flagged_total(:too_high), counts.flagged_total(:too_low))
   span = "{wording.month(counts.month(0))} to {wording.month(counts.month(counts.latest()))}"
-  found =
+  var found =
     "Read {typed.with_noun("count", "counts")} {imported.layout.label.lower_ascii()}, from {span}."
-  if flagged == 0 { found } else { "{found} {flagged} will be flagged for growing with age." }
+  if high > 0 { found.add(" {high} will be flagged for growing with age.") }
+  if low > 0 { found.add(" {low} will be flagged as too low.") }
+  found
 }

@@ -1,6 +1,7 @@
 // The grid, with its controls and its key.
 import ../rules/layout { Layout }
 import ../rules/measure { Measure }
+import ../rules/wording
 import ../state/display
 import ./grid { Grid }
 import ./inspector { Inspector }
@@ -31,7 +32,8 @@ view Key() {
     <span class="weak">"Weak intake"</span>
     <span class="bad">"Bad month"</span>
     <span class="odd">"Odd cell"</span>
-    <span class="flagged"><b>"▲"</b>" Count that grows"</span>
+    <span class="flagged"><b>{wording.flag_mark(:too_high)}</b>" Count that grows"</span>
+    <span class="flagged"><b>{wording.flag_mark(:too_low)}</b>" Too low"</span>
     <span class="missing">"Not entered"</span>
     <span class="left-out">"Excluded"</span>
     <i>"Projected"</i>

@@ -3,9 +3,10 @@ import ../driving { cell }
 
 with test_tabs
 
-test "the key explains the pink cell and the ▲" {
+test "the key explains the pink cell, the ▲ and the ▼" {
   tab = open_tab("/")
-  expect tab.texts(css(".key .odd, .key .flagged")) == ["Odd cell", "▲ Count that grows"]
+  expect tab.texts(css(".key .odd, .key .flagged"))
+    == ["Odd cell", "▲ Count that grows", "▼ Too low"]
 }
 
 table meaning(mark: Str) -> Str? {
@@ -13,6 +14,7 @@ table meaning(mark: Str) -> Str? {
   "projected" => "Projected"
   "missing"   => "Not entered"
   "flagged"   => "▲ Count that grows"
+  "too-low"   => "▼ Too low"
   "in-intake" => "Weak intake"
   "in-month"  => "Bad month"
   "odd"       => "Odd cell"
@@ -24,6 +26,8 @@ test "the key explains every mark that any cell has, and no others" {
   tab = open_tab("/")
   tab.click(cell(0, 12))
   driving.press_each(tab, "x right delete")
+  tab.click(cell(0, 1))
+  driving.press_each(tab, "5 enter")
   var needed = Set<Text>()
   for row in 0..14 {
     for age in 0..14 {
