@@ -486,3 +486,30 @@ test "every count and ad spend lands in its own place, however the table is laid
     expect refusal(text).starts_with("No counts were found.")
   }
 }
+
+table Filler | text: Str {
+  empty      | ""
+  dash       | "-"
+  guess      | "~600"
+}
+
+// This goes past the ten years that a table may span.
+type MonthsAhead = Int where 1 <= it <= 150
+
+test "empty rows for months to come change nothing, wherever they stand" (
+  counted: Counted,
+  separator: Separator,
+  keeps_zeros: Bool,
+  added: List<(MonthsAhead, Position, Filler, Position)>,
+) {
+  text = each(counted.text, "2026-01,500,410,365", "2026-01,9,8\n2026-02,,5", "2026-01,9,0,~0")
+  before = read(text, keeps_zeros)
+  var lines = text.lines().map(line => Text(line))
+  top = if text.starts_with("2026") { 0 } else { 1 }
+  for (ahead, at, filler, width) in added {
+    month = before.counts.month(before.counts.latest() + ahead)
+    lines.insert(top + at % (lines.size + 1 - top), "{month}" + ",{filler.text}".repeat(width % 4))
+  }
+
+  expect read(lines.join("\n").replace(",", separator.text), keeps_zeros).counts == before.counts
+}

@@ -175,6 +175,11 @@ pub fn place(lines: [List<Text>], headings: [Heading], keeps_trailing_zeros: Boo
   // Unless the person says so, zeros never make it seem that everyone has left.
   claim if succeeds and not keeps_trailing_zeros { has_no_padding(result.counts) }
 
+  // Nor does the outlook start from a month that is yet to come.
+  claim if succeeds and not keeps_trailing_zeros {
+    not is_to_come(result.counts, result.counts.months - 1)
+  }
+
   var rows = lines.map(line => read_row(line, headings))
   if rows.all(row => row.counts.is_empty()) {
     fail Unreadable {

@@ -237,7 +237,8 @@ pub proof fn excluded_intake_moves_no_rate(
     excluded.has(:intake(row)) or intake.counts == retyped.intakes[row].counts
   }
 
-  claim if rates(counts, excluded, ages) returns before and rates(retyped, excluded, ages) returns after {
+  claim if rates(counts, excluded, ages) returns before
+      and rates(retyped, excluded, ages) returns after {
     identical(before, after)
   }
 

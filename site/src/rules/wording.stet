@@ -50,7 +50,7 @@ pub fn scope_name(part: Scope, counts: Triangle) -> Text {
 
 pub table flag_mark(flag: Flag) -> Str {
   :too_high => "▲"
-  :too_low => "▼"
+  :too_low  => "▼"
 }
 
 // Says why the count at this age has this flag.
