@@ -41,6 +41,11 @@ column, such as "Marketing" or "Notes", is left out wherever it stands.
 If several columns have dates, the sign-up months are those under "Month", "Sign-up month", "Signed
 up", "Cohort" or a blank heading. Unless that leaves just one, the table is refused.
 
+Rows that are dated after the last month in which anyone is counted are dropped, with their ad spend,
+and the dialog says which. An empty row in or before that month stays. If you tick the box for real
+zeros, a zero is a count here too. A download keeps all of its rows. It is known by its first two
+headings, "Signed up" and "Ad spend", and by the ~ in its last cell.
+
 - Pick a cell to see what is behind it. The arrows move, typing or Enter edits, Delete clears, X
   excludes, and Ctrl+Z undoes.
 - Press a finding's name to select its first cell that has a loss, and scroll there. A flagged count,
@@ -133,6 +138,7 @@ projection.
   column's age. Only a zero can be dropped, if it comes before the sign-ups or pads the future, and
   no padding is kept unless you ask. The triangle has nothing else in it, and no spare row or month
   at either end.
+- The exception is a row after the last counted month, which is dropped unless all rows are to be kept.
 - If a table is accepted both with and without a column that is left out, the triangle is the same,
   wherever that column stands and whatever it holds.
 - A column whose label is recognized as the ad spend is read as that, and two are refused. Any other
@@ -141,8 +147,9 @@ projection.
 All that comes before is only tested: splitting text into cells, telling a block from a table,
 finding the header, the months' column and the lines of totals, recognizing a label, guessing the
 columns when there is no header, and reading one number or month. So is it that a good table is
-accepted, and that the dialog names its columns. Generated tables try these from the text on, with
-the ad spend and the left-out columns in any position.
+accepted, that a download is recognized, that adding empty rows for months to come changes nothing,
+and that the dialog names its columns and the dropped months. Generated tables try these from the
+text on, with the ad spend, the left-out columns and the empty rows in any position.
 
 Everything else is only tested: the findings, the charts, saving and Undo, and that no projection
 becomes a count by way of the cell editor, a download or the clipboard. The findings are tried on
@@ -176,8 +183,6 @@ simulated businesses with known troubles and with none.
 
 ## Open questions for the owner
 
-3. Should a table's rows for months to come be dropped? They are kept, and the outlook starts after
-   the last of them, until they are removed from the **⋯** menu.
 4. Should unclear numbers and dates be refused? 950.125 is read as 950,125, "Jan 31" as January 2031,
    and 25-11-01 as November 2001. The dialog shows the span of months, but no amounts.
 5. Should a table need a header? Without one, calendar columns that are padded with zeros are read

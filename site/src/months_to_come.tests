@@ -1,5 +1,5 @@
 // Tables with rows for months to come are pasted, at the prices that the page opens with.
-import test_tabs { BrowserTab, css }
+import test_tabs { BrowserTab, css, open_tab }
 import ./driving { headlines, open_with }
 
 with test_tabs
@@ -42,4 +42,17 @@ test "a row of zeros is a month to come, unless the zeros are real" {
   expect_outlook(open_with(padded, keeps_zeros: true), 4, "Apr 2027", [
     "0", "$1,874", "Over 10 years",
   ])
+}
+
+test "the dialog says which months are dropped" {
+  reason = "with any ad spend, since nobody is counted that late."
+  tab = open_tab("/")
+  tab.paste(css("h1"), first_quarter)
+  expect tab.count(css(".dropped")) == 0
+  tab.type("Table", whole_year())
+  expect tab.texts(css(".dropped")) == ["Apr 2026 to Dec 2026 are dropped, {reason}"]
+  tab.type("Table", padded)
+  expect tab.texts(css(".dropped")) == ["Apr 2026 is dropped, {reason}"]
+  tab.click(css("dialog input[type=checkbox]"))
+  expect tab.count(css(".dropped")) == 0
 }

@@ -18,6 +18,15 @@ test "a zero that is the latest month's only count reads back, with a forecast o
   expect imported.counts == counts and imported.trailing_zeros == 0
 }
 
+test "months that were added by hand read back with their ad spend, though they have no counts" {
+  var counts = triangle_of([[9, each(8, fixtures.gap)], [7]])
+  for _ in 0..2 { counts.add_month() }
+
+  counts.set_ad_spend(3, 500)
+  imported = importing.read(written(counts, each(Layout.age, Layout.calendar)))
+  expect imported.counts == counts and imported.dropped_months.is_empty()
+}
+
 type Position = Int where 0 <= it < 4
 
 test "a file reads back as just what was typed" (

@@ -1,8 +1,9 @@
 // Reads a whole table that was pasted or opened. One that is unclear anywhere is refused.
 import csv
+import time { YearMonth }
 import unicode
 import ./layout { Layout }
-import ./placing { Heading, Unreadable }
+import ./placing { Heading, Keeps, Unreadable }
 import ./reading
 import ./triangle { Triangle }
 import ./wording
@@ -30,14 +31,17 @@ pub data Imported {
   counts: Triangle,
   layout: Layout,
   trailing_zeros: Int,
+  dropped_months: List<YearMonth>,
   size_label: Text?,
   ad_spend_label: Text?,
   left_out_labels: List<Text>,
 }
 
 // Many exports fill the future with zeros. Unless `keeps_trailing_zeros`, those are read as blank.
+// Rows for months to come are dropped, except from a download.
 pub fn read(text: Str, keeps_trailing_zeros: Bool = false) -> Imported {
   var lines = without_summaries(with_months_first(split(text)))
+  is_headed_as_download = lines.first() is some(["Signed up", "Ad spend", ..])
   has_header = lines.first() is some(first) and is_header(first)
   labels: List<Text> = if has_header {
     lines.remove(0)[1..].map(label => Text(unicode.trim(label)))
@@ -46,11 +50,15 @@ pub fn read(text: Str, keeps_trailing_zeros: Bool = false) -> Imported {
   }
 
   headings = if has_header { read_header(labels) } else { guess_headings(lines) }
-  is_download = ends_in_projection(lines, headings)
-  placed = placing.place(lines, headings, keeps_trailing_zeros or is_download)
+  is_download = is_headed_as_download and ends_in_projection(lines, headings)
+  marks_future =
+    is_download or ends_in_projection(lines.filter(line => has_counts(line, headings)), headings)
+  keeps = Keeps { zeros: keeps_trailing_zeros or marks_future, rows: is_download }
+  placed = placing.place(lines, headings, keeps)
   Imported {
     counts: placed.counts,
-    trailing_zeros: if is_download { 0 } else { placed.trailing_zeros },
+    trailing_zeros: if marks_future { 0 } else { placed.trailing_zeros },
+    dropped_months: placed.dropped,
     layout: if headings.any(heading => heading is :month(_)) { :calendar } else { :age },
     size_label: labels_of(:age(0), labels, headings).first_where(label => is_size(label)),
     ad_spend_label: labels_of(:ad_spend, labels, headings).first(),
@@ -58,10 +66,20 @@ pub fn read(text: Str, keeps_trailing_zeros: Bool = false) -> Imported {
   }
 }
 
-// A download marks its future with ~, so none of its zeros is padding.
+// If a table marks its future with ~, as a download does, none of its zeros is padding.
 fn ends_in_projection(lines: [List<Text>], headings: [Heading]) -> Bool {
   line = lines.last() else return false
   headings.get(line.size - 2) is some(:age(_) | :month(_)) and line[line.size - 1].starts_with("~")
+}
+
+fn has_counts(line: [Text], headings: [Heading]) -> Bool {
+  for column, cell in line[1..] {
+    if headings.get(column) is some(:age(_) | :month(_)) and not reading.is_blank(cell) {
+      return true
+    }
+  }
+
+  false
 }
 
 fn labels_of(wanted: Heading, labels: [Text], headings: [Heading]) -> List<Text> {
@@ -73,8 +91,16 @@ fn labels_of(wanted: Heading, labels: [Text], headings: [Heading]) -> List<Text>
   found
 }
 
+// An empty row may be just its month, and csv's guess stops at a line that has no separator.
+fn separator_of(text: Str) -> csv.Separator {
+  if text.has('\t') { return '\t' }
+  telling = text.lines()
+    .filter(line => line.bytes.any(byte => byte is ',' | ';' | '|') or reading.month(line) is none)
+  csv.guess_separator(telling.join("\n"))
+}
+
 fn split(text: Str) -> List<List<Text>> {
-  separator: csv.Separator = if text.has('\t') { '\t' } else { csv.guess_separator(text) }
+  separator = separator_of(text)
   lines = csv.rows(csv.repair(text, separator), separator) catch error {
     fail Unreadable { message: "This can’t be read as a table: {error}" }
   }

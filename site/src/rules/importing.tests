@@ -35,7 +35,16 @@ test "only zeros past the latest month are dropped, and they can be kept" {
 
 test "zeros that pad the future are blank, though the months to come have rows too" {
   text = "2026-01,500,410,0\n2026-02,620,0,0\n" + each("2026-03,0,0,0", "2026-03")
-  expect read(text).counts == triangle_of([[500, 410, gap], [620], []])
+  expect read(text).counts == triangle_of([[500, 410], [620]])
+}
+
+test "an empty row at the top doesn't hide that the cells are split by semicolons" {
+  expect read("2026-04\n2026-01;500;410;365").counts == triangle_of([[500, 410, 365]])
+}
+
+test "a guess at a month to come doesn't make a sheet a download" {
+  expect read("Month,Sign-ups,1\n2026-01,500,410\n2026-02,620,0\n2026-03,~600").counts
+    == triangle_of([[500, 410], [620]])
 }
 
 test "a ~ in the last note doesn't make the padding real" {
@@ -429,12 +438,12 @@ table Separator | text: Str {
 // The rows run across a new year.
 const sign_up_months: List<Text> = ["2025-11", "Dec 2025", "01/2026", "Feb-26"]
 
-// Clears the months from the latest back, until one has anyone in it or is the first.
-fn without_padding(take counts: Triangle) -> Triangle {
+// Removes months from the latest back, until one has a count of at least `least` or is the first.
+fn up_to_last_count(take counts: Triangle, least: Int) -> Triangle {
   for month in reverse 1..counts.months {
     diagonal = List.filled_by(month + 1, row => Place { row, age: month - row })
-    if diagonal.any(place => (counts.count(place) else 0) > 0) { break }
-    for place in diagonal { counts.set_count(place, none) }
+    if diagonal.any(place => counts.count(place) is some(count) and count >= least) { break }
+    counts.remove_month()
   }
 
   counts
@@ -480,8 +489,8 @@ test "every count and ad spend lands in its own place, however the table is laid
 
   text = table_of(columns).replace(",", separator.text)
   if expected.intakes.any(intake => intake.has_counts()) {
-    expect read(text, keeps_trailing_zeros: true).counts == expected
-    expect read(text).counts == without_padding(expected) and read(text).layout == shape
+    expect read(text, keeps_trailing_zeros: true).counts == up_to_last_count(expected, least: 0)
+    expect read(text).counts == up_to_last_count(expected, least: 1) and read(text).layout == shape
   } else {
     expect refusal(text).starts_with("No counts were found.")
   }

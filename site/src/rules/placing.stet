@@ -8,7 +8,12 @@ part proofs/left_out
 
 pub data Unreadable { message: Text }
 
-pub data Placed { counts: Triangle, trailing_zeros: Int }
+// `dropped` has the months of the rows that are yet to come.
+pub data Placed { counts: Triangle, trailing_zeros: Int, dropped: List<YearMonth> }
+
+// What a table keeps after the last month in which anyone is counted. A kept zero is a count, so
+// the rows up to its month stay too.
+pub data Keeps { zeros: Bool, rows: Bool }
 
 // What a column holds. `left_out` is for totals, notes and other costs.
 pub type Heading = age(Int) | month(YearMonth) | ad_spend | left_out | missing
@@ -96,24 +101,30 @@ spec fn has_no_padding(counts: Triangle) -> Bool {
 }
 
 // Whether a count is in its place, or else is a zero that may be dropped as padding.
-spec fn has_count(counts: Triangle, row: Size, age: Int, count: Count, keeps_zeros: Bool) -> Bool {
+spec fn has_count(counts: Triangle, row: Size, age: Int, count: Count, keeps: Keeps) -> Bool {
   (0 <= age < counts.months - row and counts.count(Place { row, age }) == count)
-    or (count == 0 and not keeps_zeros and is_to_come(counts, row + age))
+    or (count == 0 and not keeps.zeros and is_to_come(counts, row + age))
 }
 
-// Whether the triangle has the line's ad spend and all of its counts, each in its own place. Only a
-// zero may be missing, if it comes before the sign-ups or pads a month to come.
-spec fn has_line(counts: Triangle, line: [Text], headings: [Heading], keeps_zeros: Bool) -> Bool {
+// Whether a row is there with its ad spend, or else may be dropped for coming after the latest
+// month.
+spec fn has_row(counts: Triangle, row: Int, spend: Money?, keeps: Keeps) -> Bool {
+  (0 <= row < counts.intakes.size and counts.intakes[row].ad_spend == spend)
+    or (not keeps.rows and row >= counts.months)
+}
+
+// Whether the triangle has the line's row and all of its counts, each in its own place. Only a zero
+// may be missing, if it comes before the sign-ups or pads a month to come.
+spec fn has_line(counts: Triangle, line: [Text], headings: [Heading], keeps: Keeps) -> Bool {
   opaque
 
   start = month_in(line) else return false
   row = months_between(counts.first_month, start)
-  0 <= row < counts.intakes.size
-    and counts.intakes[row].ad_spend == spend_in(line, headings, line.size)
+  has_row(counts, row, spend_in(line, headings, line.size), keeps)
     and every column in 1..line.size {
       if age_under(heading_of(headings, column), start) is some(age)
           and count_in(line[column]) is some(count) {
-        if age < 0 { count == 0 } else { has_count(counts, row, age, count, keeps_zeros) }
+        if age < 0 { count == 0 } else { has_count(counts, row, age, count, keeps) }
       }
     }
 }
@@ -139,12 +150,12 @@ spec fn is_blank_row(counts: Triangle, row: Size) -> Bool {
     and every cell: Place { cell.row != row or counts.count(cell) is none }
 }
 
-// Whether the latest month has a row or a count. A zero alone will do only if zeros are kept.
-spec fn ends_with_data(counts: Triangle, keeps_zeros: Bool) -> Bool {
-  counts.months == counts.intakes.size or any cell: Place {
+// Whether the latest month is the first or has a count. A zero or a row alone will do only if kept.
+spec fn ends_with_data(counts: Triangle, keeps: Keeps) -> Bool {
+  counts.months == 1 or (keeps.rows and counts.months == counts.intakes.size) or any cell: Place {
     cell.row + cell.age == counts.months - 1
       and counts.count(cell) is some(count)
-      and (keeps_zeros or count > 0)
+      and (keeps.zeros or count > 0)
   }
 }
 
@@ -153,30 +164,28 @@ spec fn is_table_of(
   counts: Triangle,
   lines: [List<Text>],
   headings: [Heading],
-  keeps_zeros: Bool,
+  keeps: Keeps,
 ) -> Bool {
   opaque
 
-  has_all = every line in lines { has_line(counts, line, headings, keeps_zeros) }
+  has_all = every line in lines { has_line(counts, line, headings, keeps) }
   has_no_more = every row in 0..counts.intakes.size {
     is_gap = 0 < row < counts.intakes.size - 1 and is_blank_row(counts, row)
     is_gap or any line in lines { is_source_of(line, headings, counts, row) }
   }
 
-  has_all and has_no_more and ends_with_data(counts, keeps_zeros)
+  has_all and has_no_more and ends_with_data(counts, keeps)
 }
 
 // Each line begins with its sign-up month, and `headings` are for the cells after that.
-pub fn place(lines: [List<Text>], headings: [Heading], keeps_trailing_zeros: Bool) -> Placed {
-  claim if succeeds {
-    is_table_of(result.counts, lines, headings, keeps_trailing_zeros)
-  }
+pub fn place(lines: [List<Text>], headings: [Heading], keeps: Keeps) -> Placed {
+  claim if succeeds { is_table_of(result.counts, lines, headings, keeps) }
 
   // Unless the person says so, zeros never make it seem that everyone has left.
-  claim if succeeds and not keeps_trailing_zeros { has_no_padding(result.counts) }
+  claim if succeeds and not keeps.zeros { has_no_padding(result.counts) }
 
   // Nor does the outlook start from a month that is yet to come.
-  claim if succeeds and not keeps_trailing_zeros {
+  claim if succeeds and not keeps.zeros and not keeps.rows {
     not is_to_come(result.counts, result.counts.months - 1)
   }
 
@@ -192,20 +201,22 @@ pub fn place(lines: [List<Text>], headings: [Heading], keeps_trailing_zeros: Boo
   // Months to come may have rows too, so only a count above zero shows that a month has happened.
   last_counted = latest_month(rows, least: 1)
   trimmed = without_trailing_zeros(rows, last_counted)
-  counts = assemble(if keeps_trailing_zeros { rows } else { trimmed })
-  prove are_kept_in(rows, counts, keeps_trailing_zeros)
-      and (keeps_trailing_zeros or has_no_padding(counts)) by {
-    if keeps_trailing_zeros {
-      whole_rows_are_kept(rows, counts)
+  counts = assemble(if keeps.zeros { rows } else { trimmed }, keeps)
+  prove are_kept_in(rows, counts, keeps) and (keeps.zeros or has_no_padding(counts)) by {
+    if keeps.zeros {
+      whole_rows_are_kept(rows, counts, keeps)
     } else {
-      cut_rows_are_kept(rows, trimmed, counts, last_counted)
+      cut_rows_are_kept(rows, trimmed, counts, last_counted, keeps)
     }
   }
 
-  proof lines_arrive(lines, headings, rows, counts, keeps_trailing_zeros)
+  proof lines_arrive(lines, headings, rows, counts, keeps)
   Placed {
     counts,
     trailing_zeros: rows.sum(row => row.counts.size) - trimmed.sum(row => row.counts.size),
+    dropped: rows
+      .map(row => row.month)
+      .filter(month => counts.first_month.months_until(month) >= counts.months),
   }
 }
 
@@ -217,7 +228,7 @@ pub proof fn left_out_column_changes_nothing(
   wider_lines: [List<Text>],
   wider_headings: [Heading],
   column: Size,
-  keeps_zeros: Bool,
+  keeps: Keeps,
 ) {
   require 1 <= column <= wider_headings.size and wider_headings[column - 1] == :left_out
   require headings == wider_headings.without(column - 1) and lines.size == wider_lines.size
@@ -225,8 +236,8 @@ pub proof fn left_out_column_changes_nothing(
     if column < wider.size { lines[at] == wider.without(column) } else { lines[at] == wider }
   }
 
-  claim if place(lines, headings, keeps_zeros) returns narrow
-      and place(wider_lines, wider_headings, keeps_zeros) returns wide {
+  claim if place(lines, headings, keeps) returns narrow
+      and place(wider_lines, wider_headings, keeps) returns wide {
     narrow.counts.differs_only_in_counts(wide.counts)
       and every cell: Place { narrow.counts.count(cell) == wide.counts.count(cell) }
   }
@@ -238,12 +249,12 @@ pub proof fn left_out_column_changes_nothing(
     says_the_same(lines[at], headings, wider, wider_headings, column)
   }
 
-  if place(lines, headings, keeps_zeros) returns narrow
-      and place(wider_lines, wider_headings, keeps_zeros) returns wide {
+  if place(lines, headings, keeps) returns narrow
+      and place(wider_lines, wider_headings, keeps) returns wide {
     (a, b) = (narrow.counts, wide.counts)
-    rows_are_repeated(a, lines, headings, b, wider_lines, wider_headings, keeps_zeros)
-    rows_are_repeated(b, wider_lines, wider_headings, a, lines, headings, keeps_zeros)
-    one_triangle(a, b, keeps_zeros)
+    rows_are_repeated(a, lines, headings, b, wider_lines, wider_headings, keeps)
+    rows_are_repeated(b, wider_lines, wider_headings, a, lines, headings, keeps)
+    one_triangle(a, b, keeps)
   }
 }
 
@@ -344,14 +355,13 @@ fn without_trailing_zeros(take rows: List<Row>, latest: Int) -> List<Row> {
   rows
 }
 
-// The number of the last month that has a count of at least `least`. A row alone counts as a zero.
+// The number of the last month that has a count of at least `least`.
 fn latest_month(rows: [Row], least: Int = 0) -> Int {
   claim is_latest(rows, result, least)
 
   var latest = 0
   for row in rows {
     start = rows[0].month.months_until(row.month)
-    if least <= 0 { latest = max(latest, start) }
     for age, count in row.counts {
       if count >= least { latest = max(latest, start + age) }
     }
@@ -360,30 +370,45 @@ fn latest_month(rows: [Row], least: Int = 0) -> Int {
   latest
 }
 
-fn assemble(rows: [Row]) -> Triangle {
+fn assemble(rows: [Row], keeps: Keeps) -> Triangle {
   proved require every later in 0..rows.size {
     every earlier in 0..later { months_between(rows[earlier].month, rows[later].month) >= 0 }
   }
 
-  claim if succeeds { is_assembled_from(result, rows) }
+  proved require every row in rows {
+    every age, _ in row.counts { age >= 0 }
+  }
+
+  claim if succeeds { is_assembled_from(result, rows, keeps) }
 
   first = rows[0].month
-  months = MonthCount.of(latest_month(rows) + 1) else fail too_long()
-  var counts = Triangle.blank(first, months, first.months_until(rows[rows.size - 1].month) + 1)
+  last_counted = latest_month(rows)
+  last = rows.last_where(row => keeps.rows or first.months_until(row.month) <= last_counted)
+    else panic("the first row is never dropped")
+  last_row = first.months_until(last.month)
+  months = MonthCount.of(max(last_counted, last_row) + 1) else fail too_long()
+  var counts = Triangle.blank(first, months, last_row + 1)
   for position, given in rows {
     invariant counts.first_month == first
-    invariant every done in 0..position { rows[done].is_placed_in(counts) }
+    invariant every done in 0..position { rows[done].is_placed_in(counts, keeps) }
     invariant every row in 0..counts.intakes.size {
       is_blank_row(counts, row)
         or any done in 0..position { months_between(first, rows[done].month) == row }
+    }
+
+    row = first.months_until(given.month)
+    prove row == months_between(first, given.month)
+    if row > last_row {
+      prove not keeps.rows and row >= counts.months
+      prove given.ends_by(-1, 0)
+      prove given.is_placed_in(counts, keeps)
+      continue
     }
 
     if position > 0 and rows[position - 1].month == given.month {
       fail Unreadable { message: "There are two rows for {given.month}." }
     }
 
-    row = first.months_until(given.month)
-    prove row == months_between(first, given.month)
     prove every done in 0..position { months_between(first, rows[done].month) < row }
     spec before = counts
     counts.set_ad_spend(row, given.ad_spend)
@@ -403,7 +428,7 @@ fn assemble(rows: [Row]) -> Triangle {
       counts.set_count(Place { row, age }, count)
     }
 
-    prove given.is_placed_in(counts)
+    prove given.is_placed_in(counts, keeps)
   }
 
   counts

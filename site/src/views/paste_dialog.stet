@@ -1,4 +1,5 @@
 // Takes a whole table, and says how it was understood before anything is replaced.
+import time { YearMonth }
 import uploads
 import widgets/dialog
 import widgets/toasts
@@ -72,6 +73,7 @@ pub view PasteDialog(pasted: Str, on.close) {
             :ready(imported) => {
               <p class="alert success">{summary(imported)}</p>
               <Columns imported={imported}/>
+              <Dropped months={imported.dropped_months}/>
             }
           }
         </div>
@@ -121,6 +123,20 @@ view Columns(imported: Imported) {
       }
     </p>
   }
+}
+
+view Dropped(months: [YearMonth]) {
+  first = months.min() else return
+  last = months.max() else return
+
+  <p class="alert warning dropped">
+    if first == last {
+      "{wording.month(first)} is dropped"
+    } else {
+      "{wording.month(first)} to {wording.month(last)} are dropped"
+    }
+    ", with any ad spend, since nobody is counted that late."
+  </p>
 }
 
 fn summary(imported: Imported) -> Text {

@@ -48,14 +48,14 @@ proof fn says_the_same(
   }
 }
 
-// Whether `b` has the row of `a`, apart from zeros that it takes for padding.
-spec fn has_row_of(b: Triangle, a: Triangle, row: Int, keeps_zeros: Bool) -> Bool {
+// Whether `b` has the row of `a`, apart from what it drops as yet to come.
+spec fn has_row_of(b: Triangle, a: Triangle, row: Int, keeps: Keeps) -> Bool {
   shift = months_between(b.first_month, a.first_month)
-  if not (0 <= row < a.intakes.size and 0 <= row + shift < b.intakes.size) { return false }
+  if not (0 <= row < a.intakes.size and 0 <= row + shift) { return false }
   if shift != 0 { return true }
-  a.intakes[row].ad_spend == b.intakes[row].ad_spend and every cell: Place {
+  has_row(b, row, a.intakes[row].ad_spend, keeps) and every cell: Place {
     if cell.row == row and a.count(cell) is some(count) {
-      has_count(b, row, cell.age, count, keeps_zeros)
+      has_count(b, row, cell.age, count, keeps)
     }
   }
 }
@@ -68,19 +68,19 @@ proof fn row_is_repeated(
   other: [Text],
   other_headings: [Heading],
   row: Int,
-  keeps_zeros: Bool,
+  keeps: Keeps,
 ) {
   require 0 <= row < a.intakes.size and is_source_of(line, headings, a, row)
   require is_repeated_by(line, headings, other, other_headings)
-  require has_line(b, other, other_headings, keeps_zeros)
-  claim has_row_of(b, a, row, keeps_zeros)
+  require has_line(b, other, other_headings, keeps)
+  claim has_row_of(b, a, row, keeps)
 }
 
-spec fn has_rows_of(b: Triangle, a: Triangle, keeps_zeros: Bool) -> Bool {
+spec fn has_rows_of(b: Triangle, a: Triangle, keeps: Keeps) -> Bool {
   opaque
 
-  ends_with_data(a, keeps_zeros) and every row in 0..a.intakes.size {
-    (0 < row < a.intakes.size - 1 and is_blank_row(a, row)) or has_row_of(b, a, row, keeps_zeros)
+  ends_with_data(a, keeps) and every row in 0..a.intakes.size {
+    (0 < row < a.intakes.size - 1 and is_blank_row(a, row)) or has_row_of(b, a, row, keeps)
   }
 }
 
@@ -91,29 +91,30 @@ proof fn rows_are_repeated(
   b: Triangle,
   others: [List<Text>],
   other_headings: [Heading],
-  keeps_zeros: Bool,
+  keeps: Keeps,
 ) {
-  require is_table_of(a, lines, headings, keeps_zeros)
-    and is_table_of(b, others, other_headings, keeps_zeros)
+  require is_table_of(a, lines, headings, keeps) and is_table_of(b, others, other_headings, keeps)
   require lines.size == others.size
   require every at, line in lines { is_repeated_by(line, headings, others[at], other_headings) }
-  claim has_rows_of(b, a, keeps_zeros)
+  claim has_rows_of(b, a, keeps)
 
   prove every row in 0..a.intakes.size {
     every at, line in lines {
-      if is_source_of(line, headings, a, row) { has_row_of(b, a, row, keeps_zeros) }
+      if is_source_of(line, headings, a, row) { has_row_of(b, a, row, keeps) }
     }
   } by {
-    row_is_repeated(a, line, headings, b, others[at], other_headings, row, keeps_zeros)
+    row_is_repeated(a, line, headings, b, others[at], other_headings, row, keeps)
   }
 }
 
-proof fn one_triangle(a: Triangle, b: Triangle, keeps_zeros: Bool) {
-  require has_rows_of(b, a, keeps_zeros) and has_rows_of(a, b, keeps_zeros)
-  require keeps_zeros or (has_no_padding(a) and has_no_padding(b))
+proof fn one_triangle(a: Triangle, b: Triangle, keeps: Keeps) {
+  require has_rows_of(b, a, keeps) and has_rows_of(a, b, keeps)
+  require keeps.zeros or (has_no_padding(a) and has_no_padding(b))
   claim a.differs_only_in_counts(b)
   claim every cell: Place { a.count(cell) == b.count(cell) }
 
-  // Each has the other's first row and its last, and neither has a spare month after those.
-  prove a.first_month == b.first_month and a.intakes.size == b.intakes.size and a.months == b.months
+  // Each has the other's first row and whatever marks its latest month, and so its last row too.
+  prove a.first_month == b.first_month
+  prove a.months == b.months
+  prove a.intakes.size == b.intakes.size
 }
