@@ -80,3 +80,25 @@ test "new counts keep the prices, but not the old counts' exclusions" {
   tab.click("Use these counts")
   expect tab.count(css("li h3")) == 0 and tab.value("Gross margin (%)") == "35"
 }
+
+test "a database export keeps its sign-ups and its ad spend" {
+  export = """
+    cohort_month,cohort_size,ad_spend,month_1,month_2
+    2026-01-01,500,40000,410,365
+    2026-02-01,620,50000,498
+    2026-03-01,580,46000
+    2026-04-01,,60000
+    """
+  tab = open_tab("/")
+  tab.paste(css("h1"), export)
+  expect tab.texts(css("dialog .alert")) == [
+    "Read 6 counts by age, from Jan 2026 to Mar 2026.",
+    "“cohort_size” is taken for the sign-ups.",
+    "“ad_spend” is the ad spend.",
+    "Apr 2026 is dropped, with any ad spend, since nobody is counted that late.",
+  ]
+  tab.click("Use these counts")
+  expect driving.headlines(tab) == ["345", "$161,269", "8.4 months"]
+  expect tab.is_visible("Still paying in Mar 2027")
+  expect tab.is_visible("at an average of $80.00 a sign-up")
+}
