@@ -429,6 +429,33 @@ test "a table reads the same under a corner of Total as under Month" (
   if refusal(text) == "accepted" { expect read(text) == read("Month" + rest) }
 }
 
+// This is none if the table is refused.
+fn outcome(text: Str) -> Triangle? {
+  imported = read(text) catch _ { return none }
+  imported.counts
+}
+
+test "every name reads the same with underscores as with spaces, wherever it stands" {
+  names = ad_spend_labels[..]
+    + size_labels[..]
+    + month_labels[..]
+    + ["Sign ups", "Ad spend ($)", "Grand total", "Month 2", "Week 2"]
+  for name in names {
+    for shape in [
+      "Month,?,1\n2026-01,500,410",
+      "Month,Sign-ups,?\n2026-01,500,410",
+      "Launched,?,0\n2025-10-03,2026-01,500",
+      "?,2,3\n2026-01,500,410",
+      "Month,0\n2026-01,500\n?,500",
+    ] {
+      for label in [Text(name), " {name.upper_ascii()} "] {
+        expect outcome(shape.replace("?", label.replace(" ", "_")))
+          == outcome(shape.replace("?", label))
+      }
+    }
+  }
+}
+
 table Separator | text: Str {
   comma         | ","
   semicolon     | ";"
