@@ -23,6 +23,8 @@ spanning up to 120 months. Columns may be ages or calendar months, and one may b
     2026-02, 620,      498
     2026-03, 580
 
+In any heading that is matched by name, an underscore is read as a space, as in "cohort_size".
+
 A column is the ad spend only if its whole heading is "Ad spend", "Spend", "Ad cost", "Advertising",
 "Advertising spend", "Advertising cost" or "Marketing spend". Case, outer spaces and a final "($)",
 "(€)" or "(£)" are ignored. A table with two such columns is refused, naming both. Any other column

@@ -190,7 +190,7 @@ fn counts_off_months(line: [Text]) -> Bool {
 }
 
 fn is_summary(label: Str) -> Bool {
-  label.trim().lower_ascii() is "total" | "totals" | "grand total" | "average"
+  name_in(label) is "total" | "totals" | "grand total" | "average"
 }
 
 // Ages rise along a header, from 0 or 1 unless it has labels too. Any other numbers are counts, in
@@ -251,10 +251,13 @@ fn read_header(labels: [Text]) -> List<Heading> {
   headings
 }
 
+// A label as it is matched by name. A database writes an underscore for a space.
+fn name_in(label: Str) -> Text { unicode.trim(label.replace("_", " ")).lower_ascii() }
+
 fn is_ad_spend(label: Str) -> Bool {
-  lowered = label.lower_ascii()
-  ending = currency_endings.first_where(it => lowered.ends_with(it)) else ""
-  ad_spend_labels.has(unicode.trim(lowered[..lowered.size - ending.size]))
+  name = name_in(label)
+  ending = currency_endings.first_where(it => name.ends_with(it)) else ""
+  ad_spend_labels.has(unicode.trim(name[..name.size - ending.size]))
 }
 
 fn mentions_cost(label: Str) -> Bool {
@@ -262,13 +265,11 @@ fn mentions_cost(label: Str) -> Bool {
   ["spend", "cost", "advert"].any(word => lowered.contains(word))
 }
 
-fn is_month_label(label: Str) -> Bool { month_labels.has(unicode.trim(label).lower_ascii()) }
+fn is_month_label(label: Str) -> Bool { month_labels.has(name_in(label)) }
 
-fn is_sign_ups(label: Str) -> Bool {
-  unicode.trim(label).lower_ascii() is "sign-ups" | "sign ups" | "signups"
-}
+fn is_sign_ups(label: Str) -> Bool { name_in(label) is "sign-ups" | "sign ups" | "signups" }
 
-fn is_size(label: Str) -> Bool { size_labels.has(label.lower_ascii()) }
+fn is_size(label: Str) -> Bool { size_labels.has(name_in(label)) }
 
 // Reads a heading such as "Mar 2026", "Month 3", "M3" or "3", but not "LTV 3" or "Week 3".
 fn period(label: Str) -> Heading? {
