@@ -140,7 +140,8 @@ projection.
   column's age. Only a zero can be dropped, if it comes before the sign-ups or pads the future, and
   no padding is kept unless you ask. The triangle has nothing else in it, and no spare row or month
   at either end.
-- The exception is a row after the last counted month, which is dropped unless all rows are to be kept.
+- The one exception is a line dated after the last counted month. That is dropped, with its ad spend,
+  unless the table is a download.
 - If a table is accepted both with and without a column that is left out, the triangle is the same,
   wherever that column stands and whatever it holds.
 - A column whose label is recognized as the ad spend is read as that, and two are refused. Any other
@@ -178,17 +179,20 @@ simulated businesses with known troubles and with none.
 - Blanks before a row's first count are shown empty, and go into the months' totals as that count.
 - In a pasted table, zeros after the last month in which anyone is counted are taken to pad the
   future. They are read as blank, unless you tick the box that then appears. A cell that begins with
-  ~, as a download's future cells do, is blank too, and a table that ends in one keeps its zeros.
-  Copying from the grid leaves projections blank.
+  ~, as a download's future cells do, is blank too. A download keeps its zeros, and so does a table
+  whose last row with a count ends in such a cell. Copying from the grid leaves projections blank.
 - A table is refused if quotation marks, such as ditto marks in its notes, enclose a line that has a
   month and a count, since that row would be lost.
 
-## Open questions for the owner
+## Limits
 
-4. Should unclear numbers and dates be refused? 950.125 is read as 950,125, "Jan 31" as January 2031,
-   and 25-11-01 as November 2001. The dialog shows the span of months, but no amounts.
-5. Should a table need a header? Without one, calendar columns that are padded with zeros are read
-   as ages, and two rows that lack their sign-ups as calendar months. The dialog says which it chose.
+- Unclear numbers and dates aren't refused. 950.125 is read as 950,125, "Jan 31" as January 2031, and
+  25-11-01 as November 2001. The dialog shows the span of months, but no amounts.
+- A table needs no header, but its layout is then a guess. Calendar columns that are padded with
+  zeros are read as ages, and two rows that lack their sign-ups as calendar months. The dialog says
+  which it chose.
+- An underscore doesn't stand for a hyphen, and isn't read in a date. So "new_sign_ups" and
+  "mar_2026" are left out, and the dialog says so.
 
 ## The code
 
