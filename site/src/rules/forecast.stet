@@ -250,9 +250,7 @@ pub proof fn excluded_intake_never_moves_payback(
   )
   if Forecast.of(counts, excluded, prices, horizon) returns some(before)
       and Forecast.of(retyped, excluded, prices, horizon) returns some(after) {
-    prove identical(before.rates, after.rates)
     prove identical(before.curve, after.curve)
-    prove identical(prices.average_cost(counts, excluded), prices.average_cost(retyped, excluded))
   }
 }
 

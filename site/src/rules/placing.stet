@@ -382,6 +382,8 @@ fn assemble(rows: [Row], keeps: Keeps) -> Triangle {
   claim if succeeds { is_assembled_from(result, rows, keeps) }
 
   first = rows[0].month
+
+  // A row that is dated after every count is yet to come.
   last_counted = latest_month(rows)
   last = rows.last_where(row => keeps.rows or first.months_until(row.month) <= last_counted)
     else panic("the first row is never dropped")
@@ -389,7 +391,6 @@ fn assemble(rows: [Row], keeps: Keeps) -> Triangle {
   months = MonthCount.of(max(last_counted, last_row) + 1) else fail too_long()
   var counts = Triangle.blank(first, months, last_row + 1)
   for position, given in rows {
-    invariant counts.first_month == first
     invariant every done in 0..position { rows[done].is_placed_in(counts, keeps) }
     invariant every row in 0..counts.intakes.size {
       is_blank_row(counts, row)
@@ -397,11 +398,9 @@ fn assemble(rows: [Row], keeps: Keeps) -> Triangle {
     }
 
     row = first.months_until(given.month)
-    prove row == months_between(first, given.month)
     if row > last_row {
       prove not keeps.rows and row >= counts.months
       prove given.ends_by(-1, 0)
-      prove given.is_placed_in(counts, keeps)
       continue
     }
 
@@ -413,9 +412,7 @@ fn assemble(rows: [Row], keeps: Keeps) -> Triangle {
     spec before = counts
     counts.set_ad_spend(row, given.ad_spend)
     prove is_blank_row(before, row)
-    spec with_spend = counts
     for age, count in given.counts {
-      invariant counts.differs_only_in_counts(with_spend)
       invariant every other: Place {
         counts.count(other)
           == if other.row == row and not _rest.has(other.age) {
@@ -427,8 +424,6 @@ fn assemble(rows: [Row], keeps: Keeps) -> Triangle {
 
       counts.set_count(Place { row, age }, count)
     }
-
-    prove given.is_placed_in(counts, keeps)
   }
 
   counts

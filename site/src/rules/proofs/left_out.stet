@@ -114,7 +114,5 @@ proof fn one_triangle(a: Triangle, b: Triangle, keeps: Keeps) {
   claim every cell: Place { a.count(cell) == b.count(cell) }
 
   // Each has the other's first row and whatever marks its latest month, and so its last row too.
-  prove a.first_month == b.first_month
-  prove a.months == b.months
-  prove a.intakes.size == b.intakes.size
+  prove a.first_month == b.first_month and a.months == b.months and a.intakes.size == b.intakes.size
 }

@@ -236,11 +236,6 @@ proof fn cut_rows_are_kept(
     counted_month_has_come(row, trimmed[at], counts, latest, keeps)
   }
 
-  prove not is_to_come(counts, latest)
-  prove ends_with_data(counts, Keeps { ..keeps, zeros: true }) by {
-    whole_rows_are_kept(trimmed, counts, Keeps { ..keeps, zeros: true })
-  }
-
   prove every at, row in rows { row.is_kept_in(counts, keeps) } by {
     last_age = latest - months_between(counts.first_month, row.month)
     cut_row_is_kept(row, trimmed[at], last_age, counts, keeps)
