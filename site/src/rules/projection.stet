@@ -46,6 +46,11 @@ pub fn levels(counts: [Count?], rates: [Rate]) -> List<Level> {
   for age, rate in rates {
     invariant every earlier in 1..age { found[earlier] <= found[earlier - 1] }
     invariant age == 0 or F64(known_to_stay(counts, age)) <= found[age - 1]
+    invariant every earlier in 0..age {
+      expected = if earlier == 0 { 0.0 } else { found[earlier - 1] * rates[earlier].kept }
+      sound_count(counts, earlier) is not none
+        or found[earlier] == max(expected, F64(known_to_stay(counts, earlier)))
+    }
 
     carried = (found.last() else 0.0) * rate.kept
     found.push(match sound_count(counts, age) {
