@@ -53,8 +53,42 @@ headings, "Signed up" and "Ad spend", and by the ~ in its last cell.
 - Press a finding's name to select its first cell that has a loss, and scroll there. A flagged count,
   or an exclusion of yours in which nobody left, leads to its first cell.
 - Switch on **Exclude** beside a finding, or exclude any cell, intake or month from under the grid.
+  A sign-ups cell offers just its intake, and is struck out while that intake is excluded.
 - When a month ends, **Add** it, and type its counts or paste them as a column by calendar month.
 - The **⋯** menu downloads the grid, starts an empty one, and changes the currency sign.
+
+## The budget
+
+The **Budget** panel has a line for each month after the latest, up to the look ahead. One field gives
+the usual sign-ups a month, and any line can have its own sign-ups and its own ad spend. Zero is an
+entry, and clearing one restores the default, which is in lighter type. The default ad spend is the
+line's sign-ups times the headline's unrounded average cost. An entry that isn't a count, or an
+amount, is refused. That includes "~600" and "-", which the grid reads as blank.
+
+- Planned sign-ups all pay in their own month, and then follow the survival curve. Revenue is the
+  price times all subscribers, and net is the gross margin on it, less the ad spend. Other costs are
+  left out. Nothing is rounded until it is shown, so a total can differ a little from its shown parts.
+- The cash needed is how far below zero the running total of net goes, in the earliest such month.
+  It is recovered from the month after the last one that is below zero. Running totals are compared
+  as shown, in whole money.
+- Type a target for the last line's subscribers, and the page gives the fewest usual sign-ups with
+  which that line shows at least that many. Lines with their own sign-ups keep them. A target can be
+  any whole number. It is a question and not part of the plan, so it isn't saved.
+- The plan is saved, and can be undone. An entry belongs to its calendar month, and is kept but
+  ignored while that month is outside the budget. Only going back to the example empties the plan.
+- The panel warns while the latest month has no sign-ups entered, since they are then in neither the
+  grid nor the plan. With no forecast, it says why and keeps the plan.
+- The chart of paying subscribers stacks the plan's on top. The headlines, the grid and its download,
+  the findings and the table of intakes leave the plan out.
+- The budget's download has plain numbers, to two decimal places so that its columns add up. It is
+  known by the headings "Budget month" and "Planned sign-ups", and is refused as a table of counts.
+
+Three things must always hold:
+
+- Nothing planned ever becomes a count, or moves a rate, a finding, the average cost or a headline.
+- With no sign-ups planned, the budget's subscribers and revenue are the headlines'. Planning more
+  sign-ups never lowers any month's subscribers.
+- The answer to a target reaches it, and one fewer a month doesn't.
 
 ## Its rules, and what is proved
 
@@ -168,7 +202,7 @@ simulated businesses with known troubles and with none.
   worst cell, it lost a quarter more than usual and is three standard deviations out. A lone cell
   needs four, or more where losses always swing widely. These are rules of thumb, and can miss
   trouble or find some by chance.
-- Revenue and subscribers assume no new sign-ups. Payback counts the sign-up month's payment, uses
+- The headlines assume no new sign-ups. Payback counts the sign-up month's payment, uses
   the gross margin, isn't discounted, and is looked for over ten years. An intake is "Due", and not
   "Repaid", until its counts alone cover its spend. For that, a blank or flagged month has only
   those who are counted later.
