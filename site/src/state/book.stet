@@ -39,6 +39,11 @@ pub fn month_text(number: Int) -> Text { wording.month(@counts.month(number)) }
 
 pub fn money_text(amount: F64) -> Text { wording.money(amount, @prices.currency) }
 
+// Sign-ups have no loss, so only their intake's exclusion touches them, and not their month's.
+pub fn is_excluded_sign_ups(place: Place) -> Bool {
+  place.age == 0 and @excluded.has(:intake(place.row))
+}
+
 // Makes one change that can be undone, and saves it.
 fn change(make_change: fn(edit Workbook)) {
   var changed = copy @saved.value

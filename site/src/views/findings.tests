@@ -32,7 +32,7 @@ test "excluding a finding changes the projection and no count, until it is inclu
   expect row_text(tab, 13, columns: 2) == "1,046|813"
   tab.click("Exclude Apr 2026 sign-ups")
   expect row_text(tab, 13, columns: 2) == "1,046|831"
-  expect tab.texts(css("td.excluded")) == tab.texts(css("td.in-intake"))
+  expect tab.texts(css("td.excluded")) == ["1,460"] + tab.texts(css("td.in-intake"))
   expect tab.texts(css("td.typed")) == counts
 
   tab.click("Exclude Apr 2026 sign-ups")

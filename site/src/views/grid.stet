@@ -119,7 +119,9 @@ view GridCell(cell: Cell, is_selected: Bool, text: Str, share: F64) {
     class.in-intake={blamed.any(part => part is :intake(_))}
     class.in-month={blamed.any(part => part is :month(_))}
     class.odd={blamed.any(part => part is :cell(_))}
-    class.excluded={has_loss and is_covered(book.excluded, cell.place)}
+    class.excluded={
+      (has_loss and is_covered(book.excluded, cell.place)) or book.is_excluded_sign_ups(cell.place)
+    }
     style.--share={share}
     on.click={cursor.select(cell.place)}
     on.dblclick={if cursor.draft is none { cursor.begin_edit() }}

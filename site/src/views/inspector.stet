@@ -11,7 +11,12 @@ pub view Inspector() {
     if cursor.selected is some(place) {
       <p>
         <b>"{book.month_text(place.row)} sign-ups in {book.month_text(place.row + place.age)}"</b>
-        <span class="explanation">{explanation(place)}</span>
+        <span class="explanation">
+          {explanation(place)}
+          if book.is_excluded_sign_ups(place) {
+            " This intake is excluded from the rates and the average cost."
+          }
+        </span>
       </p>
       if book.counts.has(place) { <Actions place={place}/> }
     } else {
@@ -29,9 +34,9 @@ pub view Inspector() {
 view Actions(place: Place) {
   <div class="row">
     <button class="small" on.click={cursor.begin_edit()}>"Edit count"</button>
+    if place.age > 0 { <Exclude part={:cell(place)} noun="cell"/> }
+    <Exclude part={:intake(place.row)} noun="intake"/>
     if place.age > 0 {
-      <Exclude part={:cell(place)} noun="cell"/>
-      <Exclude part={:intake(place.row)} noun="intake"/>
       <Exclude part={:month(place.row + place.age)} noun="month"/>
     }
   </div>

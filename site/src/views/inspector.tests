@@ -62,3 +62,28 @@ test "a count can be edited without a keyboard's help" {
   tab.type("Count", "44")
   expect explained(tab, 2, 1).starts_with("Projected at 22.")
 }
+
+test "the newest intake can be excluded from its sign-ups, which then show it" {
+  tab = open_with(
+    "Month,Ad spend,Sign-ups,1,2\n2026-01,,1000,800,720\n2026-02,,500,400\n2026-03,6000,600"
+  )
+  expect tab.is_visible("at an average of $63.57 a sign-up")
+  tab.click(cell(2, 0))
+  expect tab.texts(css(".inspector button")) == ["Edit count", "Exclude intake"]
+  tab.click("Exclude intake")
+  expect tab.is_visible("at an average of $85.00 a sign-up")
+  expect tab.texts(css("td.excluded")) == ["600"]
+  expect tab.attribute("Exclude intake", "aria-pressed") == "true"
+  expect explained(tab, 2, 0)
+    == "600 signed up. This intake is excluded from the rates and the average cost."
+  tab.click("Exclude intake")
+  expect tab.count(css("td.excluded")) == 0 and explained(tab, 2, 0) == "600 signed up."
+}
+
+test "an intake that is excluded before its sign-ups are typed shows it too" {
+  tab = open_small()
+  tab.click("Add Apr 2026")
+  tab.click(cell(3, 0))
+  tab.click("Exclude intake")
+  expect tab.count(css("#cell-3-0.excluded")) == 1
+}
