@@ -1,5 +1,6 @@
 // Everything that a person has entered, as one value to save and to undo.
 import json { Json }
+import ./plan { Plan }
 import ./pricing { Pricing }
 import ./scope { Scope, is_covered }
 import ./triangle { Place, Triangle }
@@ -9,9 +10,18 @@ pub data Workbook {
   excluded: List<Scope> = [],
   prices: Pricing,
   is_example: Bool = false,
+  plan: Plan = Plan {},
 }
 
 pub Workbook is Json
+
+// Exclusions belong to the counts that they were chosen for, so they go too.
+pub fn Workbook.replace_counts(edit self, fresh: Triangle) {
+  claim identical(@counts, fresh) and @excluded.is_empty()
+  claim identical(@prices, old @prices) and identical(@plan, old @plan)
+
+  self = Workbook { counts: fresh, prices: @prices, plan: @plan }
+}
 
 pub fn Workbook.set_excluded(edit self, part: Scope, is_excluded: Bool) {
   claim @excluded.has(part) == is_excluded
@@ -39,6 +49,7 @@ pub fn Workbook.remove_month(edit self) {
   }
 
   claim every part in @excluded { @counts.has(part.start()) }
+  claim identical(@plan, old @plan)
 
   @counts.remove_month()
   @excluded = @excluded.filter(part => part.is_in(@counts))

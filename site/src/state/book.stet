@@ -61,10 +61,7 @@ pub fn redo_change() {
   if @history.redo(edit restored) { @saved.set(restored) }
 }
 
-// Exclusions belong to the counts that they were chosen for, so only the prices are kept.
-pub fn replace_counts(fresh: Triangle) {
-  change(it => it = Workbook { counts: fresh, prices: it.prices })
-}
+pub fn replace_counts(fresh: Triangle) { change(it => it.replace_counts(fresh)) }
 
 pub fn show_example() { change(it => it = example.book()) }
 
