@@ -4,6 +4,7 @@ import widgets/tooltips
 import ./state/book
 import ./state/cursor
 import ./views/assumptions { Assumptions }
+import ./views/budget_panel { BudgetPanel }
 import ./views/charts { Charts }
 import ./views/findings { Findings }
 import ./views/headlines { Headlines }
@@ -60,6 +61,7 @@ view Page() {
       <div class="findings"><Findings/></div>
     </div>
     <Charts/>
+    <BudgetPanel/>
     <Intakes/>
     <Method/>
     if @pasted is some(text) { <PasteDialog pasted={text} on.close={@pasted = none}/> }

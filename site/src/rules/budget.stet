@@ -1,4 +1,5 @@
 // Adds a plan to the forecast, month by month. The forecast is made first, and never sees the plan.
+import fields
 import time { YearMonth }
 import ./forecast { Forecast }
 import ./layout { Horizon }
@@ -19,6 +20,8 @@ pub data Line {
   net: F64,
   running_total: F64,
 }
+
+pub Line is fields.Fields
 
 pub data Budget { lines: List<Line>, revenue: F64, ad_spend: F64 }
 

@@ -2,7 +2,7 @@
 import time { YearMonth }
 import ./pricing { Currency }
 import ./scope { Scope }
-import ./triangle { Count, Flag, Triangle }
+import ./triangle { Count, Flag, Money, Triangle }
 
 const short_months = [
   "Jan", "Feb", "Mar", "Apr", "May", "Jun", "Jul", "Aug", "Sep", "Oct", "Nov", "Dec",
@@ -19,12 +19,17 @@ pub fn whole(number: F64) -> Text {
 
 pub fn percent(share: F64, places: Int = 0) -> Text { "{(share * 100.0).to_fixed(places)}%" }
 
-pub fn money(amount: F64, currency: Currency) -> Text { "{currency.sign}{whole(amount)}" }
+pub fn money(amount: F64, currency: Currency) -> Text {
+  "{if amount.round() < 0.0 { "-" } else { "" }}{currency.sign}{whole(amount.abs())}"
+}
 
 pub fn with_cents(amount: F64) -> Text {
   cents = (amount * 100.0).round().to_int_clamped()
   "{(cents / 100).with_commas()}.{(cents % 100).zero_pad(2)}"
 }
+
+// An amount that was typed, as its field shows it.
+pub fn entered(amount: Money) -> Text { with_cents(pricing.amount(amount)).replace(".00", "") }
 
 pub fn payback(months: F64?) -> Text {
   match months {

@@ -1,9 +1,11 @@
 // The workbook, which is saved in the browser, and all that is worked out from it.
 import storage
 import extra/undo
+import ../rules/budget { Budget }
 import ../rules/diagnosis
 import ../rules/example
 import ../rules/forecast { Forecast }
+import ../rules/plan { Plan }
 import ../rules/pricing { Pricing }
 import ../rules/scope { Scope }
 import ../rules/triangle { Count, Money, Place, Triangle }
@@ -23,6 +25,7 @@ pub live can_redo = @history.can_redo()
 pub live counts = @saved.value.counts
 pub live excluded = @saved.value.excluded
 pub live prices = @saved.value.prices
+pub live intended = @saved.value.plan
 pub live is_example = @saved.value.is_example
 pub live has_own_work = @saved.value != example.book()
 
@@ -34,6 +37,7 @@ pub live blamed = @diagnosed.findings.map(finding => finding.scope)
 pub live projected = Forecast.of(@counts, @excluded, @prices, display.horizon)
 pub live with_nothing_excluded = Forecast.of(@counts, [], @prices, display.horizon)
 pub live average_cost = @prices.average_cost(@counts, @excluded)
+pub live budgeted = @projected.map(found => Budget.of(@intended, @counts, found, @prices, @average_cost, display.horizon))
 
 pub fn month_text(number: Int) -> Text { wording.month(@counts.month(number)) }
 
@@ -70,6 +74,8 @@ pub fn set_excluded(part: Scope, is_excluded: Bool) {
 }
 
 pub fn change_prices(make_change: fn(edit Pricing)) { change(it => make_change(edit it.prices)) }
+
+pub fn change_plan(make_change: fn(edit Plan)) { change(it => make_change(edit it.plan)) }
 
 // A future cell holds nothing, so it is left alone.
 pub fn set_count(place: Place, count: Count?) {

@@ -12,12 +12,18 @@ pub view Headlines() {
         <Revenue outlook={shown.total} base={base.total}/>
         <Payback outlook={shown.total} base={base.total}/>
       </dl>
-    } else if book.with_nothing_excluded is none {
-      <p>"There is nothing to project yet. Enter counts for two months running in any row."</p>
     } else {
-      <p>"Everything is excluded, so there is nothing to project from."</p>
+      <p>{why_no_forecast()}</p>
     }
   </section>
+}
+
+pub fn why_no_forecast() -> Str {
+  if book.with_nothing_excluded is none {
+    "There is nothing to project yet. Enter counts for two months running in any row."
+  } else {
+    "Everything is excluded, so there is nothing to project from."
+  }
 }
 
 view Subscribers(outlook: Outlook, base: Outlook) {

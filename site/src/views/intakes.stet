@@ -4,7 +4,6 @@ import time { YearMonth }
 import extra/data_table { column }
 import widgets/toasts
 import ../rules/forecast { Forecast, Outlook }
-import ../rules/pricing
 import ../rules/reading
 import ../rules/triangle { Money }
 import ../rules/wording
@@ -105,10 +104,7 @@ view SpendField(line: Line) {
     aria-label="Ad spend for {wording.month(line.month)}"
     inputmode="decimal"
     placeholder={line.ad_spend.map(wording.whole)}
-    value={
-      line.own_spend.map(spend => wording.with_cents(pricing.amount(spend)).replace(".00", ""))
-        else ""
-    }
+    value={line.own_spend.map(wording.entered) else ""}
     on.change={save(value)}
   />
 }

@@ -60,7 +60,7 @@ action show_example() {
 
   if not book.has_own_work
       or await dialog.confirm(
-        "Replace your counts and prices with the example?",
+        "Replace your counts, prices and plan with the example?",
         accept: "Replace",
       ) {
     book.show_example()

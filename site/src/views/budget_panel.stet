@@ -1,0 +1,37 @@
+// The plan, and what it comes to in each month.
+import ../rules/triangle { Place }
+import ../state/book
+import ./budget_lines { BudgetLines }
+import ./headlines
+import ./plan_fields { UsualSignUps }
+
+pub view BudgetPanel() {
+  <section id="budget" class="panel">
+    <hgroup>
+      <h2>"Budget"</h2>
+      <p>
+        "Plan the sign-ups to come. Any month can have its own sign-ups and ad spend, and what you "
+        "leave in lighter type follows the usual sign-ups and their average cost."
+      </p>
+    </hgroup>
+    <MissingSignUps/>
+    <div class="questions"><UsualSignUps/></div>
+    if book.budgeted is some(found) {
+      <BudgetLines lines={found.lines}/>
+    } else {
+      <p class="no-forecast">"{headlines.why_no_forecast()} Your plan is kept."</p>
+    }
+  </section>
+}
+
+// The plan for a month stops counting once that month is in the grid.
+view MissingSignUps() {
+  latest = book.counts.latest()
+
+  if book.counts.count(Place { row: latest, age: 0 }) is not none { return }
+
+  <p class="alert warning">
+    "The sign-ups for {book.month_text(latest)} are missing. The budget starts after that month, "
+    "and needs them in the grid."
+  </p>
+}
