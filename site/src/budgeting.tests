@@ -44,3 +44,10 @@ pub fn entries(tab: BrowserTab) -> List<Text> {
     "{month} {shown.join(" ")}"
   })
 }
+
+// The subscribers, the revenue and the ad spend.
+pub fn summary(tab: BrowserTab) -> List<Text> { tab.texts(css("#budget .total"))[..3] }
+
+pub fn cash_needed(tab: BrowserTab) -> Text {
+  tab.texts(css("#budget dl > :last-child dd")).join(" ")
+}

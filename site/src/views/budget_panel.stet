@@ -2,6 +2,7 @@
 import ../rules/triangle { Place }
 import ../state/book
 import ./budget_lines { BudgetLines }
+import ./budget_summary { BudgetSummary }
 import ./headlines
 import ./plan_fields { UsualSignUps }
 
@@ -17,6 +18,7 @@ pub view BudgetPanel() {
     <MissingSignUps/>
     <div class="questions"><UsualSignUps/></div>
     if book.budgeted is some(found) {
+      <BudgetSummary found={found}/>
       <BudgetLines lines={found.lines}/>
     } else {
       <p class="no-forecast">"{headlines.why_no_forecast()} Your plan is kept."</p>
