@@ -82,3 +82,41 @@ fn still_paying(sign_ups: [Count], curve: [Share], at: Size) -> F64 {
 
   paying
 }
+
+// The fewest usual sign-ups with which the last line shows at least `target` subscribers. This is
+// none if no allowed number does.
+pub fn usual_for_target(
+  target: Int,
+  intended: Plan,
+  counts: Triangle,
+  projected: Forecast,
+  horizon: Horizon,
+) -> Count? {
+  if not reaches(target, triangle.max_count, intended, counts, projected, horizon) { return none }
+
+  // The line is rounded for display, so dividing what it lacks could be off by one. This searches.
+  var least: Count = 0, enough: Count = triangle.max_count
+  while least < enough {
+    middle: Count = (least + enough) / 2
+    if reaches(target, middle, intended, counts, projected, horizon) {
+      enough = middle
+    } else {
+      least = middle + 1
+    }
+  }
+
+  enough
+}
+
+fn reaches(
+  target: Int,
+  usual_sign_ups: Count,
+  intended: Plan,
+  counts: Triangle,
+  projected: Forecast,
+  horizon: Horizon,
+) -> Bool {
+  sign_ups = sign_ups_by_line(Plan { ..intended, usual_sign_ups }, counts, horizon)
+  planned = still_paying(sign_ups, projected.curve, horizon - 1)
+  (projected.paying_in(counts.latest() + horizon) + planned).round() >= F64(target)
+}

@@ -99,3 +99,28 @@ test "the budget agrees with a plain one" (
 
   expect is_close(budget.revenue, revenue, revenue) and is_close(budget.ad_spend, spent, spent)
 }
+
+fn last_shown(intended: Plan, usual_sign_ups: Int, horizon: Horizon) -> Int {
+  budget = budget_for(Plan { ..intended, usual_sign_ups }, horizon: horizon)
+  wording.whole(budget.last_line().subscribers).replace(",", "").to_int()
+    else panic("it is a number")
+}
+
+test "the answer to a target shows at least that many, and one fewer a month doesn't" (
+  usual: Count,
+  entries: List<Entry>,
+  horizon: Horizon,
+  near: Count,
+  offset: i8,
+) {
+  intended = plan_of(usual, entries)
+  target = last_shown(intended, near, horizon) + offset
+  projected = forecast_of(table_d(), example.prices, horizon)
+  match usual_for_target(target, intended, table_d(), projected, horizon) {
+    some(needed) => {
+      expect last_shown(intended, needed, horizon) >= target
+      expect needed == 0 or last_shown(intended, needed - 1, horizon) < target
+    }
+    none => expect last_shown(intended, triangle.max_count, horizon) < target
+  }
+}

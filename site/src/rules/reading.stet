@@ -36,9 +36,12 @@ pub fn entry(text: Str) -> Count? {
   count(text) else fail NotACount { typed: unicode.trim(text).first_bytes(40) }
 }
 
-pub fn count(text: Str) -> Count? {
+pub fn count(text: Str) -> Count? { Count.of(try total(text)) }
+
+// A number of subscribers in all, which can be more than one intake may have.
+pub fn total(text: Str) -> Int? {
   (whole, hundredths) = try number(text)
-  if hundredths == 0 { Count.of(whole) } else { none }
+  if hundredths == 0 { whole } else { none }
 }
 
 pub fn money(text: Str) -> Money? {

@@ -3,6 +3,7 @@ import ../rules/triangle { Place }
 import ../state/book
 import ./budget_lines { BudgetLines }
 import ./budget_summary { BudgetSummary }
+import ./budget_target { Target }
 import ./headlines
 import ./plan_fields { UsualSignUps }
 
@@ -16,7 +17,7 @@ pub view BudgetPanel() {
       </p>
     </hgroup>
     <MissingSignUps/>
-    <div class="questions"><UsualSignUps/></div>
+    <div class="questions"><UsualSignUps/><Target/></div>
     if book.budgeted is some(found) {
       <BudgetSummary found={found}/>
       <BudgetLines lines={found.lines}/>
