@@ -11,6 +11,7 @@
   --intake: light-dark(#d97a06, #f0a23b);
   --month: light-dark(#7c4ddb, #a98bf5);
   --cell: light-dark(#d6408b, #f07ab4);
+  --planned: light-dark(#6f9be8, #5b8be0);
   --flagged: light-dark(#c81e1e, #ff8078);
 
   --intake-fill: light-dark(#fbd394, #6e4a17);

@@ -22,4 +22,5 @@ circle { fill: var(--card); stroke: var(--foreground); stroke-width: 2 }
 
 rect { fill: var(--counted) }
 rect.bad { fill: var(--month) }
+rect.planned { fill: var(--planned) }
 rect.estimate { opacity: 0.35 }

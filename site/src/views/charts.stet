@@ -50,28 +50,49 @@ view IntakeLine(row: Size, scales: Plot) {
 
 view SubscriberChart(projected: Forecast) {
   paying = List.filled_by(book.counts.months + display.horizon, month => projected.paying_in(month))
-  scales = Plot.for_bars(paying)
+  lines = book.budgeted?.lines else []
+  planned = List.filled(book.counts.months, 0.0) + lines.map(line => line.planned)
+  scales = Plot.for_bars(List.filled_by(paying.size, month => paying[month] + planned[month]))
   bar_width = min(0.75 * (scales.x(1.0) - scales.x(0.0)), 16.0)
+  caption = if planned.any(count => count > 0.0) {
+    "Pale bars rest on projections. The blue on top is from the sign-ups planned in the budget."
+  } else {
+    "Pale bars rest on projections, with no new sign-ups."
+  }
 
-  <Chart
-    id="subscribers"
-    title="Paying subscribers"
-    caption="Pale bars rest on projections, with no new sign-ups."
-    scales={scales}
-  >
+  <Chart id="subscribers" title="Paying subscribers" caption={caption} scales={scales}>
     view x_label(month) { {book.month_text(month)} }
     view y_label(count) { {locale.compact(count)} }
     for month, count in paying key month {
+      everyone = count + planned[month]
+      x = scales.x(F64(month)) - bar_width / 2.0
+      of_which = if planned[month] > 0.0 {
+        ", with {wording.whole(planned[month])} from the plan"
+      } else {
+        ""
+      }
+      tip = "{book.month_text(month)}: {wording.whole(everyone)}{of_which}"
       <rect
         class.estimate={not book.counts.is_fully_counted(month)}
         class.bad={book.blamed.has(:month(month))}
-        x={scales.x(F64(month)) - bar_width / 2.0}
+        x={x}
         y={scales.y(count)}
         width={bar_width}
         height={plot.bottom - scales.y(count)}
         rx="1.5"
-        data-tip="{book.month_text(month)}: {wording.whole(count)}"
+        data-tip={tip}
       />
+      if planned[month] > 0.0 {
+        <rect
+          class="planned"
+          x={x}
+          y={scales.y(everyone)}
+          width={bar_width}
+          height={scales.y(count) - scales.y(everyone)}
+          rx="1.5"
+          data-tip={tip}
+        />
+      }
     }
   </Chart>
 }

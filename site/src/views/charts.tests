@@ -25,6 +25,29 @@ test "there is a bar for each month, as high as its subscribers" {
   expect tab.texts(css("#subscribers .x"))[5] == "Jun 2026"
 }
 
+test "the plan's subscribers are stacked on top, and the caption says so" {
+  tab = open_priced()
+  without_plan: List<Text> = ["Pale bars rest on projections, with no new sign-ups."]
+  expect tab.texts(css("#subscribers p")) == without_plan
+  driving.enter(tab, "Planned sign-ups for May 2026", "800")
+  expect tab.has_text(css("#subscribers p"), "The blue on top is from the sign-ups planned")
+
+  // May has 116.25 and the 800, and June 87.19 and 400 of them. The axis now ends at 1,000.
+  expect tab.count(css("#subscribers .planned")) == 2
+  expect [5, 6, 7, 8].map(bar => drawn(tab, "#subscribers rect:nth-of-type({bar})", "y"))
+    == ["171.1", "27.1", "176.3", "104.3"]
+  may = "#subscribers rect:nth-of-type(6)"
+  expect drawn(tab, may, "height").to_float()?.round_to(1) == 144.0
+  expect drawn(tab, may, "x") == drawn(tab, "#subscribers rect:nth-of-type(5)", "x")
+  expect drawn(tab, may, "data-tip") == "May 2026: 916, with 800 from the plan"
+
+  // An entry that is outside the budget isn't drawn.
+  for month in ["Apr", "May"] { tab.click("Add {month} 2026") }
+
+  expect tab.count(css("#subscribers .planned")) == 0
+  expect tab.texts(css("#subscribers p")) == without_plan
+}
+
 test "the payback chart marks where the margin meets the cost" {
   tab = open_priced()
   expect tab.texts(css("#payback .y")) == ["$0", "$5", "$10", "$15"]
