@@ -1,6 +1,8 @@
 import ./example
 import ./fixtures { triangle_of }
 import ./importing
+import ./plan { Plan }
+import ./pricing { Pricing }
 import ./triangle { Count, Money, Place }
 
 fn written(counts: Triangle, columns: Layout) -> Text {
@@ -41,4 +43,53 @@ test "a file reads back as just what was typed" (
   }
 
   expect importing.read(written(counts, columns)).counts == counts
+}
+
+fn written_budget(intended: Plan, prices: Pricing, horizon: Horizon) -> Text {
+  counts = triangle_of([[1000, 800, 720], [500, 400], [600]])
+  projected = Forecast.of(counts, [], prices, horizon) else panic("there are pairs to learn from")
+  write_budget(Budget.of(intended, counts, projected, prices, 85.0, horizon))
+}
+
+fn refusal(text: Str) -> Text {
+  _ = importing.read(text) catch problem { return problem.message }
+  "accepted"
+}
+
+test "any budget has plain numbers, and is refused as a budget" (
+  intended: Plan,
+  prices: Pricing,
+  horizon: Horizon,
+) {
+  text = written_budget(intended, prices, horizon)
+  expect text.lines().size == horizon + 1
+  for line in text.lines()[1..] {
+    expect line.bytes.all(byte => byte is '0'..='9' | '-' | '.' | ',')
+  }
+
+  expect refusal(text).starts_with("This is a budget")
+}
+
+test "a budget that has been through a spreadsheet is still known" {
+  text = written_budget(Plan { usual_sign_ups: 400 }, example.prices, 3)
+  changed = each(
+    text.replace(",", "\t"),
+    text.replace(",", ";").replace(".", ","),
+    "\u{feff}{text}",
+    "Our plan,,\n{text}Total,1200\n",
+    text.replace("Planned ad spend", "Ad spend").replace("All subscribers", "Subscribers"),
+    text.lines().map(line => "note,{line}").join("\n"),
+  )
+  expect refusal(changed).starts_with("This is a budget")
+}
+
+test "a budget has no column of counts, even if it isn't known" {
+  text = written_budget(Plan { usual_sign_ups: 400 }, example.prices, 3)
+  expect refusal(text.replace("Budget month", "Month")) != "accepted"
+  expect refusal(text.lines()[1..].join("\n")) != "accepted"
+}
+
+test "a table of counts can still have a column of planned sign-ups, which is left out" {
+  imported = importing.read("Month,Planned sign-ups,Sign-ups,1,Budget\n2026-01,600,500,410,9000")
+  expect imported.counts == triangle_of([[500, 410]])
 }

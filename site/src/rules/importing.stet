@@ -2,6 +2,7 @@
 import csv
 import time { YearMonth }
 import unicode
+import ./exporting
 import ./layout { Layout }
 import ./placing { Heading, Keeps, Unreadable }
 import ./reading
@@ -40,7 +41,14 @@ pub data Imported {
 // Many exports fill the future with zeros. Unless `keeps_trailing_zeros`, those are read as blank.
 // Rows for months to come are dropped, except from a download.
 pub fn read(text: Str, keeps_trailing_zeros: Bool = false) -> Imported {
-  var lines = without_summaries(with_months_first(split(text)))
+  cells = split(text)
+  if cells.any(line => is_budget_header(line)) {
+    fail Unreadable {
+      message: "This is a budget, and not a table of counts. Its figures are plans and projections.",
+    }
+  }
+
+  var lines = without_summaries(with_months_first(cells))
   is_headed_as_download = lines.first() is some(["Signed up", "Ad spend", ..])
   has_header = lines.first() is some(first) and is_header(first)
   labels: List<Text> = if has_header {
@@ -64,6 +72,11 @@ pub fn read(text: Str, keeps_trailing_zeros: Bool = false) -> Imported {
     ad_spend_label: labels_of(:ad_spend, labels, headings).first(),
     left_out_labels: labels_of(:left_out, labels, headings),
   }
+}
+
+// By now, a spreadsheet may have given the budget a title, or other columns.
+fn is_budget_header(line: [Text]) -> Bool {
+  exporting.budget_headings[..2].all(heading => line.any(cell => name_in(cell) == name_in(heading)))
 }
 
 // If a table marks its future with ~, as a download does, none of its zeros is padding.

@@ -3,3 +3,8 @@ hgroup p { margin: 0.3rem 0 0; color: var(--muted-foreground); font-size: 0.8125
 
 .questions { display: flex; flex-wrap: wrap; gap: 0.75rem 2rem; align-items: end }
 .no-forecast { color: var(--muted-foreground) }
+.download { justify-self: end }
+
+@media print {
+  .download { display: none }
+}

@@ -1,4 +1,7 @@
 // The plan, and what it comes to in each month.
+import browser
+import icons { Icon }
+import ../rules/exporting
 import ../rules/triangle { Place }
 import ../state/book
 import ./budget_lines { BudgetLines }
@@ -21,6 +24,12 @@ pub view BudgetPanel() {
     if book.budgeted is some(found) {
       <BudgetSummary found={found}/>
       <BudgetLines lines={found.lines}/>
+      <button
+        class="small download"
+        on.click={Files.download(File([exporting.write_budget(found)], "budget.csv"))}
+      >
+        <Icon name={icons.download}/>"Download the budget"
+      </button>
     } else {
       <p class="no-forecast">"{headlines.why_no_forecast()} Your plan is kept."</p>
     }

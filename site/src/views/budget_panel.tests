@@ -106,3 +106,29 @@ test "going back to the example asks about a plan, and then empties it" {
   tab.click("Replace")
   expect entries(tab)[0] == "Jan 2027 (0) ($0)"
 }
+
+test "the download has the lines in plain numbers, and is refused as a table" {
+  tab = open_campaign()
+  tab.click("Download the budget")
+  file = tab.downloads()[0]
+  expect file.text().lines() == [
+    "Budget month,Planned sign-ups,Planned ad spend,Subscribers from existing intakes,"
+      + "Subscribers from the plan,All subscribers,Revenue,Net,Running total",
+    "2026-04,400,34000.00,1488.00,400.00,1888.00,35872.00,-5302.40,-5302.40",
+    "2026-05,1000,60000.00,1339.20,1320.00,2659.20,50524.80,-19580.16,-24882.56",
+    "2026-06,0,2500.00,1205.28,1088.00,2293.28,43572.32,32357.86,7475.30",
+  ]
+
+  saved = tab.stored(:local, "workbook")
+  tab.click(cell(0, 0))
+  if each(true, false) {
+    tab.paste(css("#triangle"), file.text())
+  } else {
+    tab.add_file("budget.csv", "text/csv", file.body)
+    tab.click("Paste your counts")
+    tab.drop_files("Table", ["budget.csv"])
+  }
+
+  expect tab.has_text(css("dialog .alert"), "This is a budget")
+  expect tab.is_disabled("Use these counts") and tab.stored(:local, "workbook") == saved
+}
