@@ -37,7 +37,10 @@ pub live blamed = @diagnosed.findings.map(finding => finding.scope)
 pub live projected = Forecast.of(@counts, @excluded, @prices, display.horizon)
 pub live with_nothing_excluded = Forecast.of(@counts, [], @prices, display.horizon)
 pub live average_cost = @prices.average_cost(@counts, @excluded)
-pub live budgeted = @projected.map(found => Budget.of(@intended, @counts, found, @prices, @average_cost, display.horizon))
+
+pub live budgeted = @projected.map(
+  found => Budget.of(@intended, @counts, found, @prices, @average_cost, display.horizon)
+)
 
 pub fn month_text(number: Int) -> Text { wording.month(@counts.month(number)) }
 

@@ -1,4 +1,5 @@
-// The plan's fields. Each takes effect when it is left, or at Enter, and a blank restores its default.
+// The plan's fields. Each takes effect when it is left, or at Enter, and a blank restores its
+// default.
 import widgets/toasts
 import ../rules/budget { Line }
 import ../rules/plan { Plan }
