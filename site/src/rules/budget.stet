@@ -245,33 +245,13 @@ pub proof fn no_sign_ups_give_the_headlines(
     }
 
     nobody_is_planned(found.lines)
-    prove every rows in 0..projected.intakes.size + 1 {
-      identical(
-        projected.intakes[..rows].sum(it => it.outlook.paying_later),
-        projected.paying_above(rows, counts.latest() + horizon),
-      )
-    }
-
-    existing_is_in_range(projected, projected.intakes.size, counts.latest() + horizon)
-    prove every row, intake in projected.intakes { 0.0 <= intake.outlook.revenue <= 1e24 } by {
-      intake_revenue_is_in_range(intake, counts.latest() - row, prices, horizon)
-    }
-
-    revenue_is_in_range(projected.intakes)
-    prove 0.0 <= projected.total.revenue <= 1e27
-    prove found.lines.sum(line => line.planned) * pricing.amount(prices.price) == 0.0
-    prove identical(found.last_line().existing, projected.total.paying_later)
-    prove 0.0 <= projected.total.paying_later <= 1e12
-    prove found.last_line().planned == 0.0
-    prove identical(
-      found.last_line().subscribers,
-      found.last_line().existing + found.last_line().planned,
-    )
-    zero_adds_nothing(found.last_line().existing, found.last_line().planned)
-    zero_adds_nothing(
-      projected.total.revenue,
-      found.lines.sum(line => line.planned) * pricing.amount(prices.price),
-    )
+    headlines_are_in_range(counts, excluded, prices, horizon)
+    last = found.last_line()
+    from_plan = found.lines.sum(line => line.planned) * pricing.amount(prices.price)
+    prove identical(last.existing, projected.total.paying_later)
+    prove identical(last.subscribers, last.existing + last.planned)
+    zero_adds_nothing(last.existing, last.planned)
+    zero_adds_nothing(projected.total.revenue, from_plan)
   }
 }
 

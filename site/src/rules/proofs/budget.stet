@@ -1,4 +1,5 @@
-// Floating point keeps the order of what it rounds, so more sign-ups never come to fewer paying.
+// The lemmas behind the budget's rules. Floating point keeps the order of what it rounds, but the
+// prover needs a range for each number before it will say so.
 part of budget
 
 proof fn sum_keeps_order(a: F64, b: F64, c: F64, d: F64) {
@@ -83,7 +84,6 @@ proof fn nobody_is_paying(sign_ups: [Count], curve: [Share], at: Int, starts: In
 
   if 0 < starts <= sign_ups.size and 0 <= at - (starts - 1) < curve.size {
     nobody_is_paying(sign_ups, curve, at, starts - 1)
-    prove F64(sign_ups[starts - 1]) * curve[at - (starts - 1)] == 0.0
   }
 }
 
@@ -116,7 +116,6 @@ proof fn intake_revenue_is_in_range(
   payments_are_in_range(intake.levels[now + 1..now + horizon + 1])
 }
 
-// So the headline's revenue isn't NaN, and adding zero leaves it equal to itself.
 proof fn revenue_is_in_range(intakes: [IntakeForecast]) {
   require intakes.size <= triangle.max_months
   require every intake in intakes { 0.0 <= intake.outlook.revenue <= 1e24 }
@@ -124,6 +123,37 @@ proof fn revenue_is_in_range(intakes: [IntakeForecast]) {
   claim 0.0 <= intakes.sum(it => it.outlook.revenue) <= F64(intakes.size) * 2e24
 
   if intakes.size > 0 { revenue_is_in_range(intakes[..intakes.size - 1]) }
+}
+
+// So neither is NaN, and adding zero leaves each equal to itself.
+proof fn headlines_are_in_range(
+  counts: Triangle,
+  excluded: [Scope],
+  prices: Pricing,
+  horizon: Horizon,
+) {
+  claim if Forecast.of(counts, excluded, prices, horizon) returns some(projected) {
+    later = projected.paying_above(projected.intakes.size, counts.latest() + horizon)
+    identical(projected.total.paying_later, later)
+      and 0.0 <= later <= 1e12
+      and 0.0 <= projected.total.revenue <= 1e27
+  }
+
+  if Forecast.of(counts, excluded, prices, horizon) returns some(projected) {
+    prove every rows in 0..projected.intakes.size + 1 {
+      identical(
+        projected.intakes[..rows].sum(it => it.outlook.paying_later),
+        projected.paying_above(rows, counts.latest() + horizon),
+      )
+    }
+
+    existing_is_in_range(projected, projected.intakes.size, counts.latest() + horizon)
+    prove every row, intake in projected.intakes { 0.0 <= intake.outlook.revenue <= 1e24 } by {
+      intake_revenue_is_in_range(intake, counts.latest() - row, prices, horizon)
+    }
+
+    revenue_is_in_range(projected.intakes)
+  }
 }
 
 proof fn more_are_shown(
