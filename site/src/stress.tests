@@ -1,5 +1,6 @@
 // The page is given odd data, large data and a user who clicks anything. A panic fails a test.
 import test_tabs { css, open_tab }
+import ./budgeting
 import ./driving { cell, open_small, open_with }
 
 with test_tabs
@@ -51,6 +52,31 @@ test "ten years of counts are taken, and their one bad month is found" {
   tab.click(cell(0, 1))
   driving.press_each(tab, "down x 9 9 0 0 0 enter")
   expect tab.texts(css("td.excluded")) == ["99,000"]
+}
+
+test "the largest plan on the largest counts is worked out" {
+  set_time_limit(480s)
+  var text = ""
+  for row in 0..120 {
+    text.add("\n{2190 + row / 12}-{row % 12 + 1}" + ",999999999".repeat(120 - row))
+  }
+
+  // The plan is typed first, since a test's steps are slow on a large page.
+  tab = open_with("2199-11,5,5")
+  tab.type("Look ahead", "36 months")
+  driving.enter(tab, budgeting.usual, "999,999,999")
+  budgeting.plan_month(tab, "Dec 2202", "999,999,999", "999,999,999,999")
+  tab.type("Target subscribers in Dec 2202", "120,999,999,915")
+  tab.paste(css("h1"), text)
+  tab.click("Use these counts")
+
+  // Nobody leaves, so the last line has 156 intakes, and the 36 lines have 4,986 intakes' payments.
+  expect budgeting.summary(tab) == ["155,999,999,844", "$94,733,999,905,266", "$3,974,999,997,024"]
+  expect tab.texts(css("#budget .answer span")) == ["That needs 2 usual sign-ups a month."]
+
+  driving.enter(tab, "Monthly price ($)", "999999999999")
+  shown = tab.texts(css("#budget"))[0]
+  expect not shown.contains("NaN") and not shown.contains("9,223,372")
 }
 
 test "clicking and typing at random breaks nothing" {

@@ -132,3 +132,21 @@ test "the download has the lines in plain numbers, and is refused as a table" {
   expect tab.has_text(css("dialog .alert"), "This is a budget")
   expect tab.is_disabled("Use these counts") and tab.stored(:local, "workbook") == saved
 }
+
+test "an entry takes effect as its field is left, and the next field keeps the focus" {
+  tab = open_planned("400")
+  tab.type("Planned sign-ups for May 2026", "1000")
+  tab.press("tab")
+  expect tab.is_focused("Planned ad spend for May 2026")
+  tab.type("Planned ad spend for May 2026", "60000")
+  tab.click("Download the budget")
+  expect tab.downloads()[0].text().lines()[2].starts_with("2026-05,1000,60000.00,")
+}
+
+test "the largest plan fits a phone" {
+  tab = open_planned("999,999,999")
+  tab.resize(390, 800)
+  plan_month(tab, "May 2026", "999,999,999", "999,999,999,999")
+  tab.type("Target subscribers in Jun 2026", each("2,000,000,000", "9,000,000,000"))
+  expect not tab.overflows_horizontally(css("html"))
+}
