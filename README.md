@@ -4,7 +4,8 @@ Paste how many customers from each sign-up month were still paying one, two or m
 The page estimates survival at each age, fills the empty half of the triangle in lighter type, and
 says whether unusual losses run along a row (a weak intake) or a diagonal (a bad calendar month).
 Exclude what won't happen again, and the projected subscribers, revenue and time to repay
-advertising follow. There is no server, and your work stays in your browser.
+advertising follow. Plan the sign-ups to come, and it makes a budget. There is no server, and your
+work stays in your browser.
 
 It is written in Stet, whose pages are experimental. It has only been tried in Chromium.
 
@@ -45,8 +46,8 @@ up", "Cohort" or a blank heading. Unless that leaves just one, the table is refu
 
 Rows that are dated after the last month in which anyone is counted are dropped, with their ad spend,
 and the dialog says which. An empty row in or before that month stays. If you tick the box for real
-zeros, a zero is a count here too. A download keeps all of its rows. It is known by its first two
-headings, "Signed up" and "Ad spend", and by the ~ in its last cell.
+zeros, a zero is a count here too. A download of the grid keeps all of its rows. It is known by its
+first two headings, "Signed up" and "Ad spend", and by the ~ in its last cell.
 
 - Pick a cell to see what is behind it. The arrows move, typing or Enter edits, Delete clears, X
   excludes, and Ctrl+Z undoes.
@@ -188,6 +189,26 @@ accepted, that a download is recognized, that adding empty rows for months to co
 and that the dialog names its columns and the dropped months. Generated tables try these from the
 text on, with the ad spend, the left-out columns and the empty rows in any position.
 
+**The budget adds the plan to the forecast.** It is proved that:
+
+- There is a line for each month after the latest, up to the look ahead. It has that calendar month's
+  own entries, or else the defaults, and its subscribers, revenue, net and running total follow as
+  "The budget" says. The total ad spend is the lines' sum, and the total revenue is the headline's
+  plus the plan's. That this is also the sum of the lines' revenue is only tested.
+- With no sign-ups in any line, the last line's subscribers and the total revenue are exactly the
+  headlines'. More sign-ups, in any lines, never lower any line's subscribers.
+- The last line, rounded, reaches a target with any usual sign-ups from the answer up, and with none
+  below it. There is no answer exactly when no allowed number reaches it.
+- No cash is needed exactly when no rounded running total is below zero. Otherwise the amount is the
+  lowest one's, at its earliest, and it is recovered just after the last one that is below zero.
+- Setting or clearing one entry changes no other. New counts, and removing a month, keep the plan.
+
+That nothing planned becomes a count, or moves a rate, a finding, the average cost or a headline, has
+no claim: the functions that work those out aren't given the plan, and the plan's fields can change
+nothing else. Page tests check it. Reading an entry, keeping the plan through the other changes, the
+warning, the budget's download and its refusal are only tested. The budget is also compared with a
+plain one, on generated plans.
+
 Everything else is only tested: the findings, the charts, saving and Undo, and that no projection
 becomes a count by way of the cell editor, a download or the clipboard. The findings are tried on
 simulated businesses with known troubles and with none.
@@ -202,10 +223,10 @@ simulated businesses with known troubles and with none.
   worst cell, it lost a quarter more than usual and is three standard deviations out. A lone cell
   needs four, or more where losses always swing widely. These are rules of thumb, and can miss
   trouble or find some by chance.
-- The headlines assume no new sign-ups. Payback counts the sign-up month's payment, uses
-  the gross margin, isn't discounted, and is looked for over ten years. An intake is "Due", and not
-  "Repaid", until its counts alone cover its spend. For that, a blank or flagged month has only
-  those who are counted later.
+- The headlines assume no new sign-ups. Payback counts the sign-up month's payment, uses the gross
+  margin, isn't discounted, and is looked for over ten years. An intake is "Due", and not "Repaid",
+  until its counts alone cover its spend. For that, a blank or flagged month has only those who are
+  counted later.
 - A cost counts as covered when no more than a ten-trillionth of it is left, so that rounding can't
   hide one that was met to the cent.
 - An excluded intake leaves the rates and the average cost. It still counts in subscribers and
@@ -227,6 +248,8 @@ simulated businesses with known troubles and with none.
   which it chose.
 - An underscore doesn't stand for a hyphen, and isn't read in a date. So "new_sign_ups" and
   "mar_2026" are left out, and the dialog says so.
+- A budget's lines that are pasted without its headings aren't known as a budget. They are refused if
+  any figure is negative or has a fraction, and are otherwise taken as any other numbers would be.
 
 ## The code
 
@@ -234,7 +257,9 @@ site/src/rules has the arithmetic and the claims, state has what is saved and se
 draws it. The longer proofs are in site/src/rules/proofs, and `stet prove` keeps those that took a
 long search in proofs/found. Tests sit beside what they test.
 
-The table of intakes is extra/data_table. The triangle uses that package's rules for moving and for
-the clipboard, but not its `Grid`, which edits a record's named fields: a triangle's columns depend
-on its data, and its rows differ in length. The layout switch is a pair of buttons and not tabs,
-since both show the same grid. The charts are plain SVG, as this Stet has no part for them.
+The budget and the table of intakes are extra/data_table. Their entries are plain fields and not its
+`Grid`, so that it shows where to type, with the default in lighter type. The triangle uses that
+package's rules for moving and for the clipboard, but not its `Grid`, which edits a record's named
+fields: a triangle's columns depend on its data, and its rows differ in length. The layout switch is
+a pair of buttons and not tabs, since both show the same grid. The charts are plain SVG, as this Stet
+has no part for them.
