@@ -58,6 +58,26 @@ first two headings, "Signed up" and "Ad spend", and by the ~ in its last cell.
 - When a month ends, **Add** it, and type its counts or paste them as a column by calendar month.
 - The **⋯** menu downloads the grid, starts an empty one, and changes the currency sign.
 
+## Typing cancellations
+
+In the grid, an entry that begins with a minus, "-" or "−", means that many fewer than the cell to its
+left. After 720, typing -72 gives 648. The minus key starts an entry, as a digit does. The number is
+written as any count is, and always means customers, in either layout and whatever the grid shows.
+The cell then holds an ordinary count, which stays put if the cell to its left changes.
+
+- A block that is pasted over the grid may mix cancellations with plain counts. Each row is read from
+  left to right, so an entry follows on from what was just pasted. One Undo takes back the block.
+- Cancellations are refused, with a reason, in a sign-ups cell, and where more would cancel than were
+  paying.
+- They are also refused if the cell to the left has no count, even if it shows a projection, since
+  that would turn the projection into a count. A flagged count there is used as it was typed.
+- Either minus alone is a blank. Whole tables and the plan's fields refuse negative numbers.
+
+Two things must always hold:
+
+- Accepted cancellations leave the page just as typing the remaining count would have.
+- A refused entry or block changes nothing.
+
 ## The budget
 
 The **Budget** panel has a line for each month after the latest, up to the look ahead. One field gives
@@ -78,7 +98,9 @@ amount, is refused. That includes "~600" and "-", which the grid reads as blank.
 - The plan is saved, and can be undone. An entry belongs to its calendar month, and is kept but
   ignored while that month is outside the budget. Only going back to the example empties the plan.
 - The panel warns while the latest month has no sign-ups entered, since they are then in neither the
-  grid nor the plan. With no forecast, it says why and keeps the plan.
+  grid nor the plan. The warning's button selects that cell, and first adds an empty row for each
+  month after the last row. Adding those rows moves no figure, and is one step to undo.
+- With no forecast, the panel says why and keeps the plan.
 - The chart of paying subscribers stacks the plan's on top. The headlines, the grid and its download,
   the findings and the table of intakes leave the plan out.
 - The budget's download has plain numbers, to two decimal places so that its columns add up. It is
