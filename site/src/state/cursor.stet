@@ -4,7 +4,7 @@ import extra/data_table/cells
 import extra/data_table/clipboard_text
 import widgets/toasts
 import ../rules/block
-import ../rules/reading
+import ../rules/entering
 import ../rules/triangle { Place }
 import ../rules/wording
 import ./book
@@ -58,11 +58,11 @@ pub fn set_draft(text: Str) { @draft = text }
 
 pub fn cancel_edit() { @draft = none }
 
-// Returns false, and says why, if the draft isn't a count.
+// Returns false, and says why, if the draft is refused.
 pub fn keep_edit() -> Bool {
   if @draft is some(text) and @selected is some(place) {
-    count = reading.entry(text) catch problem {
-      toasts.show(problem.message(), kind: :error)
+    count = entering.read(text).count_at(place, book.counts) catch problem {
+      toasts.show(problem.message, kind: :error)
       return false
     }
 

@@ -134,9 +134,9 @@ view GridCell(cell: Cell, is_selected: Bool, text: Str, share: F64) {
 view Editor() {
   draft = cursor.draft else return
 
+  // This doesn't ask for a phone's number pad, which may have no minus.
   <input
     aria-label="Count"
-    inputmode="numeric"
     autocomplete="off"
     autofocus
     value={draft}

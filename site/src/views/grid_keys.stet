@@ -22,6 +22,7 @@ fn press_in_grid(event: KeyEvent) -> Bool {
     "Enter" | "F2" => cursor.begin_edit()
     "Delete" | "Backspace" => book.set_count(place, none)
     "x" | "X" if place.age > 0 and book.counts.has(place) => book.toggle_excluded(:cell(place))
+    "-" | "−" => cursor.begin_edit(typed: event.key)
     key if key.size == 1 and key[0].is_digit() => cursor.begin_edit(typed: key)
     else => return false
   }

@@ -24,7 +24,9 @@ pub view Inspector() {
         <span>
           "Pick any cell to see what is behind it. Type over a count to change it, or press "
           <kbd>"X"</kbd>
-          " to exclude it."
+          " to exclude it. If 72 canceled that month, you can type "
+          <kbd>"-72"</kbd>
+          "."
         </span>
       </p>
     }

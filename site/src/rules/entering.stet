@@ -1,0 +1,58 @@
+// What is typed or pasted into a cell of the grid. Only there may an entry give the month's
+// cancellations, and not who is left. It is turned into a count at once, and never kept.
+import unicode
+import ./placing { Unreadable }
+import ./reading { NotACount }
+import ./triangle { Count, Place, Triangle }
+import ./wording
+
+pub type Entry = blank | paying(Count) | canceled(Count)
+
+// What follows the minus, if the text begins with one.
+pub fn after_minus(text: Str) -> Str? {
+  trimmed = unicode.trim(text)
+  trimmed.strip_prefix("-") else try trimmed.strip_prefix("−")
+}
+
+pub fn read(text: Str) -> Entry {
+  number = after_minus(text) else {
+    count = reading.entry(text) catch problem { fail Unreadable { message: problem.message() } }
+    return if count is some(paying) { :paying(paying) } else { :blank }
+  }
+
+  if number.is_empty() { return :blank }
+  canceled = reading.count(number) else fail Unreadable {
+    message: "After the minus, {NotACount { typed: number.first_bytes(40) }.message()}",
+  }
+
+  :canceled(canceled)
+}
+
+// The count that an entry puts in a place.
+pub fn Entry.count_at(self, place: Place, counts: Triangle) -> Count? {
+  match self {
+    :blank => none
+    :paying(count) => count
+    :canceled(count) => remaining(count, place, counts)
+  }
+}
+
+// A blank on the left may show a projection, but a count made from that would feed the rates.
+fn remaining(canceled: Count, place: Place, counts: Triangle) -> Count {
+  if place.age == 0 {
+    fail refusal(place, counts, "a sign-ups cell can’t take cancellations")
+  }
+
+  before = counts.count(Place { ..place, age: place.age - 1 })
+    else fail refusal(place, counts, "the cell to its left has no count to take cancellations from")
+  if canceled > before {
+    numbers = "{canceled.with_commas()} of {before.with_commas()}"
+    fail refusal(place, counts, "more would cancel than were paying ({numbers})")
+  }
+
+  before - canceled
+}
+
+fn refusal(place: Place, counts: Triangle, reason: Str) -> Unreadable {
+  Unreadable { message: "{wording.scope_name(:cell(place), counts)}: {reason}." }
+}
