@@ -120,6 +120,45 @@ test "cancellations are never taken from a projection" {
     and tab.count(css("#triangle input")) == 0
 }
 
+fn paste_aprils_column(tab: BrowserTab, column: Str) {
+  tab.click("By calendar month")
+  tab.click(cell(0, 3))
+  tab.paste(css("#triangle"), column)
+}
+
+test "a month's cancellations are pasted as a column, and one Undo takes them back" {
+  tab = open_d()
+  tab.click("Add Apr 2026")
+  paste_aprils_column(tab, "-36\n-60\n-150\n300\n")
+  expect april(tab) == ["684", "340", "450", "300"]
+  expect headlines(tab) == ["1,320", "$82,479", "8.9 months"]
+  tab.click("Undo")
+  expect april(tab) == [] and tab.count(css("td.missing")) == 4
+}
+
+test "a block in which too many cancel changes nothing" {
+  tab = open_d()
+  tab.click("Add Apr 2026")
+  saved = tab.stored(:local, "workbook")
+  paste_aprils_column(tab, "-36\n-60\n-601\n300\n")
+  expect tab.is_visible(
+    "Nothing was pasted. Mar 2026, month 1: more would cancel than were paying (601 of 600)."
+  )
+  expect april(tab) == [] and tab.stored(:local, "workbook") == saved
+  tab.click("Undo")
+  expect tab.is_visible("Add Apr 2026")
+}
+
+test "a pasted row of cancellations becomes counts, which then stay put" {
+  tab = open_d()
+  tab.click(cell(0, 1))
+  tab.paste(css("#triangle"), "-100\t-90")
+  expect row_text(tab, 0, columns: 3) == "1,000|900|810"
+  expect headlines(tab) == ["1,303", "$82,847", "8.2 months"]
+  press_each(tab, "9 5 0 tab enter")
+  expect row_text(tab, 0, columns: 3) == "1,000|950|810" and tab.value("Count") == "810"
+}
+
 test "a whole table still refuses a negative number" {
   tab = open_d()
   negative = each("-200", "−200")

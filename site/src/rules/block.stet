@@ -1,4 +1,5 @@
-// Pastes bare counts over part of the grid, as a spreadsheet does.
+// Pastes bare counts and cancellations over part of the grid, as a spreadsheet does.
+import ./entering
 import ./layout { Layout }
 import ./placing { Unreadable }
 import ./reading
@@ -11,6 +12,11 @@ pub fn is_block(lines: [List<Text>]) -> Bool {
 
 // A line of CSV has no tabs, so it arrives as one cell.
 fn has_month(cell: Str) -> Bool {
+  // Cancellations such as -1,005.00 would pass for a date.
+  if entering.after_minus(cell) is some(number) and reading.count(number) is not none {
+    return false
+  }
+
   commas = cell.replace(";", ",").replace("\"", "")
   reading.month(cell) is not none
     or commas.split(',').list().any(part => reading.month(part) is not none)
@@ -21,10 +27,45 @@ spec fn age_under(corner: Place, columns: Layout, down: Int, across: Int) -> Int
   corner.age + across - if columns == :calendar { down } else { 0 }
 }
 
-// Whether the text is a blank, or a count that has a cell to go in.
-spec fn fits(counts: Triangle, text: Str, row: Int, age: Int) -> Bool {
-  has_cell = row < counts.intakes.size and 0 <= age < counts.months - row
-  reading.entry(text) returns count and (count is none or has_cell)
+// The count to the left of a line's cell, once the cells before that one are pasted. `first_age` is
+// the age under the line's first cell.
+spec fn left_of(was: Triangle, line: [Text], row: Size, first_age: Int, across: Int) -> Int? {
+  require 0 <= across <= line.size
+
+  if across == 0 {
+    has_left = row < was.intakes.size and 1 <= first_age <= was.months - row
+    return if has_left and was.intakes[row].counts[first_age - 1] is some(count) {
+      count
+    } else {
+      none
+    }
+  }
+
+  if entering.read(line[across - 1]) returns :paying(count) { return count }
+  if entering.read(line[across - 1]) returns :canceled(count) {
+    return (try left_of(was, line, row, first_age, across - 1)) - count
+  }
+
+  none
+}
+
+// Whether a line's cell is a blank, or has a cell to go in and is a count or possible
+// cancellations.
+spec fn fits(was: Triangle, line: [Text], row: Size, first_age: Int, across: Int) -> Bool {
+  require 0 <= across < line.size
+
+  age = first_age + across
+  has_cell = row < was.intakes.size and 0 <= age < was.months - row
+  entering.read(line[across]) returns entry and match entry {
+    :blank => true
+    :paying(_) => has_cell
+    :canceled(count) => {
+      has_cell
+        and age > 0
+        and left_of(was, line, row, first_age, across) is some(left)
+        and count <= left
+    }
+  }
 }
 
 // Whether a place under the block has what the block says, and any other is as it was. The block is
@@ -42,14 +83,15 @@ spec fn is_pasted(
     across = place.age - age_under(corner, columns, down, 0)
     is_under = was.has(place) and 0 <= down < lines.size and 0 <= across < lines[down].size
     if is_under and (down < end.0 or (down == end.0 and across < end.1)) {
-      reading.entry(lines[down][across]) returns count and now.count(place) == count
+      entering.read(lines[down][across]) returns entry and entry.gives(now.count(place), place, now)
     } else {
       now.count(place) == was.count(place)
     }
   }
 }
 
-// The first cell goes to `corner`. If any count can't be read or has no place, nothing is pasted.
+// The first cell goes to `corner`, and cancellations follow on from what was just pasted. If any
+// entry is refused or has no place, nothing is pasted.
 pub fn pasted(
   take counts: Triangle,
   lines: [List<Text>],
@@ -57,8 +99,8 @@ pub fn pasted(
   columns: Layout,
 ) -> Triangle {
   claim succeeds == every down, line in lines {
-    every across, text in line {
-      fits(old counts, text, corner.row + down, age_under(corner, columns, down, across))
+    every across in 0..line.size {
+      fits(old counts, line, corner.row + down, age_under(corner, columns, down, 0), across)
     }
   }
 
@@ -72,14 +114,14 @@ pub fn pasted(
     for across, text in line {
       invariant is_pasted(old counts, counts, lines, corner, columns, (down, across))
       invariant every left in 0..across {
-        fits(old counts, line[left], corner.row + down, age_under(corner, columns, down, left))
+        fits(old counts, line, corner.row + down, age_under(corner, columns, down, 0), left)
       }
 
-      count = reading.entry(text) catch problem { fail Unreadable { message: problem.message() } }
+      entry = entering.read(text)
       target = columns.place_at(corner.row + down, columns.column_of(corner) + across)
       if target is some(place) and counts.has(place) {
-        counts.set_count(place, count)
-      } else if count is not none {
+        counts.set_count(place, entry.count_at(place, counts))
+      } else if entry is not :blank {
         fail Unreadable { message: "Some of those counts would fall outside the triangle." }
       }
     }

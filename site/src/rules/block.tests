@@ -23,12 +23,54 @@ test "a count in the future, below the last row or before its sign-up month is r
   expect paste([["1"], ["2"], ["3"]], :calendar) fails Unreadable { .. }
 }
 
+test "cancellations follow on from the cell to their left, or from what was just pasted there" {
+  expect paste([["-10", "−5"], ["-300"]], :age) == triangle_of([[100, 90, 85], [300, 0], [40]])
+  expect paste([["-10", "70"], ["200", "-1"], ["−", "5"]], :calendar)
+    == triangle_of([[100, 90, 70], [200, 199], [5]])
+
+  // The 80 that is pasted over would have been too few, and then enough.
+  expect paste([["95", "-90"]], :age) == triangle_of([[100, 95, 5], [300, 120], [40]])
+  expect paste([["-95", "-6"]], :age) fails Unreadable { .. }
+}
+
+test "cancellations are refused after a pasted blank, as sign-ups and outside the triangle" {
+  expect paste([[each("", "-", "~80"), "-5"]], :age) fails Unreadable { .. }
+  expect paste([["-5"], ["-0"]], :calendar) fails Unreadable { .. }
+  expect paste([["1", "1", "-0"]], :age) fails Unreadable { .. }
+  expect paste([[""], [""], ["-0"]], :calendar) fails Unreadable { .. }
+}
+
+type Loss = Int where 0 <= it <= 1500
+
+test "a block is pasted the same, whichever of its counts are given as cancellations" (
+  months: [[(Loss, Bool); 3]; 3],
+  columns: Layout,
+) {
+  start = triangle_of(List.filled_by(3, row => [5000, 4900, 4800, 4700, 4600, 4500][..6 - row]))
+  var plain = List<List<Text>>(), mixed = List<List<Text>>()
+  for row, losses in months {
+    var paying = if columns == :age { 5000 } else { 4800 + 100 * row }
+    plain.push([])
+    mixed.push([])
+    for (lost, is_canceled) in losses {
+      paying -= lost
+      plain[row].push("{paying}")
+      mixed[row].push(if is_canceled { "-{lost.with_commas()}" } else { "{paying}" })
+    }
+  }
+
+  corner = Place { row: 0, age: if columns == :age { 1 } else { 3 } }
+  expect pasted(start, mixed, corner, columns) == pasted(start, plain, corner, columns)
+}
+
 test "no count is taken for a month, however it is written" (count: triangle.Count) {
   written = count.with_commas()
   expect is_block([["{count}", written, written.replace(",", "."), "{written}.00"]])
+  expect is_block([["-{count}", "−{written}", "-{written.replace(",", ".")}", "-{written}.00"]])
 }
 
 test "1,005.00 is a count, and not the first of May 2000" {
   expect is_block([[each("1,005.00", "13.005,00", "1 012.00")]])
+  expect is_block([[each("-1,005.00", "-13.005,00", "-1 012.00")]])
   expect not is_block([[each("1.5.00", "1/5/2000")]])
 }

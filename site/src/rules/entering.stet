@@ -28,6 +28,21 @@ pub fn read(text: Str) -> Entry {
   :canceled(canceled)
 }
 
+// Whether this is the count that the entry stands for in that place. Those who canceled and those who
+// are left add up to the count in the month before.
+pub spec fn Entry.gives(self, count: Count?, place: Place, counts: Triangle) -> Bool {
+  match self {
+    :blank => count is none
+    :paying(typed) => count == typed
+    :canceled(gone) => {
+      place.age > 0
+        and counts.count(Place { ..place, age: place.age - 1 }) is some(before)
+        and count is some(left)
+        and left + gone == before
+    }
+  }
+}
+
 // The count that an entry puts in a place.
 pub fn Entry.count_at(self, place: Place, counts: Triangle) -> Count? {
   match self {
