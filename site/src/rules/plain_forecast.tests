@@ -1,5 +1,6 @@
 // The claims say nothing of a call that panics, and could share a mistake with the code. So the
 // forecast is also compared with this one, which follows README.md and calls none of the rules.
+import ./diagnosis
 import ./fixtures { gap, triangle_of }
 import ./forecast { Forecast }
 import ./layout { Horizon }
@@ -114,6 +115,14 @@ fn expect_repaid(time: F64?, cost: F64, paying: [F64], prices: Pricing) {
   if time is none { expect earned < cost } else { expect is_close(earned, cost) }
 }
 
+fn scope_of(exclusion: Exclusion) -> Scope {
+  match exclusion {
+    :row(row) => :intake(row)
+    :diagonal(month) => :month(month)
+    :cell(row, age) => :cell(Place { row, age })
+  }
+}
+
 test "the forecast agrees with a plain one" (
   lines: Lines,
   latest: Position,
@@ -126,12 +135,7 @@ test "the forecast agrees with a plain one" (
   var counts = triangle_of(rows)
   for row, line in lines { counts.set_ad_spend(row, line.ad_spend) }
 
-  scopes = excluded.map(exclusion => match exclusion {
-    :row(row) => Scope.intake(row)
-    :diagonal(month) => Scope.month(month)
-    :cell(row, age) => Scope.cell(Place { row, age })
-  })
-
+  scopes = excluded.map(scope_of)
   (real, plain) = (Forecast.of(counts, scopes, prices, horizon), plain_rates(rows, excluded))
   expect (real is none) == (plain is none)
   (some(found), some(rates)) = (real, plain) else return
@@ -162,4 +166,29 @@ test "the forecast agrees with a plain one" (
   expect is_close(found.total.revenue, by_month[months..].sum() * dollars(prices.price))
   average = if signed_up == 0.0 { dollars(prices.cost_per_sign_up) } else { spent / signed_up }
   expect_repaid(found.total.payback, average, plain_levels([1], rates), prices)
+}
+
+test "adding the missing rows moves no figure" (
+  lines: Lines,
+  missing: Position,
+  excluded: List<Exclusion>,
+  prices: Pricing,
+  horizon: Horizon,
+) {
+  var counts = triangle_of(rows_of(lines, min(lines.size + missing, 8)))
+  for row, line in lines { counts.set_ad_spend(row, line.ad_spend) }
+
+  var filled = copy counts
+  filled.add_missing_rows()
+  scopes = excluded.map(scope_of)
+  expect diagnosis.diagnose(filled) == diagnosis.diagnose(counts)
+  expect prices.average_cost(filled, scopes) == prices.average_cost(counts, scopes)
+
+  before = Forecast.of(counts, scopes, prices, horizon)
+  after = Forecast.of(filled, scopes, prices, horizon)
+  expect after.map(it => Forecast { ..it, intakes: it.intakes[..lines.size] }) == before
+  for month in 0..counts.months + horizon {
+    expect after?.paying_in(month) == before?.paying_in(month)
+    expect filled.is_fully_counted(month) == counts.is_fully_counted(month)
+  }
 }

@@ -109,6 +109,15 @@ pub fn Triangle.add_month(edit self) {
   @intakes.push(blank_intake(@months - @intakes.size))
 }
 
+// A pasted table's rows can stop before its latest month. Each later month gets an empty one.
+pub fn Triangle.add_missing_rows(edit self) {
+  claim @first_month == old @first_month and @months == old @months and @intakes.size == @months
+  claim every place: Place { @count(place) == (old self).count(place) }
+  claim every row, intake in @intakes { intake.ad_spend == (old @intakes).get(row)?.ad_spend }
+
+  for row in @intakes.size..@months { @intakes.push(blank_intake(@months - row)) }
+}
+
 pub fn Triangle.remove_month(edit self) {
   require @months > 1
 

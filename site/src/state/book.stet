@@ -95,6 +95,8 @@ pub fn add_month() {
   if @can_add_month { change(it => it.counts.add_month()) }
 }
 
+pub fn add_missing_rows() { change(it => it.counts.add_missing_rows()) }
+
 pub fn remove_month() {
   if @can_remove_month { change(it => it.remove_month()) }
 }

@@ -4,6 +4,7 @@ import icons { Icon }
 import ../rules/exporting
 import ../rules/triangle { Place }
 import ../state/book
+import ../state/cursor
 import ./budget_lines { BudgetLines }
 import ./budget_summary { BudgetSummary }
 import ./budget_target { Target }
@@ -43,7 +44,18 @@ view MissingSignUps() {
   if book.counts.count(Place { row: latest, age: 0 }) is not none { return }
 
   <p class="alert warning">
-    "The sign-ups for {book.month_text(latest)} are missing. The budget starts after that month, "
-    "and needs them in the grid."
+    <span>
+      "The sign-ups for {book.month_text(latest)} are missing. The budget starts after that month, "
+      "and needs them in the grid."
+    </span>
+    <button class="small" on.click={select_latest_sign_ups()}>
+      "Enter {book.month_text(latest)} sign-ups"
+    </button>
   </p>
+}
+
+fn select_latest_sign_ups() {
+  book.add_missing_rows()
+  Window.focus("triangle")
+  cursor.select(Place { row: book.counts.latest(), age: 0 })
 }
