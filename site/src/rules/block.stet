@@ -27,20 +27,24 @@ spec fn age_under(corner: Place, columns: Layout, down: Int, across: Int) -> Int
   corner.age + across - if columns == :calendar { down } else { 0 }
 }
 
+spec fn has_cell(counts: Triangle, row: Int, age: Int) -> Bool {
+  0 <= row < counts.intakes.size and 0 <= age < counts.months - row
+}
+
+spec fn count_in(counts: Triangle, row: Int, age: Int) -> Int? {
+  if has_cell(counts, row, age) and counts.intakes[row].counts[age] is some(count) {
+    Int(count)
+  } else {
+    none
+  }
+}
+
 // The count to the left of a line's cell, once the cells before that one are pasted. `first_age` is
 // the age under the line's first cell.
-spec fn left_of(was: Triangle, line: [Text], row: Size, first_age: Int, across: Int) -> Int? {
+spec fn left_of(was: Triangle, line: [Text], row: Int, first_age: Int, across: Int) -> Int? {
   require 0 <= across <= line.size
 
-  if across == 0 {
-    has_left = row < was.intakes.size and 1 <= first_age <= was.months - row
-    return if has_left and was.intakes[row].counts[first_age - 1] is some(count) {
-      count
-    } else {
-      none
-    }
-  }
-
+  if across == 0 { return count_in(was, row, first_age - 1) }
   if entering.read(line[across - 1]) returns :paying(count) { return count }
   if entering.read(line[across - 1]) returns :canceled(count) {
     return (try left_of(was, line, row, first_age, across - 1)) - count
@@ -49,18 +53,16 @@ spec fn left_of(was: Triangle, line: [Text], row: Size, first_age: Int, across: 
   none
 }
 
-// Whether a line's cell is a blank, or has a cell to go in and is a count or possible
-// cancellations.
-spec fn fits(was: Triangle, line: [Text], row: Size, first_age: Int, across: Int) -> Bool {
+// Whether a line's cell is a blank, or else has a cell to go in and cancels no more than it can.
+spec fn fits(was: Triangle, line: [Text], row: Int, first_age: Int, across: Int) -> Bool {
   require 0 <= across < line.size
 
   age = first_age + across
-  has_cell = row < was.intakes.size and 0 <= age < was.months - row
   entering.read(line[across]) returns entry and match entry {
     :blank => true
-    :paying(_) => has_cell
+    :paying(_) => has_cell(was, row, age)
     :canceled(count) => {
-      has_cell
+      has_cell(was, row, age)
         and age > 0
         and left_of(was, line, row, first_age, across) is some(left)
         and count <= left
@@ -111,11 +113,20 @@ pub fn pasted(
   claim if succeeds { result.differs_only_in_counts(old counts) }
 
   for down, line in lines {
+    spec row = corner.row + down
+    spec first_age = age_under(corner, columns, down, 0)
+
+    // The lines above haven't touched the cell to the left of this one.
+    prove if has_cell(counts, row, first_age - 1) {
+      beside = Place { row, age: first_age - 1 }
+      counts.count(beside) == (old counts).count(beside)
+    }
+
     for across, text in line {
       invariant is_pasted(old counts, counts, lines, corner, columns, (down, across))
-      invariant every left in 0..across {
-        fits(old counts, line, corner.row + down, age_under(corner, columns, down, 0), left)
-      }
+      invariant every left in 0..across { fits(old counts, line, row, first_age, left) }
+      invariant count_in(counts, row, first_age + across - 1)
+        == left_of(old counts, line, row, first_age, across)
 
       entry = entering.read(text)
       target = columns.place_at(corner.row + down, columns.column_of(corner) + across)

@@ -15,6 +15,28 @@ pub fn after_minus(text: Str) -> Str? {
 }
 
 pub fn read(text: Str) -> Entry {
+  // With no minus, it is read as a table's cell is.
+  claim if after_minus(text) returns none {
+    if succeeds {
+      reading.entry(text) returns count
+        and result == if count is some(it) { :paying(it) } else { :blank }
+    } else {
+      not (reading.entry(text) returns _)
+    }
+  }
+
+  // A minus is never dropped, and what follows it is never passed over.
+  claim if after_minus(text) returns some(number) and reading.count(number) returns count {
+    succeeds == (number.is_empty() or count is not none)
+      and if succeeds {
+        if number.is_empty() {
+          result == :blank
+        } else {
+          result is :canceled(gone) and count == gone
+        }
+      }
+  }
+
   number = after_minus(text) else {
     count = reading.entry(text) catch problem { fail Unreadable { message: problem.message() } }
     return if count is some(paying) { :paying(paying) } else { :blank }
@@ -28,8 +50,8 @@ pub fn read(text: Str) -> Entry {
   :canceled(canceled)
 }
 
-// Whether this is the count that the entry stands for in that place. Those who canceled and those who
-// are left add up to the count in the month before.
+// Whether this is the count that the entry stands for in that place. Those who canceled and those
+// who are left add up to the count in the month before.
 pub spec fn Entry.gives(self, count: Count?, place: Place, counts: Triangle) -> Bool {
   match self {
     :blank => count is none
@@ -45,6 +67,20 @@ pub spec fn Entry.gives(self, count: Count?, place: Place, counts: Triangle) -> 
 
 // The count that an entry puts in a place.
 pub fn Entry.count_at(self, place: Place, counts: Triangle) -> Count? {
+  spec before = if place.age == 0 {
+    none
+  } else {
+    counts.count(Place { ..place, age: place.age - 1 })
+  }
+
+  claim fails == (self is :canceled(gone) and not (before is some(paying) and gone <= paying))
+  claim if succeeds { @gives(result, place, counts) }
+
+  // Cancellations never empty a cell or make a group grow, and never rest on a projection.
+  claim if succeeds and self is :canceled(_) {
+    result is some(left) and before is some(typed) and left <= typed
+  }
+
   match self {
     :blank => none
     :paying(count) => count
