@@ -79,6 +79,21 @@ test "the largest plan on the largest counts is worked out" {
   expect not shown.contains("NaN") and not shown.contains("9,223,372")
 }
 
+test "ten years of rows are added, and filled by one block of cancellations" {
+  set_time_limit(480s)
+  tab = open_with("Month,0,119\n2016-01,,5")
+  tab.click("Enter Dec 2025 sign-ups")
+  expect driving.selected_cell(tab) == cell(119, 0)
+
+  lines = List.filled_by(120, row => "999,999,999" + "\t-1,000".repeat(119 - row))
+  tab.click(cell(0, 0))
+  tab.paste(css("#triangle"), lines.join("\n"))
+  expect tab.texts(cell(0, 119)) == ["999,880,999"]
+
+  // The rows have had 7,140 months of cancellations between them.
+  expect tab.texts(css("dd.basis"))[0] == "of the 119,992,859,880 in Dec 2025"
+}
+
 test "clicking and typing at random breaks nothing" {
   set_time_limit(120s)
   tab = if each(true, false) { open_tab("/") } else { open_small() }
