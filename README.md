@@ -56,6 +56,7 @@ first two headings, "Signed up" and "Ad spend", and by the ~ in its last cell.
 - Switch on **Exclude** beside a finding, or exclude any cell, intake or month from under the grid.
   A sign-ups cell offers just its intake, and is struck out while that intake is excluded.
 - When a month ends, **Add** it, and type its counts or paste them as a column by calendar month.
+  If you have its cancellations instead, enter those with a minus.
 - The **⋯** menu downloads the grid, starts an empty one, and changes the currency sign.
 
 ## Typing cancellations
@@ -189,10 +190,19 @@ and age. It is proved that setting one count or ad spend changes no other, that 
 month leaves the other months' alone, and that a typed count's percentages owe nothing to the
 projection.
 
+**Cancellations become the count that is left.** It is proved that they and that count add up to the
+typed count on the left, so they never make a group grow or rest on a projection. They are refused
+exactly when there is no such count, as in a sign-ups cell, or it is too small. An entry without a
+minus is read as a table's cell is. Finding the minus, reading the number after it and wording the
+reasons are only tested. So is it that the page is then as if the count had been typed, and that it
+saves nothing after a refusal.
+
 **What is pasted lands unchanged in its own place.** These proofs start from cells. It is proved that:
 
-- A block sets exactly the cells under it, in either layout. It is refused exactly when a cell can't
-  be read, or a count would fall outside the triangle.
+- A block sets exactly the cells under it, in either layout. Its cancellations are taken from the cell
+  to their left, as the block leaves it. It is refused exactly when a cell can't be read, anything but
+  a blank would fall outside the triangle, or cancellations have no count on their left, or too small
+  a one.
 - If a table is accepted, each line's ad spend is in its month's row, and each count is there at its
   column's age. Only a zero can be dropped, if it comes before the sign-ups or pads the future, and
   no padding is kept unless you ask. The triangle has nothing else in it, and no spare row or month
@@ -224,12 +234,14 @@ text on, with the ad spend, the left-out columns and the empty rows in any posit
 - No cash is needed exactly when no rounded running total is below zero. Otherwise the amount is the
   lowest one's, at its earliest, and it is recovered just after the last one that is below zero.
 - Setting or clearing one entry changes no other. New counts, and removing a month, keep the plan.
+- Adding the missing rows gives every month a row, and changes no month, count or ad spend. That no
+  figure then moves is only tested, on generated triangles and on the page.
 
 That nothing planned becomes a count, or moves a rate, a finding, the average cost or a headline, has
 no claim: the functions that work those out aren't given the plan, and the plan's fields can change
 nothing else. Page tests check it. Reading an entry, keeping the plan through the other changes, the
-warning, the budget's download and its refusal are only tested. The budget is also compared with a
-plain one, on generated plans.
+warning and its button, the budget's download and its refusal are only tested. The budget is also
+compared with a plain one, on generated plans.
 
 Everything else is only tested: the findings, the charts, saving and Undo, and that no projection
 becomes a count by way of the cell editor, a download or the clipboard. The findings are tried on
@@ -272,6 +284,7 @@ simulated businesses with known troubles and with none.
   "mar_2026" are left out, and the dialog says so.
 - A budget's lines that are pasted without its headings aren't known as a budget. They are refused if
   any figure is negative or has a fraction, and are otherwise taken as any other numbers would be.
+  If they are pasted over the grid without their months too, a whole negative figure is cancellations.
 
 ## The code
 
