@@ -1,0 +1,107 @@
+# Reviews
+
+## 2027-01-08, at 1e5110e
+
+I drove the served page in Chromium, with real keys, clicks, clipboard and downloads. I tried
+cancellations typed and pasted, over fifty unusual tables, copies and downloads pasted back, the budget,
+Undo, two tabs, a save cut short, and 120 months with 36 ahead, where an edit took up to about 1.5 s.
+On 236 random triangles with blanks, typos, exclusions and plans, the flags, the headlines and the
+budget's summary all matched a model that I wrote apart. I didn't try another browser, a phone or a
+killed browser.
+
+Unless it says otherwise, each case has the example's prices and looks 3 months ahead. Table D gives
+the headlines 1,205, $76,617 and 9.1 months:
+
+    Month,Sign-ups,1,2
+    2026-01,1000,800,720
+    2026-02,500,400
+    2026-03,600
+
+### Bugs, worst first
+
+**1. Counts that share a cell with their month are lost without a word.**
+
+- Input: paste D from a spreadsheet, so with tabs, but without its last line. In the dialog, type
+  that line as the placeholder shows it: `2026-03, 600`.
+- Right: D's headlines, or a refusal that names the line. The dialog asks for "tabs or commas between
+  cells", and an accepted table is meant to keep every count.
+- Seen: it is accepted, as "Read 5 counts by age, from Jan 2026 to Mar 2026". March is empty, and the
+  headlines are 816 and $51,902. With February's line in commas instead, both of its counts go, the
+  headlines are 914 and $58,081, and nothing on the page warns.
+- One missed comma does it too, and shifts the row. D with `2026-01 1000, 800, 720` is accepted with
+  800 as January's sign-ups, and gives 1,036, $69,061 and 10.0 months.
+
+**2. Looking at another tab in the middle of an entry drops its minus.**
+
+- Input: with D, press "Add Apr 2026" and type `-`. Switch to another tab, as if to read the billing
+  report. Come back, type `72`, and press Enter.
+- Right: 648, and headlines of 1,085, $68,955 and 9.1 months. Those keys were `-72`, and the ticket
+  is about just this loss of a minus.
+- Seen: the editor has closed, and the 72 starts a new entry. The cell holds 72, unflagged, and the
+  headlines are 42, $11,960 and "Over 10 years". If the cell had a count, switching tabs erases it.
+
+**3. A column pasted into an open cell becomes one huge count.**
+
+- Input: with D, add Apr 2026, and switch to calendar months. Double-click January's cell for April,
+  paste a spreadsheet's column of 684, 340 and 450, and press Enter.
+- Right: three counts in three cells, as after a single click, or a refusal.
+- Seen: the one cell holds 684,340,450. There it is flagged, but a sign-ups cell never is. Two lines,
+  300 and 250, in April's sign-ups give 300,250 and a revenue of $12,436,853, with no message.
+
+**4. A column that is left out changes the figures, if it comes after a ~.**
+
+- Input: this table, and then the same with a last column headed "Notes".
+
+      Month,Sign-ups,1,2,3
+      2026-01,1000,800,720,0
+      2026-02,500,400,0,0
+      2026-03,600,0,0,~300
+
+- Right: the same figures from both. README.md said that this was proved, wherever the column stands
+  and whatever it holds, and that no padding is kept unless you ask.
+- Seen: without "Notes", the padding is taken as real and the box for zeros isn't offered. The
+  headlines are 0, $0 and "Over 10 years". With "Notes", they are D's.
+- Downloads differ too. Add Apr 2026 to D, and download it. That reopens as 1,085 and $68,955. With an
+  empty "Notes" column at its end, April is dropped, as the dialog says, and it gives D's headlines.
+
+**5. The table of intakes can hide rows, with no way to page to them.**
+
+- Input: paste 26 months, and choose 10 rows per page under "Which intakes pay for themselves". Then
+  remove the latest month, or paste a table of 14 months.
+- Right: every intake is listed, or can be paged to.
+- Seen: just ten are listed, and the pager and the number of rows are gone. A reload brings them back.
+
+**6. Sorting by the longest time to repay puts the worst intake last.**
+
+- Input: in the example, type 9000000 as January 2026's ad spend, and press "Time to repay" twice.
+- Right: January's "Over 10 years" comes first, since it is the longest.
+- Seen: the list runs from 15.9 months down to 8.0, and then has "Over 10 years".
+
+### For the owner to decide
+
+Each of these follows a stated rule or a known limit, and each could hurt someone. I tried them all.
+
+1. **Should a 0 among cancellations mean that everyone left?** A spreadsheet writes no cancellations
+   as 0, and not as -0. With D, add Apr 2026 and paste -36, 0, -150 and 300 down its calendar
+   column. February's intake is emptied, and the headlines become 589, $44,820 and "Over 10 years", with no flag.
+2. **Should the page say where it can't compare losses?** It needs three intakes at an age, so the
+   two oldest ages are never judged. In the case above it says "Nothing stands out. No intake or
+   calendar month lost clearly more than the others", though February lost 400 of 400. In the example,
+   looking 12 months ahead, 23 typed for November 2025's last count of 235 takes the subscribers from
+   2,995 to 486. It gets no flag and no finding.
+3. **Should one count in a month make that month's padding real?** Take D padded with zeros to month
+   3, and add `2026-04,12,0,0,0` for a month that has just begun. April's zeros are kept, though the
+   box for real zeros is unticked, and the headlines are 0 and $208.
+4. **Should a new table warn that it erases typed ad spend and exclusions?** With $200,000 typed for
+   January, pasting D again moves the time to repay from "Over 10 years" to 9.1 months. The dialog
+   doesn't mention it, and Undo doesn't outlast a reload.
+5. **Should the dialog show the ad spend that it read?** 950.125 is read as $950,125, which makes D
+   take "Over 10 years". `~200000` is read as blank, so the usual cost is used unannounced.
+6. **Should a line of CSV over the grid be one number?** `600,480` on March's sign-ups gives 600,480
+   sign-ups, and a revenue of $24,786,874.
+7. **Should unclear months be refused?** A first intake dated `1/6/2026`, above `2/1/2026` and
+   `3/1/2026`, goes to June. Rows for `Jan-Mar 2026` and `Apr-Jun 2026` are read as single months.
+   A row for `2026-04 forecast` is taken as counted. The dialog's span of months is the only sign.
+8. **Should a row with disputed counts still feed the rates?** D with 80 for its 800 flags the 720,
+   learns from the 80, and gives 34 and $8,870. The flag is shown. So are the flags that come from a
+   headerless calendar table padded with zeros, and from a budget's lines without their headings.
