@@ -116,9 +116,10 @@ Three things must always hold:
 
 ## Its rules, and what is proved
 
-The proofs are about the functions in site/src/rules, for the calls that return. That they don't
-panic, and that the page gives them the right values and draws their answers, is only tested. Sums
-and products are proved as floating point works them out, and not to be near the exact ones.
+The proofs cover the calculations in site/src/rules, and not the page around them. For every rule
+below, it is only tested that the calculation doesn't crash, and that the page gives it the right
+values and draws its answer. Nothing is proved about the size of floating point's rounding errors.
+REVIEWS.md lists the bugs that are known.
 
 **A group's count never grows with age, and entries that say so are flagged.** Each row is read from
 its start, skipping blanks. The first count is never flagged. Each later one is:
@@ -128,14 +129,14 @@ its start, skipping blanks. The first count is never flagged. Each later one is:
   the last unflagged count before it;
 - otherwise unflagged.
 
-A flagged count is kept as it was typed, and the estimates skip it. It is proved that each count is
-judged against the last unflagged one and the next two, and that of any two counts where the later is
-higher, at least one is flagged. It is proved that a first count has no flag, nor has a row that never
-rises, and that the numbers a row is projected with never rise, even across a blank or a flagged
-count. The comparisons that choose which count to blame, and the marks and messages, are only tested.
+A flagged count is kept as it was typed, and the estimates skip it. It is proved that:
 
-Which count is wrong is a guess. In 500, 41, 365, 340 it is rightly the 41. But a low count is trusted,
-and the good ones after it are flagged, if:
+- If a count is higher than an earlier one in its row, at least one of the two is flagged.
+- A first count is never flagged, and nor is any count in a row that never rises.
+- The numbers that a row is projected from never rise, even across a blank or a flagged count.
+
+Which of the two counts gets the flag is a guess, and is only tested. In 500, 41, 365, 340 it is
+rightly the 41. But a low count is trusted, and the good ones after it are flagged, if:
 
 - it comes first, as in 50, 410, 365, 340;
 - only one count follows, as in 500, 41, 365;
@@ -149,20 +150,22 @@ two are both a little too high, as is the 400 in 500, 400, 450, 420.
 
 - An age's rate is those who stayed divided by those who could have, over exactly the pairs of
   neighboring counts that are typed, unflagged and not excluded. Adding a month stores no count.
-- An age with no such pairs pools those of the ages named under "What it decides for you", and is
-  marked as measured on no intake.
+- An age with no such pairs borrows its rate from nearby ages, as "What it decides for you" says, and
+  is marked as borrowed.
 - The survival curve starts at 100%, and is the product of the rates up to each age.
 
-**The unknown cells are filled in.** There is a forecast exactly when there is a pair to learn from.
-It is proved that a row with any count then shows a projection in every future cell, in either
-layout, and that each is the one before it times that age's rate. A blank or flagged cell inside a
-row is worked out the same way, but as no less than any unflagged count after it. A blank is shown
-as projected exactly when a count comes before it. Tests check which cells the page marks as
-projected, but not that the style sheet draws them lighter.
+**The unknown cells are filled in.** It is proved that:
 
-**An exclusion covers its row, its diagonal or its one cell.** That is proved, and so is it that
-switching one on or off changes no count, and puts no other cell in or out. Whatever is typed in an
-excluded intake, the rates are made from the same pairs.
+- There is a forecast exactly when there is at least one such pair of counts to learn from.
+- Every blank or future cell after a row's first count then shows a projection, in either layout.
+- A future cell is the one before it times that age's rate. A blank or flagged cell is worked out the
+  same way, but is never less than an unflagged count after it.
+
+No test checks that the style sheet draws projections lighter.
+
+**An exclusion covers its row, its diagonal or its one cell.** That is proved. It is also proved that
+switching one on or off changes no count, and excludes or restores no cell outside it. Nothing typed
+in an excluded intake moves a rate.
 
 **The figures follow from those rows.** It is proved that:
 
@@ -175,9 +178,9 @@ excluded intake, the rates are made from the same pairs.
 - The average cost is the ad spend divided by the sign-ups, over the intakes of known size that
   aren't excluded. Each has its own ad spend, or else the usual cost for each sign-up. If no sign-ups
   remain, it is the usual cost. Excluding cells or calendar months never changes it.
-- The time to repay runs into the first month by which the margins cover the cost, for the part of
-  it that is needed. There is none exactly when 120 months don't cover it. An intake repays its own
-  spend from its own row, and the headline repays the average cost from the survival curve.
+- The time to repay is how long the margins take to cover the cost, counting just the needed part of
+  the last month. It is "Over 10 years" exactly when 120 months aren't enough. An intake repays its
+  own spend from its own row, and the headline repays the average cost from the survival curve.
 - Nothing typed in an excluded intake, whether counts or ad spend, moves the headline time to repay.
 
 Rounding these for display, how far the exclusions have moved them, and "Repaid" or "Due" are only
@@ -190,36 +193,45 @@ and age. It is proved that setting one count or ad spend changes no other, that 
 month leaves the other months' alone, and that a typed count's percentages owe nothing to the
 projection.
 
-**Cancellations become the count that is left.** It is proved that they and that count add up to the
-typed count on the left, so they never make a group grow or rest on a projection. They are refused
-exactly when there is no such count, as in a sign-ups cell, or it is too small. An entry without a
-minus is read as a table's cell is. Finding the minus, reading the number after it and wording the
-reasons are only tested. So is it that the page is then as if the count had been typed, and that it
-saves nothing after a refusal.
+**Cancellations become the count that remains.** It is proved that:
 
-**What is pasted lands unchanged in its own place.** These proofs start from cells. It is proved that:
+- The new count is the typed count to its left, less the cancellations. It never comes from a
+  projection.
+- They are refused exactly when there is no count to the left, or more would cancel than were paying.
+- An entry without a minus is read as a table's cell is.
+
+Recognizing the minus and the number after it is only tested. So are the two rules that "Typing
+cancellations" says must always hold.
+
+**What is pasted lands unchanged in its own place.** The proofs begin once the text has been split
+into cells and each cell has been read. From there, it is proved that:
 
 - A block sets exactly the cells under it, in either layout. Its cancellations are taken from the cell
   to their left, as the block leaves it. It is refused exactly when a cell can't be read, anything but
   a blank would fall outside the triangle, or cancellations have no count on their left, or too small
   a one.
 - If a table is accepted, each line's ad spend is in its month's row, and each count is there at its
-  column's age. Only a zero can be dropped, if it comes before the sign-ups or pads the future, and
-  no padding is kept unless you ask. The triangle has nothing else in it, and no spare row or month
-  at either end.
-- The one exception is a line dated after the last counted month. That is dropped, with its ad spend,
-  unless the table is a download.
-- If a table is accepted both with and without a column that is left out, the triangle is the same,
-  wherever that column stands and whatever it holds.
+  column's age. The triangle has nothing else in it, and no spare row or month at either end.
+- The only counts that are dropped are zeros, either before the sign-up month or after the last month
+  in which anyone is counted. The later zeros are always dropped, unless you tick the box or the
+  table marks its future with ~. Zeros up to that month are real counts, even if meant as padding.
+- The only lines that are dropped are those dated after that month, with their ad spend. A download
+  keeps all of its lines.
+- A column that is left out doesn't change the triangle, whatever it holds. There is one gap: as a
+  last column, it hides the ~ that ends a row, and so can change which zeros and lines are dropped.
 - A column whose label is recognized as the ad spend is read as that, and two are refused. Any other
   cost is left out, and so is an unknown label, wherever it stands.
 
-All that comes before is only tested: splitting text into cells, telling a block from a table,
-finding the header, the months' column and the lines of totals, recognizing a label, guessing the
-columns when there is no header, and reading one number or month. So is it that a good table is
-accepted, that a download is recognized, that adding empty rows for months to come changes nothing,
-and that the dialog names its columns and the dropped months. Generated tables try these from the
-text on, with the ad spend, the left-out columns and the empty rows in any position.
+The earlier steps are only tested, and a count can be lost or misread in them. They are:
+
+- splitting text into cells, and telling a block from a table;
+- finding the header, the months' column and the lines of totals;
+- recognizing a heading or a download, and guessing the columns when there is no header;
+- reading one number or month, and deciding that a cell is blank.
+
+It is also only tested that a good table is accepted, that empty rows for months to come change
+nothing, and that the dialog names its columns and the dropped months. Those tests use generated
+tables, with the ad spend, the left-out columns and the empty rows in any position.
 
 **The budget adds the plan to the forecast.** It is proved that:
 
@@ -229,19 +241,18 @@ text on, with the ad spend, the left-out columns and the empty rows in any posit
   plus the plan's. That this is also the sum of the lines' revenue is only tested.
 - With no sign-ups in any line, the last line's subscribers and the total revenue are exactly the
   headlines'. More sign-ups, in any lines, never lower any line's subscribers.
-- The last line, rounded, reaches a target with any usual sign-ups from the answer up, and with none
-  below it. There is no answer exactly when no allowed number reaches it.
-- No cash is needed exactly when no rounded running total is below zero. Otherwise the amount is the
-  lowest one's, at its earliest, and it is recovered just after the last one that is below zero.
+- The answer to a target is the fewest usual sign-ups with which the last line, rounded, reaches it.
+  There is no answer exactly when no allowed number does.
+- The cash needed, its month and its recovery follow from the running totals as "The budget" says.
+  None is needed exactly when no rounded running total is below zero.
 - Setting or clearing one entry changes no other. New counts, and removing a month, keep the plan.
 - Adding the missing rows gives every month a row, and changes no month, count or ad spend. That no
   figure then moves is only tested, on generated triangles and on the page.
 
-That nothing planned becomes a count, or moves a rate, a finding, the average cost or a headline, has
-no claim: the functions that work those out aren't given the plan, and the plan's fields can change
-nothing else. Page tests check it. Reading an entry, keeping the plan through the other changes, the
-warning and its button, the budget's download and its refusal are only tested. The budget is also
-compared with a plain one, on generated plans.
+It is only tested that nothing planned becomes a count, or moves a rate, a finding, the average cost
+or a headline, though the code that works those out is never given the plan. Also only tested are
+reading the plan's fields, keeping the plan through other changes, the warning and its button, and
+the budget's download and its refusal. The budget is compared with a plain one, on generated plans.
 
 Everything else is only tested: the findings, the charts, saving and Undo, and that no projection
 becomes a count by way of the cell editor, a download or the clipboard. The findings are tried on
