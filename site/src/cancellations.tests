@@ -159,6 +159,52 @@ test "a pasted row of cancellations becomes counts, which then stay put" {
   expect row_text(tab, 0, columns: 3) == "1,000|950|810" and tab.value("Count") == "810"
 }
 
+test "a zero among pasted cancellations means that nobody canceled, except as the sign-ups" {
+  tab = open_d()
+  tab.click("Add Apr 2026")
+  for (column, counts, figures) in [
+    ("-36\n0\n-150\n300\n", "684 400 450 300", "1,487 $90,155 8.0 months"),
+    ("0\n-60\n-150\n0\n", "720 340 450 0", "1,234 $75,449 8.2 months"),
+  ] {
+    paste_aprils_column(tab, column)
+    expect april(tab).join(" ") == counts and headlines(tab).join(" ") == figures
+    expect tab.is_visible("Pasted at Jan 2026, month 3. 1 zero was read as no cancellations.")
+    tab.click("Undo")
+    expect april(tab) == []
+  }
+
+  paste_aprils_column(tab, "0\n0.00\n-0\n0\n")
+  expect april(tab) == ["720", "400", "600", "0"]
+  expect tab.is_visible("Pasted at Jan 2026, month 3. 2 zeros were read as no cancellations.")
+}
+
+test "a zero is a count when it is typed, and in a block with no cancellations" {
+  tab = open_d()
+  tab.click(cell(0, 1))
+  for (row, counts) in [("900\t0", "1,000|900|0"), ("-\t0", "1,000|800|0")] {
+    tab.paste(css("#triangle"), row)
+    expect row_text(tab, 0, columns: 3) == counts and tab.is_visible("Pasted at Jan 2026, month 1.")
+    expect not tab.screen().contains("read as no cancellations")
+  }
+
+  tab.paste(css("#triangle"), "-100\t0")
+  expect row_text(tab, 0, columns: 3) == "1,000|900|900"
+  expect headlines(tab) == ["1,820", "$103,740", "6.3 months"]
+  type_over(tab, 0, 2, "0")
+  expect row_text(tab, 0, columns: 3) == "1,000|900|0"
+}
+
+test "a zero among cancellations needs a count on its left" {
+  tab = open_d()
+  tab.click(cell(1, 1))
+  tab.press("delete")
+  tab.click("Add Apr 2026")
+  saved = tab.stored(:local, "workbook")
+  paste_aprils_column(tab, "-36\n0\n-150\n300\n")
+  expect tab.screen().contains("Nothing was pasted. Feb 2026, month 2: the cell to its left has no")
+  expect tab.stored(:local, "workbook") == saved
+}
+
 test "a whole table still refuses a negative number" {
   tab = open_d()
   negative = each("-200", "−200")
