@@ -112,6 +112,20 @@ pub fn pasted(
 
   claim if succeeds { result.differs_only_in_counts(old counts) }
 
+  // Among cancellations, nobody is lost to a zero.
+  claim if succeeds and any line in lines {
+    any text in line { entering.read(text) returns :canceled(_) }
+  } {
+    every down, line in lines {
+      every across, text in line {
+        (row, age) = (corner.row + down, age_under(corner, columns, down, across))
+        if age > 0 and entering.read(text) returns :paying(0) {
+          count_in(result, row, age) is some(left) and count_in(result, row, age - 1) == left
+        }
+      }
+    }
+  }
+
   for down, line in lines {
     spec row = corner.row + down
     spec first_age = age_under(corner, columns, down, 0)

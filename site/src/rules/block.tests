@@ -63,6 +63,54 @@ test "a block is pasted the same, whichever of its counts are given as cancellat
   expect pasted(start, mixed, corner, columns) == pasted(start, plain, corner, columns)
 }
 
+table Written | text: Str {
+  nobody      | "-0"
+  few         | "-7"
+  too_many    | "−9,000"
+  paying      | "450"
+  blank       | ""
+  minus       | "-"
+}
+
+table Zero | text: Str {
+  plain    | "0"
+  padded   | " 00 "
+  decimal  | "0.00"
+}
+
+type Index = Int where 0 <= it < 3
+
+// This is none if the block is refused.
+fn outcome(lines: [List<Text>], corner: Place, columns: Layout) -> Triangle? {
+  start = triangle_of([[900, 800, 700, 600, 500], [900, 800, gap, 600], [900, 800, 700], [900, 0]])
+  result = pasted(start, lines, corner, columns) catch _ { return none }
+  result
+}
+
+test "a block with cancellations gives the same counts, whether nobody canceled is 0 or -0" (
+  cells: [[(Written, Zero?); 2]; 2],
+  age: Index,
+  columns: Layout,
+) {
+  // This cell keeps its minus, so that the block has cancellations.
+  kept = each((0, 0), (0, 1), (1, 0), (1, 1))
+  var signed = cells.map(line => line.map(cell => Text(cell.0.text)))
+  signed[kept.0][kept.1] = each("-7", "-0")
+  var unsigned = copy signed
+  for down, line in cells {
+    for across, (_, written) in line {
+      is_sign_ups = age + across == if columns == :calendar { down } else { 0 }
+      if written is some(zero) and (down, across) != kept {
+        signed[down][across] = if is_sign_ups { "0" } else { "-0" }
+        unsigned[down][across] = zero.text
+      }
+    }
+  }
+
+  corner = Place { row: 0, age }
+  expect outcome(unsigned, corner, columns) == outcome(signed, corner, columns)
+}
+
 test "no count is taken for a month, however it is written" (count: triangle.Count) {
   written = count.with_commas()
   expect is_block([["{count}", written, written.replace(",", "."), "{written}.00"]])
