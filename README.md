@@ -68,16 +68,21 @@ The cell then holds an ordinary count, which stays put if the cell to its left c
 
 - A block that is pasted over the grid may mix cancellations with plain counts. Each row is read from
   left to right, so an entry follows on from what was just pasted. One Undo takes back the block.
+- In a block that has any cancellations, even -0, a zero means that nobody canceled, exactly as -0
+  does. The message after the paste says how many zeros were read that way. A zero is a count in a
+  sign-ups cell, when it is typed, and in a block with no cancellations.
 - Cancellations are refused, with a reason, in a sign-ups cell, and where more would cancel than were
   paying.
 - They are also refused if the cell to the left has no count, even if it shows a projection, since
   that would turn the projection into a count. A flagged count there is used as it was typed.
-- Either minus alone is a blank. Whole tables and the plan's fields refuse negative numbers.
+- Either minus alone is a blank, and not cancellations. Whole tables and the plan's fields refuse
+  negative numbers.
 
-Two things must always hold:
+Three things must always hold:
 
 - Accepted cancellations leave the page just as typing the remaining count would have.
 - A refused entry or block changes nothing.
+- A block with cancellations gives the same counts whether "nobody canceled" is written 0 or -0.
 
 ## The budget
 
@@ -198,10 +203,11 @@ projection.
 - The new count is the typed count to its left, less the cancellations. It never comes from a
   projection.
 - They are refused exactly when there is no count to the left, or more would cancel than were paying.
-- An entry without a minus is read as a table's cell is.
+- An entry without a minus is read as a table's cell is. But in a block with cancellations, a zero
+  after the sign-ups gives the same count as the cell to its left.
 
-Recognizing the minus and the number after it is only tested. So are the two rules that "Typing
-cancellations" says must always hold.
+Recognizing the minus and the number after it is only tested, as is the message's number of zeros.
+So are the three rules that "Typing cancellations" says must always hold.
 
 **What is pasted lands unchanged in its own place.** The proofs begin once the text has been split
 into cells and each cell has been read. From there, it is proved that:

@@ -3,7 +3,7 @@ import ./fixtures { gap, triangle_of }
 const rows: List<List<Int>> = [[100, 80, 60], [300, 120], [40]]
 
 fn paste(lines: [List<Text>], columns: Layout) -> Triangle {
-  pasted(triangle_of(rows), lines, Place { row: 0, age: 1 }, columns)
+  pasted(triangle_of(rows), lines, Place { row: 0, age: 1 }, columns).counts
 }
 
 test "a block goes straight down the columns that are shown" {
@@ -84,7 +84,7 @@ type Index = Int where 0 <= it < 3
 fn outcome(lines: [List<Text>], corner: Place, columns: Layout) -> Triangle? {
   start = triangle_of([[900, 800, 700, 600, 500], [900, 800, gap, 600], [900, 800, 700], [900, 0]])
   result = pasted(start, lines, corner, columns) catch _ { return none }
-  result
+  result.counts
 }
 
 test "a block with cancellations gives the same counts, whether nobody canceled is 0 or -0" (

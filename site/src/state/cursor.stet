@@ -83,13 +83,18 @@ pub fn paste(text: Str) -> Bool {
   lines = clipboard_text.read(text)
   if text.is_empty() or not block.is_block(lines) { return false }
 
-  edited = block.pasted(book.counts, lines, corner, display.columns) catch problem {
+  pasted = block.pasted(book.counts, lines, corner, display.columns) catch problem {
     toasts.show("Nothing was pasted. {problem.message}", kind: :error)
     return true
   }
 
   // The selected cell may be out of sight, so the person is told where the counts went.
-  book.set_counts(edited)
-  toasts.show("Pasted at {wording.scope_name(:cell(corner), edited)}.")
+  book.set_counts(pasted.counts)
+  var message = "Pasted at {wording.scope_name(:cell(corner), pasted.counts)}."
+  if pasted.zeros > 0 {
+    message.add(" {pasted.zeros.with_noun("zero was", "zeros were")} read as no cancellations.")
+  }
+
+  toasts.show(message)
   true
 }
