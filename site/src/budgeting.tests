@@ -7,6 +7,12 @@ pub const table_d = "Month,Sign-ups,1,2\n2026-01,1000,800,720\n2026-02,500,400\n
 
 pub const usual = "Usual sign-ups a month"
 
+pub fn open_d() -> BrowserTab {
+  tab = open_with(table_d)
+  tab.type("Look ahead", "3 months")
+  tab
+}
+
 // At the prices that the page opens with, and three months ahead.
 pub fn open_planned(usual_sign_ups: Str, table_text: Str = table_d) -> BrowserTab {
   tab = open_with(table_text)

@@ -1,15 +1,9 @@
 // Typing and pasting a month's cancellations, in place of who is left.
 import test_tabs { BrowserTab, css }
-import ./budgeting { table_d }
-import ./driving { cell, enter, headlines, open_with, press_each, row_text }
+import ./budgeting { open_d, table_d }
+import ./driving { cell, enter, headlines, press_each, row_text }
 
 with test_tabs
-
-fn open_d() -> BrowserTab {
-  tab = open_with(table_d)
-  tab.type("Look ahead", "3 months")
-  tab
-}
 
 fn type_over(tab: BrowserTab, row: Int, age: Int, text: Str) {
   tab.double_click(cell(row, age))
