@@ -41,3 +41,25 @@ test "Ctrl+Shift+Z in an open cell does nothing, though there is a change to red
   press_each(tab, "4 {each("ctrl+shift+z", "meta+shift+z")} 1 0 enter")
   expect row_text(tab, 1, columns: 2) == "500|410" and tab.value(price) == "19.00"
 }
+
+// All that is shown, in the fields too, and all that is saved.
+fn state_of(tab: BrowserTab) -> (Text, Text?) { (tab.screen(), tab.stored(:local, "workbook")) }
+
+test "no key that edits text reaches beyond an open cell, whichever field was typed in last" {
+  set_time_limit(240s)
+  tab = open_d()
+  field = each(price, usual, "Ad spend for Jan 2026", "Target subscribers in Jun 2026")
+
+  // The browser is left with something to undo in that field, and something to redo.
+  enter(tab, field, "25")
+  press_each(tab, "home 1 ctrl+z")
+  tab.click(cell(1, 1))
+  before = state_of(tab)
+  for keys in [
+    "3 ctrl+y escape", "3 ctrl+shift+z escape", "3 meta+shift+z ctrl+z", "3 ctrl+z", "- meta+z",
+    "enter ctrl+z", "3 4 ctrl+z", "enter backspace ctrl+a ctrl+x ctrl+z",
+  ] {
+    press_each(tab, keys)
+    expect state_of(tab) == before and tab.is_focused(css("#triangle"))
+  }
+}
