@@ -51,6 +51,8 @@ first two headings, "Signed up" and "Ad spend", and by the ~ in its last cell.
 
 - Pick a cell to see what is behind it. The arrows move, typing or Enter edits, Delete clears, X
   excludes, and Ctrl+Z undoes.
+- In an open cell, Escape or Ctrl+Z abandons the entry and changes nothing else. Ctrl+Shift+Z and
+  Ctrl+Y do nothing there. Cmd works as Ctrl does.
 - Press a finding's name to select its first cell that has a loss, and scroll there. A flagged count,
   or an exclusion of yours in which nobody left, leads to its first cell.
 - Switch on **Exclude** beside a finding, or exclude any cell, intake or month from under the grid.

@@ -13,10 +13,10 @@ test "Ctrl+Z in an open cell abandons the entry, and leaves the price alone" {
   enter(tab, price, "25")
   tab.click(cell(1, 1))
   press_each(tab, "3 {each("ctrl+z", "meta+z")}")
-  expect not tab.is_visible("Count") and selected_cell(tab) == cell(1, 1)
+  expect tab.count(css("#triangle input")) == 0 and selected_cell(tab) == cell(1, 1)
   tab.click(css("h1"))
-  for _ in 0..2 {
-    expect row_text(tab, 1, columns: 2) == "500|400" and tab.value(price) == "25.00"
+  for as_shown in ["25", "25.00"] {
+    expect row_text(tab, 1, columns: 2) == "500|400" and tab.value(price) == as_shown
     expect headlines(tab) == ["1,205", "$100,812", "6.0 months"]
     tab.reload()
   }

@@ -1,5 +1,6 @@
 // The grid's keys, which are a spreadsheet's.
 import extra/data_table/cells
+import widgets/shortcuts
 import ../state/book
 import ../state/cursor
 
@@ -31,7 +32,10 @@ fn press_in_grid(event: KeyEvent) -> Bool {
 }
 
 fn press_in_editor(event: KeyEvent) -> Bool {
-  if event.key == "Escape" {
+  // The browser's own undo and redo span all the page's fields, so they never get these keys.
+  keys = shortcuts.keys_of(event) else ""
+  if keys is "mod+shift+z" | "mod+y" { return true }
+  if event.key == "Escape" or keys == "mod+z" {
     cursor.cancel_edit()
   } else {
     step = move_after_edit(event.key, event.shift) else return false
