@@ -63,3 +63,43 @@ test "no key that edits text reaches beyond an open cell, whichever field was ty
     expect state_of(tab) == before and tab.is_focused(css("#triangle"))
   }
 }
+
+// A browser sends the editor a blur, though it stays the page's focused element. These tabs don't,
+// so test/leaving_the_tab.py tries real ones.
+fn look_away(tab: BrowserTab) {
+  tab.fire_event("Count", "blur")
+  tab.hide()
+  tab.show()
+}
+
+test "a minus waits for its number while I look at another tab" {
+  tab = open_d()
+  tab.click("Add Apr 2026")
+  tab.press("-")
+  look_away(tab)
+  press_each(tab, "7 2 enter")
+  expect tab.texts(cell(0, 3)) == ["648"] and headlines(tab) == ["1,085", "$68,955", "9.1 months"]
+}
+
+test "an entry that was left for another tab can be finished or abandoned" {
+  tab = open_d()
+  for (keys, count, figures) in [
+    ("escape", "400", "1,205 $76,617 9.1 months"),
+    ("1 0 enter", "410", "1,216 $77,286 9.0 months"),
+  ] {
+    tab.click(cell(1, 1))
+    tab.press("4")
+    look_away(tab)
+    press_each(tab, keys)
+    expect tab.texts(cell(1, 1)) == [count] and headlines(tab).join(" ") == figures
+  }
+}
+
+test "a click elsewhere on the page still finishes an entry" {
+  tab = open_d()
+  tab.click(cell(1, 1))
+  press_each(tab, "4 1 0")
+  if each(false, true) { look_away(tab) }
+  tab.click(each(css("h1"), cell(0, 0), price, "By age"))
+  expect tab.texts(cell(1, 1)) == ["410"] and tab.count(css("#triangle input")) == 0
+}
