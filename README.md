@@ -10,7 +10,7 @@ work stays in your browser.
 It is written in Stet, whose pages are experimental. It has only been tried in Chromium.
 
     stet run --watch    # serves the page; needs Node 22.15 or later
-    stet test           # some of the tests need Chromium
+    stet test           # some of the tests need Chromium; --scripts adds one that needs Python too
     stet prove
     stet release        # writes the site to site/dist
 
@@ -53,6 +53,9 @@ first two headings, "Signed up" and "Ad spend", and by the ~ in its last cell.
   excludes, and Ctrl+Z undoes.
 - In an open cell, Escape or Ctrl+Z abandons the entry and changes nothing else. Ctrl+Shift+Z and
   Ctrl+Y do nothing there. Cmd works as Ctrl does.
+- Leaving the tab or the window keeps an entry open and unsaved, in a cell or any other field.
+  Clicking elsewhere on the page finishes it. If another tab takes away the open cell, its entry is
+  abandoned, and the page says so.
 - Press a finding's name to select its first cell that has a loss, and scroll there. A flagged count,
   or an exclusion of yours in which nobody left, leads to its first cell.
 - Switch on **Exclude** beside a finding, or exclude any cell, intake or month from under the grid.
@@ -60,6 +63,9 @@ first two headings, "Signed up" and "Ad spend", and by the ~ in its last cell.
 - When a month ends, **Add** it, and type its counts or paste them as a column by calendar month.
   If you have its cancellations instead, enter those with a minus.
 - The **⋯** menu downloads the grid, starts an empty one, and changes the currency sign.
+
+It must always hold that an unfinished entry changes nothing, and that abandoning it leaves everything
+as it was.
 
 ## Typing cancellations
 

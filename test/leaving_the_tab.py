@@ -23,12 +23,13 @@ def matching(selector):
     return f"document.querySelector('{selector}')"
 
 
-# Each field of the example, and an entry for it in two parts.
+# Each field of the example, and an entry for it in two parts. The 7x is refused.
 ENTRIES = [
     (matching("#cell-0-1"), "-", "72"),
     (matching("#cell-0-1"), "5", "10"),
     (labeled("Monthly price"), "2", "5"),
     (labeled("Gross margin"), "7", "5"),
+    (labeled("Gross margin"), "7", "x"),
     (labeled("Ads per sign-up"), "9.", "5"),
     (labeled("Usual sign-ups"), "1200", "0"),
     (matching('[aria-label^="Planned sign-ups"]'), "1,2", "00"),
@@ -123,22 +124,24 @@ def check_entries(page, other, address):
             page.wait_until("document.hasFocus()")
             page.wait_for_drawing()
             if page.value(SAVED) is not None:
-                return "it was saved before it was finished"
+                return {"saved while away": page.value(SAVED)}
             page.press(after)
         if ending == "click":
             page.click(matching("h1"))
         else:
             page.press([ending])
-        return page.value(SAVED)
+        shown = page.value(f"[document.body.innerText, {field}.value]")
+        saved = page.value(SAVED)
+        page.click(matching('[aria-label="Undo"]'))
+        return {"shown": shown, "saved": saved, "saved after one Undo": page.value(SAVED)}
 
     for field, first, rest in ENTRIES:
         whole = first + rest
-        expected = enter(field, whole)
-        assert expected is not None, f"{whole} wasn't saved from {field}"
         for before, after, ending in [(first, rest, "Enter"), (whole, "", "Enter"), (whole, "", "click")]:
-            found = enter(field, before, after, ending)
-            if found != expected:
-                yield f"{field}: {before}, another tab, {after}, {ending}: {str(found)[:60]}"
+            expected, found = enter(field, whole, ending=ending), enter(field, before, after, ending)
+            assert (expected["saved"] is None) == (whole == "7x"), f"{whole} in {field}"
+            if wrong := [what for what in found if found[what] != expected.get(what)]:
+                yield f"{field}: {before}, another tab, {after}, {ending}: wrong in what is {wrong}"
 
 
 class Files(http.server.SimpleHTTPRequestHandler):

@@ -13,6 +13,7 @@ import ./views/method { Method }
 import ./views/paste_dialog { PasteDialog }
 import ./views/toolbar { Toolbar }
 import ./views/triangle_panel { TrianglePanel }
+import ./views/unfinished
 
 type Shortcut = undo | redo
 
@@ -28,6 +29,7 @@ view Page() {
   var pasted: Text? = none
 
   <main
+    on.mount={unfinished.hold_entries()}
     on.keydown={match @listener.press(event, commands) {
       some(:undo) => book.undo_change()
       some(:redo) => book.redo_change()

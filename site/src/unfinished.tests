@@ -1,5 +1,5 @@
 // An entry that isn't finished changes nothing, and abandoning it leaves everything as it was.
-import test_tabs { BrowserTab, css }
+import test_tabs { BrowserTab, css, open_tab }
 import ./budgeting { open_d, usual }
 import ./driving { cell, enter, headlines, press_each, row_text, selected_cell }
 
@@ -102,4 +102,40 @@ test "a click elsewhere on the page still finishes an entry" {
   if each(false, true) { look_away(tab) }
   tab.click(each(css("h1"), cell(0, 0), price, "By age"))
   expect tab.texts(cell(1, 1)) == ["410"] and tab.count(css("#triangle input")) == 0
+}
+
+test "an entry whose cell is taken away by another tab lands nowhere" {
+  tab = open_d()
+  tab.click("Add Apr 2026")
+  tab.press("6")
+  look_away(tab)
+
+  other = open_tab("/")
+  if each(true, false) {
+    other.click("More")
+    other.click("Remove Apr 2026 and its counts")
+    other.click("Add Apr 2026")
+  } else {
+    other.paste(css("h1"), "2025-01,900,800,700,600")
+    other.click("Use these counts")
+  }
+
+  saved = other.stored(:local, "workbook")
+  expect tab.is_visible("Another tab took away the cell that you were typing in.")
+  press_each(tab, "4 8 enter")
+  tab.click(cell(0, 0))
+  expect tab.stored(:local, "workbook") == saved
+}
+
+test "an entry outlasts another tab's change to a different cell" {
+  tab = open_d()
+  tab.click(cell(1, 1))
+  tab.press("4")
+  look_away(tab)
+
+  other = open_tab("/")
+  other.click(cell(1, 0))
+  press_each(other, "5 5 0 enter")
+  press_each(tab, "1 0 enter")
+  expect row_text(tab, 1, columns: 2) == "550|410"
 }

@@ -1,5 +1,6 @@
 // The selected cell, and the count that is being typed into it. Both are kept by row and age, so
 // they stay with their cell when the columns are switched.
+import time { YearMonth }
 import extra/data_table/cells
 import extra/data_table/clipboard_text
 import widgets/toasts
@@ -14,6 +15,7 @@ const rows_in_a_page = 12
 
 var chosen: Place? = none
 pub var draft: Text? = none
+var draft_intake: YearMonth? = none
 
 // The chosen cell can leave the grid, as when a paste is undone.
 pub live selected = if @chosen is some(place) and is_in_grid(place) { some(place) } else { none }
@@ -47,11 +49,26 @@ pub fn begin_edit(typed: Str? = none) {
     return toasts.show("{month} is only projected. Add that month before you type its counts.")
   }
 
+  @draft_intake = book.counts.month(place.row)
   @draft = match (typed, book.counts.count(place)) {
     (some(key), _) => Text(key)
     (none, some(count)) => "{count}"
     (none, none) => ""
   }
+}
+
+live has_draft_cell = @selected is some(place)
+  and book.counts.has(place)
+  and book.counts.month(place.row) == @draft_intake
+
+// An entry stays open while the person is in another tab, where they may change the triangle.
+// Nothing stays selected, or the rest of the entry would start a new one.
+task abandon_stranded_draft {
+  run while @draft is not none and not @has_draft_cell
+
+  @draft = none
+  @chosen = none
+  toasts.show("Another tab took away the cell that you were typing in.", kind: :error)
 }
 
 pub fn set_draft(text: Str) { @draft = text }

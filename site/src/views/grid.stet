@@ -131,6 +131,9 @@ view GridCell(cell: Cell, is_selected: Bool, text: Str, share: F64) {
   </td>
 }
 
+// Leaving the tab or the window blurs the editor too, but it stays the page's focused element.
+fn is_editor_focused() -> Bool { Window.find("#triangle input", "") is [(_, true)] }
+
 view Editor() {
   draft = cursor.draft else return
 
@@ -141,6 +144,6 @@ view Editor() {
     autofocus
     value={draft}
     on.input={cursor.set_draft(value)}
-    on.blur={cursor.leave_editor()}
+    on.blur={if not is_editor_focused() { cursor.leave_editor() }}
   />
 }
