@@ -1,5 +1,5 @@
 import random
-import ./fixtures { triangle_of }
+import ./fixtures { percent_in_g, triangle_of, year_losing }
 
 // A year of intakes, in which each subscriber's chance of leaving is doubled by each of `trouble`.
 fn simulated(seed: Int, sign_ups: Int, trouble: [Scope]) -> Triangle {
@@ -102,4 +102,18 @@ test "two terrible cells don't make a good intake weak" {
   })
 
   expect blamed(counts) == Set.of(odd)
+}
+
+test "two good months, or two good intakes, get nothing else blamed" {
+  expect blamed(year_losing(percent_in_g)).is_empty()
+  expect blamed(year_losing(place => if place.row < 2 { 2 } else { 10 })).is_empty()
+}
+
+test "a bad August or a weak April is found beside two good months" {
+  august = year_losing(place => if place.row + place.age == 7 { 25 } else { percent_in_g(place) })
+  expect august.intakes[0].counts[6..].filter_map(it => it) == [579, 434, 391, 383, 345, 310]
+  expect blamed(august) == Set.of([Scope.month(7)])
+
+  april = year_losing(place => percent_in_g(place) * if place.row == 3 { 2 } else { 1 })
+  expect blamed(april) == Set.of([Scope.intake(3)])
 }

@@ -1,5 +1,6 @@
 import test_tabs { css, open_tab, wait }
-import ../driving { cell, open_small, open_with, row_text, selected_cell }
+import ../driving { cell, headlines, open_small, open_with, row_text, selected_cell }
+import ../rules/fixtures
 
 with test_tabs
 
@@ -44,6 +45,20 @@ test "too little data is told apart from nothing unusual" {
   expect open_with("2026-01,100,80\n2026-02,100,79\n2026-03,100,81")
     .screen()
     .contains("Nothing stands out.")
+}
+
+test "two good months aren't taken for what is usual" {
+  var text = ""
+  for row, intake in fixtures.year_losing(fixtures.percent_in_g).intakes {
+    text.add("\n2026-{row + 1}" + intake.counts.filter_map(it => it).map(it => ",{it}").join(""))
+  }
+
+  tab = open_with(text)
+  expect row_text(tab, 0, columns: 12) == "1,000|900|810|729|656|643|579|521|469|460|414|373"
+  expect tab.screen().contains("Nothing stands out.") and tab.texts(css("li h3")) == []
+  expect headlines(tab) == ["2,625", "$1,037,856", "7.2 months"]
+  tab.click(cell(0, 4))
+  expect tab.has_text(css(".inspector"), "Lost 73 of 729, or 10.0%. About 10.0% is usual")
 }
 
 test "pressing a finding's name selects its first loss, and excludes nothing" {
