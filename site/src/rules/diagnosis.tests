@@ -117,3 +117,55 @@ test "a bad August or a weak April is found beside two good months" {
   april = year_losing(place => percent_in_g(place) * if place.row == 3 { 2 } else { 1 })
   expect blamed(april) == Set.of([Scope.intake(3)])
 }
+
+// The year's intakes and months that have at least this many losses.
+fn lines_of_year(least_cells: Int) -> List<Scope> {
+  List.filled_by(12 - least_cells, row => Scope.intake(row))
+    + List.filled_by(12 - least_cells, later => Scope.month(least_cells + later))
+}
+
+fn pairs_of(lines: [Scope]) -> List<List<Scope>> {
+  var pairs = List<List<Scope>>()
+  for at, first in lines {
+    for second in lines[at + 1..] { pairs.push([first, second]) }
+  }
+
+  pairs
+}
+
+test "no two or three good months or intakes get anything blamed, wherever they are" {
+  set_time_limit(120s)
+  percent = each(0, 2, 5, 7)
+  third = each(lines_of_year(1))
+  for pair in pairs_of(lines_of_year(1)) {
+    good = pair + [third]
+    counts = year_losing(place => if is_covered(good, place) { percent } else { 10 })
+    expect (good, blamed(counts)) == (good, Set<Scope>())
+  }
+}
+
+test "a line of five or more bad cells is all that is blamed, beside any two good lines" {
+  set_time_limit(120s)
+  trouble = each(lines_of_year(5))
+
+  // Where trouble meets a good line, it either doubles that line's loss or overwhelms it.
+  (worst, crossing) = each((20, 4), (50, 50))
+  for good in pairs_of(lines_of_year(1).filter(it => it != trouble)) {
+    counts = year_losing(place => match (trouble.covers(place), is_covered(good, place)) {
+      (true, true) => crossing
+      (true, false) => worst
+      (false, true) => 2
+      (false, false) => 10
+    })
+
+    expect (good, blamed(counts)) == (good, Set.of([trouble]))
+  }
+}
+
+test "a terrible cell is found even in a good line" {
+  good: List<Scope> = [:intake(1), :month(8)]
+  odd = each(Place { row: 1, age: 3 }, Place { row: 4, age: 4 }, Place { row: 5, age: 2 })
+  counts =
+    year_losing(place => if place == odd { 40 } else if is_covered(good, place) { 2 } else { 10 })
+  expect blamed(counts) == Set.of([Scope.cell(odd)])
+}
