@@ -270,7 +270,7 @@ the budget's download and its refusal. The budget is compared with a plain one, 
 
 Everything else is only tested: the findings, the charts, saving and Undo, and that no projection
 becomes a count by way of the cell editor, a download or the clipboard. The findings are tried on
-simulated businesses with known troubles and with none.
+simulated businesses with known troubles and with none, and with good lines in every position.
 
 ## What it decides for you
 
@@ -278,6 +278,11 @@ simulated businesses with known troubles and with none.
   count. Findings ignore exclusions, so they stay listed.
 - Every row is projected at the same rates, weak or not. An age with no evidence pools the three
   nearest earlier ages, or else later ones, and uses the first renewal only if there is no other.
+- Unusually good months and intakes are set aside first, unreported, so that they are no part of what
+  is usual. A row or a diagonal is good if, without its best and worst cells, it lost at least a
+  quarter less than the middle intake at the same ages, and is three standard deviations out. It can
+  still have an odd cell, but is left out of the figures of a finding that crosses it. It feeds the
+  rates like any other.
 - A row or a diagonal is reported if two thirds of its cells are worse than usual and, without its
   worst cell, it lost a quarter more than usual and is three standard deviations out. A lone cell
   needs four, or more where losses always swing widely. These are rules of thumb, and can miss
@@ -300,6 +305,10 @@ simulated businesses with known troubles and with none.
 
 ## Limits
 
+- Good months and intakes are only recognized while they are few, and have three cells that can be
+  compared. Three in a year are, but five of the latest months or the earliest intakes may get the
+  rest blamed, and so may two in a table of six months. Trouble can be missed, or be called an odd
+  cell, if little of it lies outside the good lines, or at ages that only they have reached.
 - Unclear numbers and dates aren't refused. 950.125 is read as 950,125, "Jan 31" as January 2031, and
   25-11-01 as November 2001. The dialog shows the span of months, but no amounts.
 - A table needs no header, but its layout is then a guess. Calendar columns that are padded with

@@ -47,6 +47,17 @@ pub fn compare(steps: [Step], set_aside: [Scope]) -> List<Comparison> {
   })
 }
 
+// Compares the steps of one age with the middle one by share lost, or the better of two in the
+// middle. Unlike an average, that isn't moved by a few that are very good or very bad.
+pub fn compare_with_middle(steps: [Step]) -> List<Comparison> {
+  if steps.size <= least_peers { return [] }
+  middle = steps.sorted_by(step => F64(step.lost()) / F64(step.before))[(steps.size - 1) / 2]
+  steps.map(step => Comparison {
+    step,
+    losses: losses_beside(step, F64(middle.before), F64(middle.lost())),
+  })
+}
+
 // How many were at risk and how many were lost, scaled down to a group of at most `heaviest`.
 fn weighted(step: Step, heaviest: F64) -> (F64, F64) {
   at_risk = min(F64(step.before), heaviest)

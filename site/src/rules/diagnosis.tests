@@ -1,13 +1,15 @@
 import random
 import ./fixtures { percent_in_g, triangle_of, year_losing }
 
-// A year of intakes, in which each subscriber's chance of leaving is doubled by each of `trouble`.
-fn simulated(seed: Int, sign_ups: Int, trouble: [Scope]) -> Triangle {
+// A year of intakes, in which each subscriber's chance of leaving is doubled by each of `trouble`,
+// and quartered in the `good` lines.
+fn simulated(seed: Int, sign_ups: Int, trouble: [Scope], good: [Scope] = []) -> Triangle {
   var dice = random.new(u64(seed)), rows = List<List<Int>>()
   for row in 0..12 {
     var counts: List<Int> = [sign_ups]
     for age in 1..12 - row {
       doublings = trouble.count(it => it.covers(Place { row, age }))
+        - 2 * Int(is_covered(good, Place { row, age }))
       chance = (0.05 + 0.15 / F64(age)) * 2.0.powi(doublings)
       var stayed = 0
       for _ in 0..counts[age - 1] { stayed += Int(dice.float() >= chance) }
@@ -160,6 +162,21 @@ test "a line of five or more bad cells is all that is blamed, beside any two goo
 
     expect (good, blamed(counts)) == (good, Set.of([trouble]))
   }
+}
+
+test "trouble is told from two good lines where losses are left to chance too" {
+  good: List<Scope> = each([:month(5), :month(9)], [:intake(0), :intake(1)])
+  trouble: List<Scope> = each([], [:month(7)], [:intake(3)])
+  expect blamed(simulated(each(0..10), 1500, trouble, good)) == Set.of(trouble)
+}
+
+test "a weak intake's figures leave out the good months that cross it" {
+  found = diagnose(year_losing(place => percent_in_g(place) * if place.row == 3 { 2 } else { 1 }))
+  [april] = found.findings else panic("only April is weak")
+
+  expect april.losses.lost == 200 + 154 + 123 + 98 + 75 + 60
+    and april.losses.ratio().is_near(2.0, 0.02)
+  expect (april.cells_above_usual, april.cells) == (6, 6)
 }
 
 test "a terrible cell is found even in a good line" {

@@ -16,7 +16,8 @@ pub view Method() {
         "Each loss is compared with the other intakes’ at the same age. A row that keeps losing too "
         "many points to who was signed up. A diagonal points to something that happened to everyone, "
         "such as a price rise, and becomes a column by calendar month. Either has to stand out even "
-        "without its worst cell."
+        "without its worst cell. Unusually good months and intakes are set aside first, so that they "
+        "don’t become the standard for the rest."
       </p>
     </section>
     <section>
