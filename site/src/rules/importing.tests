@@ -549,3 +549,39 @@ test "empty rows for months to come change nothing, wherever they stand" (
 
   expect read(lines.join("\n").replace(",", separator.text), keeps_zeros).counts == before.counts
 }
+
+const start_of_d = "Month\tSign-ups\t1\t2\n2026-01\t1000\t800\t720\n2026-02\t500\t400\n"
+
+fn beside_its_month(cell: Str) -> Text {
+  "“{cell}” has a number besides its month. Give each count its own cell, and put tabs or commas between cells, the same in every row."
+}
+
+test "a count that shares a cell with its month is refused, and the cell is quoted" {
+  last = each(
+    "2026-03, 600",
+    "2026-03, 12",
+    "2026-03 12",
+    "2026-03-01, 600",
+    "3/1/2026, 600",
+    "Mar 2026, 60",
+  )
+  expect refusal(start_of_d + last) == beside_its_month(last)
+}
+
+test "one missed comma doesn't shift a row" {
+  expect refusal("Month,Sign-ups,1,2\n2026-01 1000, 800, 720\n2026-02,500,400\n2026-03,600")
+    == beside_its_month("2026-01 1000")
+}
+
+test "a month may have its day and its time" {
+  march = each(
+    "2026-03-01 00:00:00",
+    "2026-03-01T00:00:00Z",
+    "2026-03-01 00:00:00.000 +0100",
+    "3/1/2026 0:00",
+    "March 1, 2026",
+    "March 1, 2026, 12:00 AM",
+  )
+  expect read("{start_of_d}{march}\t600").counts
+    == triangle_of([[1000, 800, 720], [500, 400], [600]])
+}

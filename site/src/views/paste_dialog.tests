@@ -102,3 +102,16 @@ test "a database export keeps its sign-ups and its ad spend" {
   expect tab.is_visible("Still paying in Mar 2027")
   expect tab.is_visible("at an average of $80.00 a sign-up")
 }
+
+test "a line that is typed with commas under cells with tabs is refused, and the counts stay" {
+  tab = open_small()
+  tab.click("Paste your counts")
+  tab.type(
+    "Table",
+    "Month\tSign-ups\t1\t2\n2026-01\t1000\t800\t720\n2026-02\t500\t400\n2026-03, 600",
+  )
+  expect tab.has_text(css("dialog .alert"), "“2026-03, 600” has a number besides its month.")
+  expect tab.is_disabled("Use these counts")
+  tab.click("Cancel")
+  expect tab.texts(css("td.typed")) == ["100", "80", "60", "300", "120", "40"]
+}
