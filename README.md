@@ -44,6 +44,11 @@ column, such as "Marketing" or "Notes", is left out wherever it stands.
 If several columns have dates, the sign-up months are those under "Month", "Sign-up month", "Signed
 up", "Cohort" or a blank heading. Unless that leaves just one, the table is refused.
 
+A table is refused, quoting the cell, if a sign-up month or a calendar column's heading has a number
+besides its date and time of day. No count in an accepted table may be lost in its month's cell.
+After a year and month, a number set off by a comma or a space is not a day, so "2026-03 12" and
+"Mar 26, 12" are refused. So is "12.00" after a date, since it could be a count.
+
 Rows that are dated after the last month in which anyone is counted are dropped, with their ad spend,
 and the dialog says which. An empty row in or before that month stays. If you tick the box for real
 zeros, a zero is a count here too. A download of the grid keeps all of its rows. It is known by its
@@ -241,7 +246,8 @@ The earlier steps are only tested, and a count can be lost or misread in them. T
 - splitting text into cells, and telling a block from a table;
 - finding the header, the months' column and the lines of totals;
 - recognizing a heading or a download, and guessing the columns when there is no header;
-- reading one number or month, and deciding that a cell is blank.
+- reading one number or month, finding another number beside a month, and deciding that a cell is
+  blank.
 
 It is also only tested that a good table is accepted, that empty rows for months to come change
 nothing, and that the dialog names its columns and the dropped months. Those tests use generated
@@ -311,6 +317,8 @@ simulated businesses with known troubles and with none, and with good lines in e
   cell, if little of it lies outside the good lines, or at ages that only they have reached.
 - Unclear numbers and dates aren't refused. 950.125 is read as 950,125, "Jan 31" as January 2031, and
   25-11-01 as November 2001. The dialog shows the span of months, but no amounts.
+- A number that reads as part of a date or a time is taken as that. "Mar 26, 2026" is March 26th, and
+  not 2,026 sign-ups in March, and "0.00" after a date is midnight.
 - A table needs no header, but its layout is then a guess. Calendar columns that are padded with
   zeros are read as ages, and two rows that lack their sign-ups as calendar months. The dialog says
   which it chose.

@@ -4,6 +4,7 @@ import time { YearMonth }
 import unicode
 import ./exporting
 import ./layout { Layout }
+import ./month_cell
 import ./placing { Heading, Keeps, Unreadable }
 import ./reading
 import ./triangle { Triangle }
@@ -58,6 +59,11 @@ pub fn read(text: Str, keeps_trailing_zeros: Bool = false) -> Imported {
   }
 
   headings = if has_header { read_header(labels) } else { guess_headings(lines) }
+  for line in lines { refuse_other_number(line[0]) }
+  for column, label in labels {
+    if headings[column] is :month(_) { refuse_other_number(label) }
+  }
+
   is_download = is_headed_as_download and ends_in_projection(lines, headings)
   marks_future =
     is_download or ends_in_projection(lines.filter(line => has_counts(line, headings)), headings)
@@ -71,6 +77,14 @@ pub fn read(text: Str, keeps_trailing_zeros: Bool = false) -> Imported {
     size_label: labels_of(:age(0), labels, headings).first_where(label => is_size(label)),
     ad_spend_label: labels_of(:ad_spend, labels, headings).first(),
     left_out_labels: labels_of(:left_out, labels, headings),
+  }
+}
+
+fn refuse_other_number(cell: Str) {
+  if month_cell.has_other_number(cell) {
+    fail Unreadable {
+      message: "“{cell.trim()}” has a number besides its month. Give each count its own cell, and put tabs or commas between cells, the same in every row.",
+    }
   }
 }
 
@@ -212,7 +226,15 @@ fn is_header(line: [Text]) -> Bool {
   numbers = line.filter_map(cell => reading.count(cell))
   has_labels = is_month_label(line[0])
     or line[1..].any(cell => not reading.is_blank(cell) and reading.count(cell) is none)
+
+  // A title may have dates in it, but "Jan 2026 500" begins a row, unless headings follow.
+  names_counts = line[1..].any(
+    cell => is_sign_ups(cell)
+      or is_size(cell)
+      or (period(cell) is not none and reading.count(cell) is none)
+  )
   reading.month(line[0]) is none
+    and (names_counts or not month_cell.has_other_number(line[0]))
     and numbers == numbers.sorted()
     and (has_labels or numbers is [] | [0 | 1, ..])
 }

@@ -81,7 +81,8 @@ test "a cost before the months doesn't decide which rows are totals" {
 }
 
 test "an unclear table is refused, with the reason" {
-  expect refusal(each("", "hello", "2026-01 10 8")).starts_with("No counts were found.")
+  expect refusal(each("", "hello")).starts_with("No counts were found.")
+  expect refusal("2026-01 10 8") == beside_its_month("2026-01 10 8")
   expect refusal("2026-01,9\nSpring,5").starts_with("“Spring” isn’t a sign-up month.")
   expect refusal("Jna 2026,9,8\nFeb 2026,5").starts_with("“Jna 2026” isn’t a sign-up month.")
   expect refusal("Report,,\nMonth,Jan 2026,Feb 2026\n2026-01,9,8").starts_with("“Month” isn’t a")
@@ -599,7 +600,7 @@ const times: List<Text> = [
   " 12:00:00\u{202f}a.m.", " at 9 PM", " 0.00", " 09.30.00", " 00h00",
 ]
 
-// Each way to write March 2026, with and without a time of day.
+// Each way to write March 2026, with and without a time of day. Not every date can take a T.
 fn month_cells() -> List<Text> {
   days: List<Text> = ["2026-03-01", "3/1/2026", "1 March 2026", "March 31, 2026", "31.03.26"]
   with_times = days.flat_map(day => times.map(time_of_day => day + time_of_day))
@@ -644,8 +645,8 @@ test "no count is lost in its month's cell, whatever sets it off and wherever th
     ] {
       cell = march + slip.text + count
 
-      // These are the twenty-sixth of March too.
-      if march == "Mar 26" and count.size == 4 and count != "9, 8" and slip != :other { continue }
+      // This is just a date, the twenty-sixth of March.
+      if march == "Mar 26" and count == "2026" and slip != :other { continue }
       for text in tables_with(cell) { expect refusal(text) == beside_its_month(cell) }
     }
   }
@@ -663,6 +664,7 @@ test "a number that can't be the day is refused wherever it stands in the cell" 
     "3/26, 12",
     "2026-03-01 12:600",
     "2026-03-01 00:00 +600",
+    "2026-03 12 Americas",
   )
   expect refusal(start_of_d + cell + "\t400") == beside_its_month(cell)
 }

@@ -1,5 +1,6 @@
 // Puts a table's cells into a triangle, once it is known what each column holds.
 import time { YearMonth }
+import ./month_cell
 import ./reading
 import ./triangle { Count, Money, MonthCount, Place, Triangle }
 
@@ -258,7 +259,7 @@ pub proof fn left_out_column_changes_nothing(
   }
 }
 
-fn row_label(cell: Str) -> Str { cell.trim().first_bytes(40) }
+fn row_label(cell: Str) -> Str { cell.trim().first_bytes(month_cell.max_bytes) }
 
 fn sign_up_month(cell: Str) -> YearMonth? { reading.month(row_label(cell)) }
 
