@@ -16,8 +16,9 @@ It is written in Stet, whose pages are experimental. It has only been tried in C
 
 ## Using it
 
-It opens on an invented example. **Paste your counts** takes cells from a spreadsheet, or a CSV file,
-spanning up to 120 months. Columns may be ages or calendar months, and one may be the ad spend.
+It opens on an invented example. **Paste your counts** takes cells from a spreadsheet, or a CSV file
+in UTF-8, spanning up to 120 months. Columns may be ages or calendar months, and one may be the ad
+spend.
 
     Month,   Sign-ups, 1,   2
     2026-01, 500,      410, 365
@@ -52,12 +53,13 @@ After a year and month, a number set off by a comma or a space is not a day, so 
 Rows that are dated after the last month in which anyone is counted are dropped, with their ad spend,
 and the dialog says which. An empty row in or before that month stays. If you tick the box for real
 zeros, a zero is a count here too. A download of the grid keeps all of its rows. It is known by its
-first two headings, "Signed up" and "Ad spend", and by the ~ in its last cell.
+first two headings, "Signed up" and "Ad spend", and by the ~ in its last cell. Without that ~, it is
+read as any other table.
 
 - Pick a cell to see what is behind it. The arrows move, typing or Enter edits, Delete clears, X
   excludes, and Ctrl+Z undoes.
-- In an open cell, Escape or Ctrl+Z abandons the entry and changes nothing else. Ctrl+Shift+Z and
-  Ctrl+Y do nothing there. Cmd works as Ctrl does.
+- In an open cell, Enter, Tab and the up and down arrows finish the entry. Escape or Ctrl+Z abandons
+  it, and changes nothing else. Ctrl+Shift+Z and Ctrl+Y do nothing there. Cmd works as Ctrl does.
 - Leaving the tab or the window keeps an entry open and unsaved, in a cell or any other field.
   Clicking elsewhere on the page finishes it. If another tab takes away the open cell, its entry is
   abandoned, and the page says so.
@@ -79,8 +81,9 @@ left. After 720, typing -72 gives 648. The minus key starts an entry, as a digit
 written as any count is, and always means customers, in either layout and whatever the grid shows.
 The cell then holds an ordinary count, which stays put if the cell to its left changes.
 
-- A block that is pasted over the grid may mix cancellations with plain counts. Each row is read from
-  left to right, so an entry follows on from what was just pasted. One Undo takes back the block.
+- A block that is pasted over the grid, while no cell is open, may mix cancellations with plain counts.
+  Each row is read from left to right, so an entry follows on from what was just pasted. One Undo
+  takes back the block.
 - In a block that has any cancellations, even -0, a zero means that nobody canceled, exactly as -0
   does. The message after the paste says how many zeros were read that way. A zero is a count in a
   sign-ups cell, when it is typed, and in a block with no cancellations.
@@ -137,7 +140,7 @@ Three things must always hold:
 The proofs cover the calculations in site/src/rules, and not the page around them. For every rule
 below, it is only tested that the calculation doesn't crash, and that the page gives it the right
 values and draws its answer. Nothing is proved about the size of floating point's rounding errors.
-REVIEWS.md lists the bugs that are known.
+"Limits" lists what is known to go wrong, and REVIEWS.md has the cases.
 
 **A group's count never grows with age, and entries that say so are flagged.** Each row is read from
 its start, skipping blanks. The first count is never flagged. Each later one is:
@@ -274,9 +277,10 @@ or a headline, though the code that works those out is never given the plan. Als
 reading the plan's fields, keeping the plan through other changes, the warning and its button, and
 the budget's download and its refusal. The budget is compared with a plain one, on generated plans.
 
-Everything else is only tested: the findings, the charts, saving and Undo, and that no projection
-becomes a count by way of the cell editor, a download or the clipboard. The findings are tried on
-simulated businesses with known troubles and with none, and with good lines in every position.
+Everything else is only tested: the findings, the charts, saving and Undo, that an unfinished entry
+changes nothing, and that no projection becomes a count by way of the cell editor, a download or the
+clipboard. The findings are tried on simulated businesses with known troubles and with none, and with
+good months and intakes in every position. Leaving the tab is tried in real tabs, by a script in test/.
 
 ## What it decides for you
 
@@ -290,9 +294,10 @@ simulated businesses with known troubles and with none, and with good lines in e
   still have an odd cell, but is left out of the figures of a finding that crosses it. It feeds the
   rates like any other.
 - A row or a diagonal is reported if two thirds of its cells are worse than usual and, without its
-  worst cell, it lost a quarter more than usual and is three standard deviations out. A lone cell
-  needs four, or more where losses always swing widely. These are rules of thumb, and can miss
-  trouble or find some by chance.
+  worst cell, it lost a quarter more than usual and is three standard deviations out. That is judged
+  among the cells that no earlier finding covers. A lone cell needs four, or more where losses always
+  swing widely. These are rules of thumb. They can miss trouble, find some by chance, or blame the
+  wrong line even where nothing is left to chance.
 - The headlines assume no new sign-ups. Payback counts the sign-up month's payment, uses the gross
   margin, isn't discounted, and is looked for over ten years. An intake is "Due", and not "Repaid",
   until its counts alone cover its spend. For that, a blank or flagged month has only those who are
@@ -304,21 +309,57 @@ simulated businesses with known troubles and with none, and with good lines in e
 - Blanks before a row's first count are shown empty, and go into the months' totals as that count.
 - In a pasted table, zeros after the last month in which anyone is counted are taken to pad the
   future. They are read as blank, unless you tick the box that then appears. A cell that begins with
-  ~, as a download's future cells do, is blank too. A download keeps its zeros, and so does a table
-  whose last row with a count ends in such a cell. Copying from the grid leaves projections blank.
+  ~, as a download's future cells do, is blank too. A download that ends in such a cell keeps its
+  zeros, and so does a table whose last row with a count does. Copying from the grid leaves
+  projections blank.
 - A table is refused if quotation marks, such as ditto marks in its notes, enclose a line that has a
   month and a count, since that row would be lost.
 
 ## Limits
 
+Each of these can give a wrong figure or finding, often with no warning.
+
+In the findings:
+
 - Good months and intakes are only recognized while they are few, and have three cells that can be
   compared. Three in a year are, but five of the latest months or the earliest intakes may get the
   rest blamed, and so may two in a table of six months. Trouble can be missed, or be called an odd
   cell, if little of it lies outside the good lines, or at ages that only they have reached.
-- Unclear numbers and dates aren't refused. 950.125 is read as 950,125, "Jan 31" as January 2031, and
-  25-11-01 as November 2001. The dialog shows the span of months, but no amounts.
+- Several weak intakes in a row can be reported as bad calendar months, as when the first three of
+  eight lose twice as much.
+- A loss is only judged if two other intakes can be compared with it, so the two oldest ages never
+  are. A collapse or a typo there moves the projection while "Nothing stands out".
+- A card's figures are worked out again once everything has been found. So it can show a loss that is
+  no more than usual, or a line that is worse in less than two thirds of its cells.
+
+In the grid:
+
+- A column that is pasted into an open cell becomes one count: 300 over 250 gives 300,250. So does a
+  line of CSV that is pasted over the grid, such as 600,480.
+- The left and right arrows don't finish an entry, so 550, right, 440 gives 550,440.
+- If the wrong one of two counts is flagged, the rates learn from the other. With 80 typed for 800,
+  the 720 after it is flagged, and the 80 is used.
+- Ad spend in a row with no counts is kept, but isn't listed or counted in the average cost.
+- Sorting the intakes by the longest time to repay puts "Over 10 years" last. If the list gets shorter
+  while it shows ten rows a page, the rest can be out of reach until a reload.
+
+In a pasted table:
+
+- It erases the ad spend and the exclusions that were typed, and the dialog doesn't say so.
+- Unclear numbers aren't refused, and the dialog shows no amounts. 950.125 is read as 950,125, an ad
+  spend of ~200000 as blank, and 1,000 in a line of CSV as a 1 and a 0, unless it is quoted.
+- Nor are unclear dates. "Jan 31" is read as January 2031, 25-11-01 as November 2001, 1/6/2026 as
+  June, and "Jan-Mar 2026" as January. A row for "2026-04 forecast" is taken as counted. The dialog
+  shows the span of months.
 - A number that reads as part of a date or a time is taken as that. "Mar 26, 2026" is March 26th, and
   not 2,026 sign-ups in March, and "0.00" after a date is midnight.
+- One count in a month that has just begun makes that month's other zeros real, even if they pad it.
+- Padding is also taken as real if the last row with a count ends in a ~. A column after that ~ hides
+  it, even one that is left out, and a download then loses its last zeros and empty months.
+- The download of a single intake by age may have no ~, and then loses its last zeros when it is
+  reopened, unless you tick the box.
+- "Month 1" is always a month after the sign-ups, even if it repeats them. Percentages with no % sign
+  are read as counts.
 - A table needs no header, but its layout is then a guess. Calendar columns that are padded with
   zeros are read as ages, and two rows that lack their sign-ups as calendar months. The dialog says
   which it chose.

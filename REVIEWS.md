@@ -1,5 +1,8 @@
 # Reviews
 
+Since these reviews, the first one's bugs 1 and 2 and its question 1 have been fixed, and so have the
+second's bugs 1 and 3. The owner has settled that the rest stay as they are. See "Limits" in README.md.
+
 ## 2027-01-08, at 1e5110e
 
 I drove the served page in Chromium, with real keys, clicks, clipboard and downloads. I tried
