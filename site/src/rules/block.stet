@@ -224,8 +224,6 @@ pub proof fn zero_loses_nobody(
   }
 
   if age > 0 and pasted(counts, lines, corner, columns) returns done {
-    prove entry_in(lines[down][across], age, true) == Entry.canceled(0)
-    prove has_cell(counts, row, age)
     place = Place { row, age }
     prove Entry.canceled(0).gives(done.counts.count(place), place, done.counts)
   }
