@@ -27,4 +27,6 @@ pub fn year_losing(percent: fn(Place) -> Int) -> Triangle {
 }
 
 // Table G loses 10% a month, but just 2% in June and in October.
-pub fn percent_in_g(place: Place) -> Int { if place.row + place.age is 5 | 9 { 2 } else { 10 } }
+pub fn percent_in_g(place: Place) -> Int {
+  if place.row + place.age is 5 | 9 { 2 } else { 10 }
+}

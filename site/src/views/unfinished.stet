@@ -4,7 +4,8 @@
 // typed. So that report is held back, and is made at Enter or when the field itself is left.
 import browser
 
-var waiting: HTMLInputElement? = none
+// The field has this id for as long as its report is held back.
+const waiting = "waiting-entry"
 
 // These listen on the window as the event sets out, so that they come before the field's own
 // checks.
@@ -16,16 +17,12 @@ pub fn hold_entries() {
 
 fn hold_if_away(change: Event) {
   field = change.target?.as<HTMLInputElement>() else return
-  @waiting = none
   if field.type == "text" and change.is_trusted and not document.has_focus() {
     change.stop_immediate_propagation()
-    @waiting = field
+    field.id = waiting
+  } else if field.id == waiting {
+    field.id = ""
   }
 }
 
-action finish() {
-  overlap if running
-
-  field = @waiting.take() else return
-  _ = await field.dispatch_event(Event("change", bubbles: true))
-}
+fn finish() { Window.report_change(waiting) }
