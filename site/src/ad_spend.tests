@@ -1,6 +1,7 @@
 // Tables with columns of money are pasted, at the prices that the page opens with.
 import test_tabs { BrowserTab, css, open_tab }
 import ./driving { headlines, open_small, open_with, row_text }
+import ./rules/fixtures { promotion, small_table }
 
 with test_tabs
 
@@ -67,7 +68,7 @@ test "the dialog names the ad spend, and every column that is left out" {
   expect named_columns(tab) == ["“Marketing” is left out. {hint}"]
   tab.type("Table", "Hosting cost, Month, 0, Total, Notes\n7, 2026-01, 500, 500")
   expect named_columns(tab) == ["“Hosting cost”, “Total” and “Notes” are left out. {hint}"]
-  tab.type("Table", driving.small_table)
+  tab.type("Table", small_table)
   expect named_columns(tab).is_empty()
 }
 
@@ -106,15 +107,6 @@ test "a download keeps the ad spend, in either layout" {
   tab.click("Use these counts")
   expect_own_ad_spend(tab)
 }
-
-// February's sign-ups were cheap, and few of them stayed.
-const promotion = """
-  Month,Ad spend,Sign-ups,1,2,3
-  2026-01,10000,100,90,81,73
-  2026-02,10000,1000,300,150
-  2026-03,10000,100,90
-  2026-04,10000,100
-  """
 
 test "an excluded intake leaves the average cost, and keeps its own time to repay" {
   tab = open_with(promotion)

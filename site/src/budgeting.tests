@@ -1,22 +1,12 @@
 // Steps and questions that the budget's page tests share.
 import test_tabs { BrowserTab, css }
-import ./driving { enter, open_with }
-
-// Its rates are 80% and then 90%.
-pub const table_d = "Month,Sign-ups,1,2\n2026-01,1000,800,720\n2026-02,500,400\n2026-03,600"
+import ./driving { column_texts, enter, open_d }
+import ./rules/fixtures { table_d }
 
 pub const usual = "Usual sign-ups a month"
 
-pub fn open_d() -> BrowserTab {
-  tab = open_with(table_d)
-  tab.type("Look ahead", "3 months")
-  tab
-}
-
-// At the prices that the page opens with, and three months ahead.
 pub fn open_planned(usual_sign_ups: Str, table_text: Str = table_d) -> BrowserTab {
-  tab = open_with(table_text)
-  tab.type("Look ahead", "3 months")
+  tab = open_d(table_text)
   enter(tab, usual, usual_sign_ups)
   tab
 }
@@ -34,13 +24,9 @@ pub fn open_campaign() -> BrowserTab {
   tab
 }
 
-pub fn budget_column(tab: BrowserTab, number: Int) -> List<Text> {
-  tab.texts(css("#budget tbody tr > :nth-child({number})"))
-}
-
 // Each line's month, sign-ups and ad spend. A default is in parentheses.
 pub fn entries(tab: BrowserTab) -> List<Text> {
-  budget_column(tab, 1).map(month => {
+  column_texts(tab, "budget", 1).map(month => {
     shown = ["sign-ups", "ad spend"].map(what => {
       field = "Planned {what} for {month}"
       typed = tab.value(field)

@@ -1,7 +1,7 @@
 // Typing and pasting a month's cancellations, in place of who is left.
 import test_tabs { BrowserTab, css }
-import ./budgeting { open_d, table_d }
-import ./driving { cell, enter, headlines, press_each, row_text }
+import ./driving { cell, enter, headlines, open_d, press_each, row_text }
+import ./rules/fixtures { table_d }
 
 with test_tabs
 

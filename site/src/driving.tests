@@ -1,8 +1,6 @@
 // Steps and questions that the page tests share.
 import test_tabs { BrowserTab, css, open_tab }
-
-// Survival here is a half into month 1, and three quarters into each month after it.
-pub const small_table = "2026-01,100,80,60\n2026-02,300,120\n2026-03,40"
+import ./rules/fixtures { small_table, table_d }
 
 pub fn open_with(table_text: Str, keeps_zeros: Bool = false) -> BrowserTab {
   tab = open_tab("/")
@@ -16,11 +14,23 @@ pub fn open_with(table_text: Str, keeps_zeros: Bool = false) -> BrowserTab {
 
 pub fn open_small() -> BrowserTab { open_with(small_table) }
 
+// Table D or another, at the prices that the page opens with, and three months ahead.
+pub fn open_d(table_text: Str = table_d) -> BrowserTab {
+  tab = open_with(table_text)
+  tab.type("Look ahead", "3 months")
+  tab
+}
+
 // The start of a row of the grid, with a bar between its cells.
 pub fn row_text(tab: BrowserTab, row: Int, columns: Size = 200) -> Text {
   var texts = tab.texts(css("#triangle tbody tr:nth-child({row + 1}) td"))
   texts.truncate(columns)
   texts.join("|")
+}
+
+// A column of the table in the panel with this id. The first column is number 1.
+pub fn column_texts(tab: BrowserTab, panel: Str, number: Int) -> List<Text> {
+  tab.texts(css("#{panel} tbody tr > :nth-child({number})"))
 }
 
 // The small table, at $10 a month with half left over, $6 a sign-up, and three months ahead.

@@ -1,6 +1,6 @@
 // Rows with a mistyped count are pasted, at the prices that the page opens with.
 import test_tabs { css, open_tab }
-import ./driving { cell, headlines, open_with, selected_cell }
+import ./driving { cell, column_texts, headlines, open_with, selected_cell }
 
 with test_tabs
 
@@ -27,7 +27,7 @@ test "a count that lost a digit gives the same figures as a blank" {
   tab = open_with(dropped_digit.replace(",41,", each(",41,", ",,")))
   expect headlines(tab) == ["624", "$241,776", "8.4 months"]
   expect tab.texts(css("#triangle tfoot td"))[1..4] == ["80.7%", "90.4%", "93.2%"]
-  expect tab.texts(css("#intakes tbody tr > :nth-child(3)"))[0] == "340"
+  expect column_texts(tab, "intakes", 3)[0] == "340"
 }
 
 test "a count that is too low is never said to have grown" {

@@ -2,6 +2,7 @@
 import test_tabs { css, open_tab }
 import ./budgeting
 import ./driving { cell, open_small, open_with }
+import ./rules/fixtures { rows_losing, text_of }
 
 with test_tabs
 
@@ -31,18 +32,12 @@ test "every cell of an odd table can be picked, excluded and cleared" {
 
 test "ten years of counts are taken, and their one bad month is found" {
   set_time_limit(120s)
-  var text = ""
-  for row in 0..120 {
-    var paying = 100_000
-    text.add("\n{2016 + row / 12}-{row % 12 + 1}")
-    for age in 0..120 - row {
-      text.add(",{paying}")
-      paying -= paying / (if row + age == 99 { 10 } else { 50 })
-    }
-  }
+  rows = rows_losing(120, 100_000, (place, paying) => {
+    paying / (if place.row + place.age == 100 { 10 } else { 50 })
+  })
 
   tab = open_tab("/")
-  tab.paste(css("h1"), text)
+  tab.paste(css("h1"), text_of(rows, first_year: 2016))
   tab.click("Use these counts")
   expect tab.texts(css("li h3")) == ["All of May 2024"]
   expect tab.is_disabled("Add Jan 2026")
@@ -56,10 +51,7 @@ test "ten years of counts are taken, and their one bad month is found" {
 
 test "the largest plan on the largest counts is worked out" {
   set_time_limit(480s)
-  var text = ""
-  for row in 0..120 {
-    text.add("\n{2190 + row / 12}-{row % 12 + 1}" + ",999999999".repeat(120 - row))
-  }
+  text = text_of(rows_losing(120, 999_999_999, (_, _) => 0), first_year: 2190)
 
   // The plan is typed first, since a test's steps are slow on a large page.
   tab = open_with("2199-11,5,5")

@@ -1,7 +1,7 @@
 // An entry that isn't finished changes nothing, and abandoning it leaves everything as it was.
 import test_tabs { BrowserTab, css, open_tab }
-import ./budgeting { open_d, usual }
-import ./driving { cell, enter, headlines, press_each, row_text, selected_cell }
+import ./budgeting { usual }
+import ./driving { cell, enter, headlines, open_d, press_each, row_text, selected_cell }
 
 with test_tabs
 

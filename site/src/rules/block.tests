@@ -1,9 +1,7 @@
-import ./fixtures { gap, triangle_of }
-
-const rows: List<List<Int>> = [[100, 80, 60], [300, 120], [40]]
+import ./fixtures { gap, small_rows, triangle_of }
 
 fn paste(lines: [List<Text>], columns: Layout) -> Triangle {
-  pasted(triangle_of(rows), lines, Place { row: 0, age: 1 }, columns).counts
+  pasted(triangle_of(small_rows), lines, Place { row: 0, age: 1 }, columns).counts
 }
 
 test "a block goes straight down the columns that are shown" {

@@ -1,19 +1,17 @@
 import ./example
-import ./fixtures { triangle_of }
+import ./fixtures { d_rows, triangle_of }
 import ./pricing { Percent }
 import ./triangle { Money }
 import ./wording
-
-// Its rates are 80% and then 90%, and its budget begins in April.
-fn table_d() -> Triangle { triangle_of([[1000, 800, 720], [500, 400], [600]]) }
 
 fn forecast_of(counts: Triangle, prices: Pricing, horizon: Horizon) -> Forecast {
   Forecast.of(counts, [], prices, horizon) else panic("the table has a pair to learn from")
 }
 
 fn budget_for(intended: Plan, horizon: Horizon = 3) -> Budget {
-  projected = forecast_of(table_d(), example.prices, horizon)
-  Budget.of(intended, table_d(), projected, example.prices, 85.0, horizon)
+  counts = triangle_of(d_rows)
+  projected = forecast_of(counts, example.prices, horizon)
+  Budget.of(intended, counts, projected, example.prices, 85.0, horizon)
 }
 
 fn shown(budget: Budget, figure: fn(Line) -> F64) -> List<Text> {
@@ -38,11 +36,12 @@ type Position = Int where 0 <= it < 12
 type Entry = sign_ups(Position, Count?) | ad_spend(Position, Money?)
 
 fn plan_of(usual: Count, entries: [Entry]) -> Plan {
+  counts = triangle_of(d_rows)
   var intended = Plan { usual_sign_ups: usual }
   for entry in entries {
     match entry {
-      :sign_ups(month, count) => intended.set_sign_ups(table_d().month(month), count)
-      :ad_spend(month, spend) => intended.set_ad_spend(table_d().month(month), spend)
+      :sign_ups(month, count) => intended.set_sign_ups(counts.month(month), count)
+      :ad_spend(month, spend) => intended.set_ad_spend(counts.month(month), spend)
     }
   }
 
@@ -53,7 +52,7 @@ fn is_close(found: F64, expected: F64, scale: F64) -> Bool {
   (found - expected).abs() <= 1e-12 * scale + 1e-200
 }
 
-// The plain one follows the ticket's words. It has no curve, and ages each group month by month.
+// The plain one follows README.md. It has no curve, and ages each group month by month.
 test "the budget agrees with a plain one" (
   usual: Count,
   entries: List<Entry>,
@@ -115,8 +114,9 @@ test "the answer to a target shows at least that many, and one fewer a month doe
 ) {
   intended = plan_of(usual, entries)
   target = last_shown(intended, near, horizon) + offset
-  projected = forecast_of(table_d(), example.prices, horizon)
-  match usual_for_target(target, intended, table_d(), projected, horizon) {
+  counts = triangle_of(d_rows)
+  projected = forecast_of(counts, example.prices, horizon)
+  match usual_for_target(target, intended, counts, projected, horizon) {
     some(needed) => {
       expect last_shown(intended, needed, horizon) >= target
       expect needed == 0 or last_shown(intended, needed - 1, horizon) < target

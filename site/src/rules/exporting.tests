@@ -1,5 +1,5 @@
 import ./example
-import ./fixtures { triangle_of }
+import ./fixtures { d_rows, refusal, triangle_of }
 import ./importing
 import ./plan { Plan }
 import ./pricing { Pricing }
@@ -46,14 +46,9 @@ test "a file reads back as just what was typed" (
 }
 
 fn written_budget(intended: Plan, prices: Pricing, horizon: Horizon) -> Text {
-  counts = triangle_of([[1000, 800, 720], [500, 400], [600]])
+  counts = triangle_of(d_rows)
   projected = Forecast.of(counts, [], prices, horizon) else panic("there are pairs to learn from")
   write_budget(Budget.of(intended, counts, projected, prices, 85.0, horizon))
-}
-
-fn refusal(text: Str) -> Text {
-  _ = importing.read(text) catch problem { return problem.message }
-  "accepted"
 }
 
 test "any budget has plain numbers, and is refused as a budget" (

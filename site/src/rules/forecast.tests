@@ -1,7 +1,5 @@
-import ./fixtures { gap, triangle_of }
+import ./fixtures { gap, small_rows, triangle_of }
 
-// Survival is a half into month 1, and three quarters into each month after it.
-const rows: List<List<Int>> = [[100, 80, 60], [300, 120], [40]]
 const prices = Pricing { currency: :dollar, price: 10, margin_percent: 50, cost_per_sign_up: 6 }
 
 fn forecast_of(counts: Triangle, excluded: [Scope] = []) -> Forecast {
@@ -9,7 +7,7 @@ fn forecast_of(counts: Triangle, excluded: [Scope] = []) -> Forecast {
 }
 
 test "subscribers and revenue add up over the rows" {
-  found = forecast_of(triangle_of(rows))
+  found = forecast_of(triangle_of(small_rows))
   expect [0, 1, 2, 3, 4].map(month => found.paying_in(month))
     == [100.0, 380.0, 220.0, 155.0, 116.25]
   expect found.total
@@ -17,13 +15,13 @@ test "subscribers and revenue add up over the rows" {
 }
 
 test "an exclusion changes the future, but not who is paying now" {
-  found = forecast_of(triangle_of(rows), excluded: [:intake(1)])
+  found = forecast_of(triangle_of(small_rows), excluded: [:intake(1)])
   expect found.total
     == Outlook { paying_now: 220.0, paying_later: 125.25, revenue: 2922.5, payback: 1.25 }
 }
 
 test "an intake repays its own ad spend from its own counts" {
-  var counts = triangle_of(rows)
+  var counts = triangle_of(small_rows)
   counts.set_ad_spend(0, 1200)
   found = forecast_of(counts)
   expect found.intakes.filter_map(it => it.outlook.payback) == [3.0, 1.5, 1.4]

@@ -1,12 +1,7 @@
 import time
 import unicode
-import ./fixtures { gap, triangle_of }
+import ./fixtures { d_ending_in, d_rows, gap, refusal, table_d, triangle_of }
 import ./triangle { Count, Money, Place }
-
-fn refusal(text: Str) -> Text {
-  _ = read(text) catch problem { return problem.message }
-  "accepted"
-}
 
 test "the same counts are read from each usual shape of table" {
   text = each(
@@ -551,8 +546,6 @@ test "empty rows for months to come change nothing, wherever they stand" (
   expect read(lines.join("\n").replace(",", separator.text), keeps_zeros).counts == before.counts
 }
 
-const start_of_d = "Month\tSign-ups\t1\t2\n2026-01\t1000\t800\t720\n2026-02\t500\t400\n"
-
 fn beside_its_month(cell: Str) -> Text {
   "“{cell}” has a number besides its month. Give each count its own cell, and put tabs or commas between cells, the same in every row."
 }
@@ -566,11 +559,11 @@ test "a count that shares a cell with its month is refused, and the cell is quot
     "3/1/2026, 600",
     "Mar 2026, 60",
   )
-  expect refusal(start_of_d + last) == beside_its_month(last)
+  expect refusal(d_ending_in(last)) == beside_its_month(last)
 }
 
 test "one missed comma doesn't shift a row" {
-  expect refusal("Month,Sign-ups,1,2\n2026-01 1000, 800, 720\n2026-02,500,400\n2026-03,600")
+  expect refusal(table_d.replace(",1000,800,720", " 1000, 800, 720"))
     == beside_its_month("2026-01 1000")
 }
 
@@ -583,8 +576,7 @@ test "a month may have its day and its time" {
     "March 1, 2026",
     "March 1, 2026, 12:00 AM",
   )
-  expect read("{start_of_d}{march}\t600").counts
-    == triangle_of([[1000, 800, 720], [500, 400], [600]])
+  expect read(d_ending_in("{march}\t600")).counts == triangle_of(d_rows)
 }
 
 const marches: List<Text> = [
@@ -609,8 +601,7 @@ fn month_cells() -> List<Text> {
 
 test "however a month is written, its row is read whole" {
   march = each(month_cells())
-  expect read("{start_of_d}{march}\t600").counts
-    == triangle_of([[1000, 800, 720], [500, 400], [600]])
+  expect read(d_ending_in("{march}\t600")).counts == triangle_of(d_rows)
 }
 
 table Slip | text: Str {
@@ -627,7 +618,7 @@ table Slip | text: Str {
 // row could pass for a header of ages.
 fn tables_with(cell: Str) -> List<Text> {
   [
-    start_of_d + cell,
+    d_ending_in(cell),
     "Month\t0\t1\n{cell}\t400\n2026-04\t300",
     "{cell}\t400\t300\n2026-04\t300\t200",
     "Notes,Month,0,1\n,2026-02,500,400\n,\"{cell}\",400",
@@ -666,7 +657,7 @@ test "a number that can't be the day is refused wherever it stands in the cell" 
     "2026-03-01 00:00 +600",
     "2026-03 12 Americas",
   )
-  expect refusal(start_of_d + cell + "\t400") == beside_its_month(cell)
+  expect refusal(d_ending_in("{cell}\t400")) == beside_its_month(cell)
 }
 
 test "a calendar month's heading can't hide a number either" {

@@ -1,6 +1,6 @@
 import test_tabs { css, open_tab }
-import ../budgeting { budget_column, entries, open_campaign, open_planned, plan_month, usual }
-import ../driving { cell, enter }
+import ../budgeting { entries, open_campaign, open_planned, plan_month, usual }
+import ../driving { cell, column_texts, enter }
 
 with test_tabs
 
@@ -13,7 +13,7 @@ const campaign: List<Text> = [
 test "there is a line for each month up to the look ahead" {
   tab = open_planned("400")
   expect entries(tab) == ["Apr", "May", "Jun"].map(month => "{month} 2026 (400) ($34,000)")
-  expect [4, 5, 6, 7, 8, 9].map(number => budget_column(tab, number).join(" ")) == [
+  expect [4, 5, 6, 7, 8, 9].map(number => column_texts(tab, "budget", number).join(" ")) == [
     "1,488 1,339 1,205",
     "400 720 1,008",
     "1,888 2,059 2,213",
@@ -22,14 +22,15 @@ test "there is a line for each month up to the look ahead" {
     "-$5,302 -$8,003 -$8,361",
   ]
   tab.type("Look ahead", "36 months")
-  expect budget_column(tab, 1).size == 36 and budget_column(tab, 1).last() == "Mar 2029"
+  expect column_texts(tab, "budget", 1).size == 36
+    and column_texts(tab, "budget", 1).last() == "Mar 2029"
 }
 
 test "a line's own entries outlast a reload, and can be cleared and undone" {
   tab = open_campaign()
   tab.reload()
   expect entries(tab) == campaign and tab.value(usual) == "400"
-  expect budget_column(tab, 9) == ["-$5,302", "-$24,883", "$7,475"]
+  expect column_texts(tab, "budget", 9) == ["-$5,302", "-$24,883", "$7,475"]
 
   enter(tab, "Planned ad spend for May 2026", "")
   enter(tab, "Planned sign-ups for Jun 2026", "")

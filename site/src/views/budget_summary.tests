@@ -1,8 +1,9 @@
 import test_tabs { BrowserTab, css, open_tab }
 import ../budgeting {
-  cash_needed, entries, open_campaign, open_planned, plan_month, summary, table_d, usual,
+  cash_needed, entries, open_campaign, open_planned, plan_month, summary, usual,
 }
-import ../driving { cell, enter, headlines, row_text }
+import ../driving { cell, column_texts, enter, headlines, row_text }
+import ../rules/fixtures { promotion }
 
 with test_tabs
 
@@ -81,13 +82,6 @@ test "a newer table leaves each entry with its calendar month" {
 }
 
 test "an exclusion moves the planned sign-ups' survival and their cost" {
-  promotion = """
-    Month,Ad spend,Sign-ups,1,2,3
-    2026-01,10000,100,90,81,73
-    2026-02,10000,1000,300,150
-    2026-03,10000,100,90
-    2026-04,10000,100
-    """
   tab = open_planned("100", table_text: promotion)
   expect summary(tab) == ["292", "$18,943", "$9,231"] and cash_needed(tab) == no_cash
   tab.click(cell(1, 0))
@@ -125,7 +119,7 @@ test "a plan shows in no headline, cell, finding, intake or download of the grid
 test "a running total that is a few cents short shows as $0, and needs no cash" {
   tab = open_planned("0")
   enter(tab, "Planned ad spend for Apr 2026", "22,618")
-  expect budgeting.budget_column(tab, 9)[0] == "$0" and cash_needed(tab) == no_cash
+  expect column_texts(tab, "budget", 9)[0] == "$0" and cash_needed(tab) == no_cash
   enter(tab, "Planned ad spend for Apr 2026", "22,618.20")
   expect cash_needed(tab) == "$1 in Apr 2026, and recovered from May 2026"
 }

@@ -1,6 +1,6 @@
 import test_tabs { css, open_tab, wait }
 import ../driving { cell, headlines, open_small, open_with, row_text, selected_cell }
-import ../rules/fixtures
+import ../rules/fixtures { percent_in_g, rows_losing, rows_of_year, text_of }
 
 with test_tabs
 
@@ -48,12 +48,7 @@ test "too little data is told apart from nothing unusual" {
 }
 
 test "two good months aren't taken for what is usual" {
-  var text = ""
-  for row, intake in fixtures.year_losing(fixtures.percent_in_g).intakes {
-    text.add("\n2026-{row + 1}" + intake.counts.filter_map(it => it).map(it => ",{it}").join(""))
-  }
-
-  tab = open_with(text)
+  tab = open_with(text_of(rows_of_year(percent_in_g), first_year: 2026))
   expect row_text(tab, 0, columns: 12) == "1,000|900|810|729|656|643|579|521|469|460|414|373"
   expect tab.screen().contains("Nothing stands out.") and tab.texts(css("li h3")) == []
   expect headlines(tab) == ["2,625", "$1,037,856", "7.2 months"]
@@ -94,17 +89,11 @@ test "a name leads past blanks and months in which nobody left, unless there is 
 
 // December 2026 is a bad month, and July 2026 a weak intake.
 fn three_years() -> Text {
-  var text = ""
-  for row in 0..36 {
-    var paying = 10_000
-    text.add("\n{2024 + row / 12}-{row % 12 + 1}")
-    for age in 0..36 - row {
-      text.add(",{paying}")
-      paying -= paying / (if row + age == 34 or row == 30 { 10 } else { 50 })
-    }
-  }
+  rows = rows_losing(36, 10_000, (place, paying) => {
+    paying / (if place.row + place.age == 35 or place.row == 30 { 10 } else { 50 })
+  })
 
-  text
+  text_of(rows, first_year: 2024)
 }
 
 test "in three years of counts, a name brings its cell into sight, clear of what is pinned" {

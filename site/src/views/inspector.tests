@@ -1,5 +1,6 @@
 import test_tabs { BrowserTab, css }
 import ../driving { cell, headlines, open_priced, open_small, open_with, press_each }
+import ../rules/fixtures { table_d }
 
 with test_tabs
 
@@ -64,9 +65,7 @@ test "a count can be edited without a keyboard's help" {
 }
 
 test "the newest intake can be excluded from its sign-ups, which then show it" {
-  tab = open_with(
-    "Month,Ad spend,Sign-ups,1,2\n2026-01,,1000,800,720\n2026-02,,500,400\n2026-03,6000,600"
-  )
+  tab = open_with(table_d.replace("Sign-ups,1,2", "Sign-ups,1,2,Ad spend") + ",,,6000")
   expect tab.is_visible("at an average of $63.57 a sign-up")
   tab.click(cell(2, 0))
   expect tab.texts(css(".inspector button")) == ["Edit count", "Exclude intake"]

@@ -1,22 +1,18 @@
-import test_tabs { BrowserTab, css }
-import ../driving { enter, headlines, open_priced, open_with }
+import test_tabs { css }
+import ../driving { column_texts, enter, headlines, open_priced, open_with }
 
 with test_tabs
 
-fn column_texts(tab: BrowserTab, number: Int) -> List<Text> {
-  tab.texts(css("#intakes tbody tr > :nth-child({number})"))
-}
-
 test "each intake has its own figures, which can be sorted" {
   tab = open_priced()
-  expect column_texts(tab, 2) == ["100", "300", "40"]
-  expect column_texts(tab, 3) == ["60", "120", "40"]
-  expect column_texts(tab, 4) == ["25", "51", "11"]
-  expect column_texts(tab, 5) == ["$1,041", "$2,081", "$463"]
-  expect column_texts(tab, 7)
+  expect column_texts(tab, "intakes", 2) == ["100", "300", "40"]
+  expect column_texts(tab, "intakes", 3) == ["60", "120", "40"]
+  expect column_texts(tab, "intakes", 4) == ["25", "51", "11"]
+  expect column_texts(tab, "intakes", 5) == ["$1,041", "$2,081", "$463"]
+  expect column_texts(tab, "intakes", 7)
     == ["1.3 months Repaid Feb 2026", "1.5 months Repaid Mar 2026", "1.4 months Due Apr 2026"]
   tab.click("Sign-ups")
-  expect column_texts(tab, 1) == ["Mar 2026", "Jan 2026", "Feb 2026"]
+  expect column_texts(tab, "intakes", 1) == ["Mar 2026", "Jan 2026", "Feb 2026"]
 }
 
 test "an intake's own ad spend changes its payback and the average, until it is cleared" {
@@ -25,7 +21,7 @@ test "an intake's own ad spend changes its payback and the average, until it is 
   enter(tab, "Ad spend for Jan 2026", "$2,360")
   enter(tab, "Ad spend for Jan 2026", "plenty")
   expect tab.value("Ad spend for Jan 2026") == "2,360"
-  expect column_texts(tab, 7)[1] == "Over 10 years"
+  expect column_texts(tab, "intakes", 7)[1] == "Over 10 years"
   expect tab.is_visible("at an average of $10.00 a sign-up") and headlines(tab)[2] == "3.4 months"
   enter(tab, "Ad spend for Jan 2026", "")
   expect headlines(tab)[2] == "1.4 months"
@@ -33,26 +29,26 @@ test "an intake's own ad spend changes its payback and the average, until it is 
 }
 
 test "an intake of unknown size says what it lacks" {
-  expect column_texts(open_with("Month,1,2\n2026-01,9,8"), 7) == ["Needs its sign-ups"]
+  expect column_texts(open_with("Month,1,2\n2026-01,9,8"), "intakes", 7) == ["Needs its sign-ups"]
 }
 
 test "an intake that has earned just what it cost is repaid" {
   tab = open_with("Month,Ad spend,0,1\n2026-01,45.60,3,0\n2026-02", keeps_zeros: true)
-  expect column_texts(tab, 7) == ["1.0 months Repaid Jan 2026"]
+  expect column_texts(tab, "intakes", 7) == ["1.0 months Repaid Jan 2026"]
   expect headlines(tab)[2] == "1.0 months"
 }
 
 test "an intake isn't called repaid on a projection, just because its month was added" {
   tab = open_priced()
   tab.click("Add Apr 2026")
-  expect column_texts(tab, 7)[2] == "1.4 months Due Apr 2026"
+  expect column_texts(tab, "intakes", 7)[2] == "1.4 months Due Apr 2026"
   tab.click(driving.cell(2, 1))
   driving.press_each(tab, "2 0 enter")
-  expect column_texts(tab, 7)[2] == "1.4 months Repaid Apr 2026"
+  expect column_texts(tab, "intakes", 7)[2] == "1.4 months Repaid Apr 2026"
 }
 
 test "an intake isn't called repaid on a guess at its blank months" {
   // January's counts show only 103 payments, which come to $1,566.
   tab = open_with("Month,Ad spend,0,1,2,3\n2026-01,4000,100,,,1\n2026-02,,100,95,90")
-  expect column_texts(tab, 7)[0] == "2.8 months Due Mar 2026"
+  expect column_texts(tab, "intakes", 7)[0] == "2.8 months Due Mar 2026"
 }

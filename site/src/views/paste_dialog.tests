@@ -1,5 +1,6 @@
 import test_tabs { css, open_tab }
-import ../driving { open_small, row_text, small_table }
+import ../driving { open_small, row_text }
+import ../rules/fixtures { d_ending_in, small_table }
 
 with test_tabs
 
@@ -106,10 +107,7 @@ test "a database export keeps its sign-ups and its ad spend" {
 test "a line that is typed with commas under cells with tabs is refused, and the counts stay" {
   tab = open_small()
   tab.click("Paste your counts")
-  tab.type(
-    "Table",
-    "Month\tSign-ups\t1\t2\n2026-01\t1000\t800\t720\n2026-02\t500\t400\n2026-03, 600",
-  )
+  tab.type("Table", d_ending_in("2026-03, 600"))
   expect tab.has_text(css("dialog .alert"), "“2026-03, 600” has a number besides its month.")
   expect tab.is_disabled("Use these counts")
   tab.click("Cancel")
