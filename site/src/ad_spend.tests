@@ -1,6 +1,6 @@
-// Tables with columns of money are pasted, at the prices that the page opens with.
+// Ad spend is pasted in tables and typed in fields, at the prices that the page opens with.
 import test_tabs { BrowserTab, css, open_tab }
-import ./driving { headlines, open_small, open_with, row_text }
+import ./driving { enter, headlines, open_d, open_small, open_with, row_text }
 import ./rules/fixtures { promotion, small_table }
 
 with test_tabs
@@ -137,4 +137,24 @@ test "excluding cells or calendar months leaves the average cost alone" {
   tab.click(driving.cell(0, 1))
   tab.click("Exclude month")
   expect tab.is_visible("at an average of $30.77 a sign-up")
+}
+
+test "both kinds of ad spend field keep cents, and each refuses a word in its own way" {
+  tab = open_d()
+  (spent, planned) = ("Ad spend for Jan 2026", "Planned ad spend for Apr 2026")
+  for text in ["1234.5", "plenty"] {
+    for field in [spent, planned] { enter(tab, field, text) }
+
+    expect tab.value(spent) == "1,234.50" and tab.value(planned) == "$1,234.50"
+    expect tab.is_visible("at an average of $45.11 a sign-up") and headlines(tab)[2] == "3.7 months"
+  }
+
+  for (field, reason) in [
+    (spent, "isn’t an amount of money."),
+    (planned, "isn’t an amount from 0 to 999,999,999,999."),
+  ] {
+    tab.reload()
+    enter(tab, field, "plenty")
+    expect tab.is_visible("“plenty” {reason}")
+  }
 }

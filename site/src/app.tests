@@ -1,5 +1,5 @@
 import test_tabs { css, open_tab, wait }
-import ./driving { open_small, row_text }
+import ./driving { enter, headlines, open_d, open_small, row_text }
 
 with test_tabs
 
@@ -42,6 +42,27 @@ test "cells can show the share that is left, or that was lost" {
   expect row_text(tab, 0).starts_with("100%|83%|74%|")
   tab.type("Cells show", "% lost that month")
   expect row_text(tab, 0).starts_with("–|17.0%|10.8%|")
+}
+
+test "the look ahead, what the cells show and the price all outlast a reload" {
+  tab = open_d()
+  tab.type("Look ahead", "6 months")
+  tab.type("Cells show", "% left")
+  enter(tab, "Monthly price ($)", "19.99")
+  for _ in 0..2 {
+    expect headlines(tab) == ["879", "$139,373", "8.4 months"]
+    expect row_text(tab, 0, columns: 3) == "100%|80%|72%"
+    tab.reload()
+  }
+}
+
+test "Undo takes back a price, and not what the cells show" {
+  tab = open_d()
+  enter(tab, "Monthly price ($)", "19.99")
+  tab.type("Cells show", "% left")
+  tab.click("Undo")
+  expect tab.value("Monthly price ($)") == "19.00"
+  expect row_text(tab, 0, columns: 3) == "100%|80%|72%"
 }
 
 test "a count that follows a blank has no loss to show" {

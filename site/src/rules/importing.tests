@@ -562,6 +562,18 @@ test "a count that shares a cell with its month is refused, and the cell is quot
   expect refusal(d_ending_in(last)) == beside_its_month(last)
 }
 
+test "a date that could hide a count is refused, and quoted" {
+  march = each("Mar 31, 26", "1.3.2026 12.00")
+  expect refusal(d_ending_in("{march}\t600")) == beside_its_month(march)
+}
+
+test "a table is refused for its headings first, then for its months, and then for its counts" {
+  text = d_ending_in("2026-03, 600").replace("800", "lots")
+  expect refusal(text) == beside_its_month("2026-03, 600")
+  expect refusal(text.replace("\t2\n", "\t2\tSpend\tAd cost\n"))
+    == "“Spend” and “Ad cost” could each be the ad spend. Keep just one such heading."
+}
+
 test "one missed comma doesn't shift a row" {
   expect refusal(table_d.replace(",1000,800,720", " 1000, 800, 720"))
     == beside_its_month("2026-01 1000")

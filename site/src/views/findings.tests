@@ -16,6 +16,14 @@ test "the example's troubles are named, and marked where they run" {
   expect tab.is_visible("1 count flagged")
 }
 
+test "the example's cards give their figures" {
+  expect open_tab("/").texts(css("li .detail"))[..3] == [
+    "Lost 949, against a usual 436. Worse in 10 of 10 intakes.",
+    "Lost 1,140, against a usual 585. Worse at 8 of 8 ages.",
+    "Lost 94, against a usual 35. No row or month explains it yet.",
+  ]
+}
+
 test "a finding gives its losses beside the usual ones" {
   // Every intake loses a tenth each month, apart from February's, which loses half.
   tab = open_with("2026-01,1000,900,810\n2026-02,2000,1000,500\n2026-03,1000,900,810\n2026-04,5,6")

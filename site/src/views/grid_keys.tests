@@ -1,5 +1,5 @@
 import test_tabs { css }
-import ../driving { cell, open_small, press_each, row_text, selected_cell }
+import ../driving { cell, headlines, open_d, open_small, press_each, row_text, selected_cell }
 
 with test_tabs
 
@@ -74,4 +74,39 @@ test "the arrows follow the columns that are shown, and stay on cells" {
   expect selected_cell(tab) == cell(1, 1)
   press_each(tab, "left left down down")
   expect selected_cell(tab) == cell(2, 0)
+}
+
+test "F2 opens a cell, and Shift makes Enter and Tab finish an entry backward" {
+  tab = open_d()
+  tab.click(cell(1, 1))
+  tab.press("f2")
+  expect tab.value("Count") == "400"
+  press_each(tab, "escape 4 5 0 shift+enter")
+  expect selected_cell(tab) == cell(0, 1) and headlines(tab) == ["1,258", "$79,964", "8.6 months"]
+
+  tab.click(cell(0, 2))
+  press_each(tab, "- 4 0 shift+tab")
+  expect tab.texts(cell(0, 2)) == ["760"]
+  expect selected_cell(tab) == cell(0, 1) and headlines(tab) == ["1,489", "$89,399", "7.3 months"]
+}
+
+test "Backspace empties a cell, which the keys undo and redo" {
+  tab = open_d()
+  tab.click(cell(0, 1))
+  for (key, counts) in [
+    ("backspace", "1,000 720 500 400 600"),
+    ("ctrl+z", "1,000 800 720 500 400 600"),
+    ("ctrl+shift+z", "1,000 720 500 400 600"),
+  ] {
+    tab.press(key)
+    expect tab.texts(css("td.typed")).join(" ") == counts
+  }
+}
+
+test "X on a sign-ups cell excludes nothing" {
+  tab = open_d()
+  saved = tab.stored(:local, "workbook")
+  tab.click(cell(2, 0))
+  tab.press("x")
+  expect tab.count(css("td.excluded")) == 0 and tab.stored(:local, "workbook") == saved
 }

@@ -1,5 +1,6 @@
-import test_tabs { css, open_tab }
-import ../driving { enter, headlines, open_priced, open_with }
+import test_tabs { BrowserTab, css, open_tab }
+import ../driving { cell, enter, headlines, open_d, open_priced, open_with }
+import ../rules/fixtures { table_d }
 
 with test_tabs
 
@@ -36,6 +37,37 @@ test "exclusions move all three headlines, and each says by how much" {
     "$61,816 more with exclusions",
     "1.0 months sooner with exclusions",
   ]
+}
+
+fn exclude_intake(tab: BrowserTab, row: Int) {
+  tab.click(cell(row, 0))
+  tab.click("Exclude intake")
+}
+
+test "an exclusion that moves nothing says so" {
+  tab = open_d()
+  exclude_intake(tab, 1)
+  expect tab.texts(css(".effect")).all(it => it == "No change with exclusions")
+  expect tab.count(css(".effect")) == 3
+}
+
+test "excluding a loyal intake makes each headline worse" {
+  tab = open_d(table_d.replace("400", "475"))
+  exclude_intake(tab, 1)
+  expect headlines(tab) == ["1,260", "$80,093", "9.1 months"]
+  expect tab.texts(css(".effect")) == [
+    "24 less with exclusions",
+    "$1,544 less with exclusions",
+    "0.7 months later with exclusions",
+  ]
+}
+
+test "advertising that is only repaid with exclusions says how long it takes without them" {
+  tab = open_d()
+  enter(tab, "Ad spend for Mar 2026", "300000")
+  exclude_intake(tab, 2)
+  expect headlines(tab)[2] == "9.1 months"
+  expect tab.texts(css(".effect"))[2] == "Over 10 years without exclusions"
 }
 
 test "a total that rests on a flagged count is called an estimate" {

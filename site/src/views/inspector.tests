@@ -1,5 +1,5 @@
 import test_tabs { BrowserTab, css }
-import ../driving { cell, headlines, open_priced, open_small, open_with, press_each }
+import ../driving { cell, headlines, open_d, open_priced, open_small, open_with, press_each }
 import ../rules/fixtures { table_d }
 
 with test_tabs
@@ -28,6 +28,15 @@ test "a count with no loss is told what the month before really has" {
     == "90 were paying. The month before is flagged, so no loss is measured."
   expect explained(tab, 1, 1)
     == "0 were paying. The month before had nobody, so no loss is measured."
+}
+
+test "a cell with no projection says what it lacks" {
+  tab = open_d()
+  tab.click(cell(2, 0))
+  tab.press("delete")
+  expect explained(tab, 2, 1) == "There is no earlier count in this row to project from."
+  expect headlines(tab) == ["816", "$51,902", "9.1 months"]
+  expect explained(open_d("2026-01,100"), 0, 1) == "There are no survival rates to project with."
 }
 
 test "a loss is compared with the other intakes' at that age" {

@@ -1,5 +1,6 @@
-import test_tabs { css }
+import test_tabs { css, open_tab }
 import ../driving { column_texts, enter, headlines, open_priced, open_with }
+import ../rules/fixtures { rows_losing, text_of }
 
 with test_tabs
 
@@ -51,4 +52,25 @@ test "an intake isn't called repaid on a guess at its blank months" {
   // January's counts show only 103 payments, which come to $1,566.
   tab = open_with("Month,Ad spend,0,1,2,3\n2026-01,4000,100,,,1\n2026-02,,100,95,90")
   expect column_texts(tab, "intakes", 7)[0] == "2.8 months Due Mar 2026"
+}
+
+test "in the example, only April is marked as weak" {
+  months = column_texts(open_tab("/"), "intakes", 1)
+  expect months.filter(month => month.contains("Weak")) == ["Apr 2026Weak"]
+}
+
+fn table_of_intakes(months: Size) -> Text {
+  text_of(rows_losing(months, 1000, (_, paying) => paying / 10), first_year: 2026)
+}
+
+test "25 intakes are listed with no pager, and the 26th is on the next page" {
+  set_time_limit(120s)
+  tab = open_with(table_of_intakes(25))
+  expect column_texts(tab, "intakes", 1).size == 25 and not tab.is_visible("Next page")
+
+  tab.paste(css("h1"), table_of_intakes(26))
+  tab.click("Use these counts")
+  expect column_texts(tab, "intakes", 1).size == 25 and tab.is_visible("Next page")
+  tab.click("Next page")
+  expect column_texts(tab, "intakes", 1) == ["Feb 2028"]
 }

@@ -1,6 +1,6 @@
 import test_tabs { css, open_tab }
-import ../driving { open_small, row_text }
-import ../rules/fixtures { d_ending_in, small_table }
+import ../driving { open_d, open_small, row_text }
+import ../rules/fixtures { d_ending_in, small_table, table_d }
 
 with test_tabs
 
@@ -10,6 +10,10 @@ test "a pasted table replaces the example, is projected, and outlasts a reload" 
   expect [0, 1, 2].map(row => row_text(tab, row, columns: 4))
     == ["100|80|60|45", "300|120|90|68", "40|20|15|11"]
   expect not tab.is_visible("Example data")
+}
+
+test "a table may have bars between its cells" {
+  expect driving.headlines(open_d(table_d.replace(",", "|"))) == ["1,205", "$76,617", "9.1 months"]
 }
 
 test "the dialog says what it read, or why it can't" {
