@@ -62,10 +62,10 @@ test "cancellations are customers even while percentages are shown" {
 
 test "cancellations leave the page as the remaining count would have" {
   set_time_limit(120s)
-  columns = each("By age", "By calendar month")
+  layout = each("By age", "By calendar month")
   pages = ["- 3 0 0 enter", "5 0 0 enter"].map(keys => {
     tab = open_d()
-    tab.click(columns)
+    tab.click(layout)
     tab.click(cell(0, 2))
     press_each(tab, keys)
     after = (tab.screen(), tab.stored(:local, "workbook"), driving.selected_cell(tab))

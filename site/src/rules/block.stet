@@ -50,8 +50,8 @@ spec fn entry_in(text: Str, age: Int, cancels: Bool) -> Entry? {
 }
 
 // The age under a block's cell. By calendar month, each row down is a month younger in any column.
-spec fn age_under(corner: Place, columns: Layout, down: Int, across: Int) -> Int {
-  corner.age + across - if columns == :calendar { down } else { 0 }
+spec fn age_under(corner: Place, layout: Layout, down: Int, across: Int) -> Int {
+  corner.age + across - if layout == :calendar { down } else { 0 }
 }
 
 spec fn has_cell(counts: Triangle, row: Int, age: Int) -> Bool {
@@ -117,13 +117,13 @@ spec fn is_pasted(
   now: Triangle,
   lines: [List<Text>],
   corner: Place,
-  columns: Layout,
+  layout: Layout,
   cancels: Bool,
   end: (Int, Int),
 ) -> Bool {
   every place: Place {
     down = place.row - corner.row
-    across = place.age - age_under(corner, columns, down, 0)
+    across = place.age - age_under(corner, layout, down, 0)
     is_under = was.has(place) and 0 <= down < lines.size and 0 <= across < lines[down].size
     if is_under and (down < end.0 or (down == end.0 and across < end.1)) {
       entry_in(lines[down][across], place.age, cancels) is some(entry)
@@ -136,28 +136,16 @@ spec fn is_pasted(
 
 // The first cell goes to `corner`, and cancellations follow on from what was just pasted. If any
 // entry is refused or has no place, nothing is pasted.
-pub fn pasted(
-  take counts: Triangle,
-  lines: [List<Text>],
-  corner: Place,
-  columns: Layout,
-) -> Pasted {
+pub fn pasted(take counts: Triangle, lines: [List<Text>], corner: Place, layout: Layout) -> Pasted {
   spec has_any = has_cancellations(lines)
   claim succeeds == every down, line in lines {
     every across in 0..line.size {
-      fits(
-        old counts,
-        line,
-        corner.row + down,
-        age_under(corner, columns, down, 0),
-        across,
-        has_any,
-      )
+      fits(old counts, line, corner.row + down, age_under(corner, layout, down, 0), across, has_any)
     }
   }
 
   claim if succeeds {
-    is_pasted(old counts, result.counts, lines, corner, columns, has_any, (lines.size, 0))
+    is_pasted(old counts, result.counts, lines, corner, layout, has_any, (lines.size, 0))
   }
 
   claim if succeeds { result.counts.differs_only_in_counts(old counts) }
@@ -165,27 +153,27 @@ pub fn pasted(
   cancels = has_cancellations(lines)
   var zeros = 0
   for down, line in lines {
-    invariant is_pasted(old counts, counts, lines, corner, columns, cancels, (down, 0))
+    invariant is_pasted(old counts, counts, lines, corner, layout, cancels, (down, 0))
 
     spec row = corner.row + down
-    spec first_age = age_under(corner, columns, down, 0)
+    spec first_age = age_under(corner, layout, down, 0)
 
     // The lines above haven't touched the cell to the left of this one.
     prove count_in(counts, row, first_age - 1) == count_in(old counts, row, first_age - 1) by {
       if has_cell(counts, row, first_age - 1) {
         beside = Place { row, age: first_age - 1 }
-        is_untouched(beside, old counts, counts, lines, corner, columns, cancels, down)
+        is_untouched(beside, old counts, counts, lines, corner, layout, cancels, down)
       }
     }
 
     for across, text in line {
-      invariant is_pasted(old counts, counts, lines, corner, columns, cancels, (down, across))
+      invariant is_pasted(old counts, counts, lines, corner, layout, cancels, (down, across))
       invariant every left in 0..across { fits(old counts, line, row, first_age, left, cancels) }
       invariant count_in(counts, row, first_age + across - 1)
         == left_of(old counts, line, row, first_age, across, cancels)
 
       var entry = entering.read(text)
-      target = columns.place_at(corner.row + down, columns.column_of(corner) + across)
+      target = layout.place_at(corner.row + down, layout.column_of(corner) + across)
       if target is some(place) and counts.has(place) {
         // A billing report writes 0 where nobody canceled.
         if cancels and place.age > 0 and entry is :paying(0) {
@@ -209,7 +197,7 @@ pub proof fn zero_loses_nobody(
   counts: Triangle,
   lines: [List<Text>],
   corner: Place,
-  columns: Layout,
+  layout: Layout,
   down: Size,
   across: Size,
 ) {
@@ -218,12 +206,12 @@ pub proof fn zero_loses_nobody(
   require entering.read(lines[down][across]) returns :paying(0)
 
   spec row = corner.row + down
-  spec age = age_under(corner, columns, down, across)
-  claim if age > 0 and pasted(counts, lines, corner, columns) returns done {
+  spec age = age_under(corner, layout, down, across)
+  claim if age > 0 and pasted(counts, lines, corner, layout) returns done {
     count_in(done.counts, row, age) is some(left) and count_in(done.counts, row, age - 1) == left
   }
 
-  if age > 0 and pasted(counts, lines, corner, columns) returns done {
+  if age > 0 and pasted(counts, lines, corner, layout) returns done {
     place = Place { row, age }
     prove Entry.canceled(0).gives(done.counts.count(place), place, done.counts)
   }
@@ -235,11 +223,11 @@ proof fn is_untouched(
   now: Triangle,
   lines: [List<Text>],
   corner: Place,
-  columns: Layout,
+  layout: Layout,
   cancels: Bool,
   down: Size,
 ) {
-  require is_pasted(was, now, lines, corner, columns, cancels, (down, 0))
+  require is_pasted(was, now, lines, corner, layout, cancels, (down, 0))
   require place.row == corner.row + down
   claim now.count(place) == was.count(place)
 }

@@ -1,7 +1,7 @@
 import ./fixtures { gap, small_rows, triangle_of }
 
-fn paste(lines: [List<Text>], columns: Layout) -> Triangle {
-  pasted(triangle_of(small_rows), lines, Place { row: 0, age: 1 }, columns).counts
+fn paste(lines: [List<Text>], layout: Layout) -> Triangle {
+  pasted(triangle_of(small_rows), lines, Place { row: 0, age: 1 }, layout).counts
 }
 
 test "a block goes straight down the columns that are shown" {
@@ -42,12 +42,12 @@ type Loss = Int where 0 <= it <= 1500
 
 test "a block is pasted the same, whichever of its counts are given as cancellations" (
   months: [[(Loss, Bool); 3]; 3],
-  columns: Layout,
+  layout: Layout,
 ) {
   start = triangle_of(List.filled_by(3, row => [5000, 4900, 4800, 4700, 4600, 4500][..6 - row]))
   var plain = List<List<Text>>(), mixed = List<List<Text>>()
   for row, losses in months {
-    var paying = if columns == :age { 5000 } else { 4800 + 100 * row }
+    var paying = if layout == :age { 5000 } else { 4800 + 100 * row }
     plain.push([])
     mixed.push([])
     for (lost, is_canceled) in losses {
@@ -57,8 +57,8 @@ test "a block is pasted the same, whichever of its counts are given as cancellat
     }
   }
 
-  corner = Place { row: 0, age: if columns == :age { 1 } else { 3 } }
-  expect pasted(start, mixed, corner, columns) == pasted(start, plain, corner, columns)
+  corner = Place { row: 0, age: if layout == :age { 1 } else { 3 } }
+  expect pasted(start, mixed, corner, layout) == pasted(start, plain, corner, layout)
 }
 
 table Written | text: Str {
@@ -79,16 +79,16 @@ table Zero | text: Str {
 type Index = Int where 0 <= it < 3
 
 // This is none if the block is refused.
-fn outcome(lines: [List<Text>], corner: Place, columns: Layout) -> Triangle? {
+fn outcome(lines: [List<Text>], corner: Place, layout: Layout) -> Triangle? {
   start = triangle_of([[900, 800, 700, 600, 500], [900, 800, gap, 600], [900, 800, 700], [900, 0]])
-  result = pasted(start, lines, corner, columns) catch _ { return none }
+  result = pasted(start, lines, corner, layout) catch _ { return none }
   result.counts
 }
 
 test "a block with cancellations gives the same counts, whether nobody canceled is 0 or -0" (
   cells: [[(Written, Zero?); 2]; 2],
   age: Index,
-  columns: Layout,
+  layout: Layout,
 ) {
   // This cell keeps its minus, so that the block has cancellations.
   kept = each((0, 0), (0, 1), (1, 0), (1, 1))
@@ -97,7 +97,7 @@ test "a block with cancellations gives the same counts, whether nobody canceled 
   var unsigned = copy signed
   for down, line in cells {
     for across, (_, written) in line {
-      is_sign_ups = age + across == if columns == :calendar { down } else { 0 }
+      is_sign_ups = age + across == if layout == :calendar { down } else { 0 }
       if written is some(zero) and (down, across) != kept {
         signed[down][across] = if is_sign_ups { "0" } else { "-0" }
         unsigned[down][across] = zero.text
@@ -106,7 +106,7 @@ test "a block with cancellations gives the same counts, whether nobody canceled 
   }
 
   corner = Place { row: 0, age }
-  expect outcome(unsigned, corner, columns) == outcome(signed, corner, columns)
+  expect outcome(unsigned, corner, layout) == outcome(signed, corner, layout)
 }
 
 test "no count is taken for a month, however it is written" (count: triangle.Count) {

@@ -11,19 +11,19 @@ pub const budget_headings: List<Text> = [
   "Subscribers from the plan", "All subscribers", "Revenue", "Net", "Running total",
 ]
 
-pub fn write(counts: Triangle, projected: Forecast?, columns: Layout, horizon: Horizon) -> Text {
+pub fn write(counts: Triangle, projected: Forecast?, layout: Layout, horizon: Horizon) -> Text {
   var file = csv.Writer.for_people(',')
   file.write_cell("Signed up")
   file.write_cell("Ad spend")
-  for column in 0..columns.columns(counts, horizon) {
-    file.write_cell(if columns == :age { "Month {column}" } else { "{counts.month(column)}" })
+  for column in 0..layout.column_count(counts, horizon) {
+    file.write_cell(if layout == :age { "Month {column}" } else { "{counts.month(column)}" })
   }
 
   for row, intake in counts.intakes {
     file.end_row()
     file.write_cell("{counts.month(row)}")
     file.write_cell(intake.ad_spend.map(spend => "{spend}") else "")
-    for cell in columns.cells(counts, row, forecast.levels_in(projected, row), horizon) {
+    for cell in layout.cells(counts, row, forecast.levels_in(projected, row), horizon) {
       file.write_cell(cell.map(it => cell_text(it, counts)) else "")
     }
   }

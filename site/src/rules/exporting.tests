@@ -5,8 +5,8 @@ import ./plan { Plan }
 import ./pricing { Pricing }
 import ./triangle { Count, Money, Place }
 
-fn written(counts: Triangle, columns: Layout) -> Text {
-  write(counts, Forecast.of(counts, [], example.prices, 1), columns, 1)
+fn written(counts: Triangle, layout: Layout) -> Text {
+  write(counts, Forecast.of(counts, [], example.prices, 1), layout, 1)
 }
 
 test "a file marks its projections" {
@@ -34,7 +34,7 @@ type Position = Int where 0 <= it < 4
 test "a file reads back as just what was typed" (
   typed: List<(Position, Position, Count)>,
   spend: Money?,
-  columns: Layout,
+  layout: Layout,
 ) {
   var counts = triangle_of([[9, 8, 7, 6], [], [], []])
   counts.set_ad_spend(1, spend)
@@ -42,7 +42,7 @@ test "a file reads back as just what was typed" (
     if counts.has(Place { row, age }) { counts.set_count(Place { row, age }, count) }
   }
 
-  expect importing.read(written(counts, columns)).counts == counts
+  expect importing.read(written(counts, layout)).counts == counts
 }
 
 fn written_budget(intended: Plan, prices: Pricing, horizon: Horizon) -> Text {

@@ -150,14 +150,14 @@ pub proof fn future_is_projected(
   excluded: [Scope],
   prices: Pricing,
   horizon: Horizon,
-  columns: Layout,
+  layout: Layout,
   row: Size,
 ) {
   require row < counts.intakes.size and counts.intakes[row].has_counts()
 
   claim if Forecast.of(counts, excluded, prices, horizon) returns some(found)
       and levels_in(found, row) returns levels {
-    every shown in columns.cells(counts, row, levels, horizon) {
+    every shown in layout.cells(counts, row, levels, horizon) {
       if shown is some(cell) and row + cell.place.age >= counts.months {
         cell.figure == :projected(found.intakes[row].levels[cell.place.age])
       }

@@ -475,7 +475,7 @@ fn up_to_last_count(take counts: Triangle, least: Int) -> Triangle {
 test "every count and ad spend lands in its own place, however the table is laid out" (
   typed: [[Count?; 4]; 4],
   spends: [Money?; 4],
-  shape: Layout,
+  layout: Layout,
   separator: Separator,
   first_row: Position,
   size_at: Position,
@@ -486,7 +486,7 @@ test "every count and ad spend lands in its own place, however the table is laid
   var columns: List<Column> = [Column { label: "Month", cells: sign_up_months }]
   for at, month in sign_up_months {
     columns.push(Column {
-      label: if shape == :age { "M{at}" } else { month },
+      label: if layout == :age { "M{at}" } else { month },
       cells: ["", "", "", ""],
     })
   }
@@ -496,7 +496,7 @@ test "every count and ad spend lands in its own place, however the table is laid
     for age in 0..4 - row {
       count = typed[row][age] else continue
       expected.set_count(Place { row, age }, count)
-      columns[1 + if shape == :age { age } else { row + age }].cells[row] = "{count}"
+      columns[1 + if layout == :age { age } else { row + age }].cells[row] = "{count}"
     }
   }
 
@@ -513,7 +513,7 @@ test "every count and ad spend lands in its own place, however the table is laid
   text = table_of(columns).replace(",", separator.text)
   if expected.intakes.any(intake => intake.has_counts()) {
     expect read(text, keeps_trailing_zeros: true).counts == up_to_last_count(expected, least: 0)
-    expect read(text).counts == up_to_last_count(expected, least: 1) and read(text).layout == shape
+    expect read(text).counts == up_to_last_count(expected, least: 1) and read(text).layout == layout
   } else {
     expect refusal(text).starts_with("No counts were found.")
   }

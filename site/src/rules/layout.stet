@@ -12,7 +12,7 @@ pub type Horizon = Int where 1 <= it <= 36
 
 pub data Cell { place: Place, figure: Figure }
 
-pub fn Layout.columns(self, counts: Triangle, horizon: Horizon) -> Size {
+pub fn Layout.column_count(self, counts: Triangle, horizon: Horizon) -> Size {
   // By age the grid is at least a square, and by calendar month it ends at the horizon.
   claim if self == :age { result >= counts.months and result > horizon }
   claim if self == :calendar { result - 1 == counts.latest() + horizon }
@@ -77,7 +77,7 @@ pub fn Layout.cells(
   }
 
   // The row has a cell in every column from its sign-up month on, and its future isn't left empty.
-  claim result.size == @columns(counts, horizon)
+  claim result.size == @column_count(counts, horizon)
   claim every column, shown in result {
     (shown is none) == (column < @column_of(Place { row, age: 0 }))
   }
@@ -89,9 +89,9 @@ pub fn Layout.cells(
     }
   }
 
-  columns = @columns(counts, horizon)
-  figures = projection.figures(counts.intakes[row].counts, levels, columns)
-  List.filled_by(columns, column => {
+  width = @column_count(counts, horizon)
+  figures = projection.figures(counts.intakes[row].counts, levels, width)
+  List.filled_by(width, column => {
     @place_at(row, column).map(place => Cell { place, figure: figures[place.age] })
   })
 }

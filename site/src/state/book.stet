@@ -31,7 +31,7 @@ pub live has_own_work = @saved.value != example.book()
 
 pub live can_add_month = @counts.months < triangle.max_months
 pub live can_remove_month = @counts.months > 1
-pub live column_count = display.columns.columns(@counts, display.horizon)
+pub live column_count = display.layout.column_count(@counts, display.horizon)
 pub live diagnosed = diagnosis.diagnose(@counts)
 pub live blamed = @diagnosed.findings.map(finding => finding.scope)
 pub live projected = Forecast.of(@counts, @excluded, @prices, display.horizon)

@@ -21,7 +21,7 @@ var draft_intake: YearMonth? = none
 pub live selected = if @chosen is some(place) and is_in_grid(place) { some(place) } else { none }
 
 fn is_in_grid(place: Place) -> Bool {
-  place.row < book.counts.intakes.size and display.columns.column_of(place) < book.column_count
+  place.row < book.counts.intakes.size and display.layout.column_of(place) < book.column_count
 }
 
 pub fn cell_id(place: Place) -> HtmlName { "cell-{place.row}-{place.age}" }
@@ -34,10 +34,10 @@ pub fn select(place: Place) {
 
 pub fn move(step: cells.Move) {
   from = @selected else return select(Place { row: 0, age: 0 })
-  here = cells.Cell { line: from.row, column: display.columns.column_of(from) }
+  here = cells.Cell { line: from.row, column: display.layout.column_of(from) }
   last = cells.Cell { line: book.counts.intakes.size - 1, column: book.column_count - 1 }
   there = here.after(step, last, rows_in_a_page)
-  select(display.columns.place_at(there.line, there.column) else Place { row: there.line, age: 0 })
+  select(display.layout.place_at(there.line, there.column) else Place { row: there.line, age: 0 })
 }
 
 // The editor starts with the key that was typed, or else the cell's count. It never starts with a
@@ -100,7 +100,7 @@ pub fn paste(text: Str) -> Bool {
   lines = clipboard_text.read(text)
   if text.is_empty() or not block.is_block(lines) { return false }
 
-  pasted = block.pasted(book.counts, lines, corner, display.columns) catch problem {
+  pasted = block.pasted(book.counts, lines, corner, display.layout) catch problem {
     toasts.show("Nothing was pasted. {problem.message}", kind: :error)
     return true
   }

@@ -9,11 +9,11 @@ Choices is Json
 
 live saved = storage.slot("display", Choices {})
 
-pub live columns = @saved.value.layout
+pub live layout = @saved.value.layout
 pub live shown = @saved.value.measure
 pub live horizon = @saved.value.horizon
 
-pub fn set_columns(chosen: Layout) { @saved.change(it => it.layout = chosen) }
+pub fn set_layout(chosen: Layout) { @saved.change(it => it.layout = chosen) }
 
 pub fn set_shown(chosen: Measure) { @saved.change(it => it.measure = chosen) }
 

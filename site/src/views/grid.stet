@@ -37,7 +37,7 @@ pub view Grid() {
 
 view ColumnHeading(column: Size) {
   <th scope="col">
-    match display.columns {
+    match display.layout {
       :age => { <small>"Month "</small> "{column}" }
       :calendar => {
         month = book.counts.month(column)
@@ -53,7 +53,7 @@ view Footer() {
 
   <tfoot>
     <tr>
-      match display.columns {
+      match display.layout {
         :age => {
           <th scope="row">"Renewing"</th>
           <td></td>
@@ -78,7 +78,7 @@ view Footer() {
 view Row(row: Size) {
   live levels = forecast.levels_in(book.projected, row)
   live intake = book.counts.intakes[row]
-  live cells = display.columns.cells(book.counts, row, @levels, display.horizon)
+  live cells = display.layout.cells(book.counts, row, @levels, display.horizon)
   live selected_age = if cursor.selected is some(place) and place.row == row {
     some(place.age)
   } else {

@@ -50,7 +50,7 @@ fn add_month() {
 }
 
 fn download() {
-  text = exporting.write(book.counts, book.projected, display.columns, display.horizon)
+  text = exporting.write(book.counts, book.projected, display.layout, display.horizon)
   Files.download(File([text], "retention.csv"))
 }
 

@@ -11,7 +11,7 @@ pub view TrianglePanel() {
     <div class="row">
       <div class="segmented" role="group" aria-label="Columns">
         for choice in Layout.all {
-          <button aria-pressed={display.columns == choice} on.click={display.set_columns(choice)}>
+          <button aria-pressed={display.layout == choice} on.click={display.set_layout(choice)}>
             {choice.label}
           </button>
         }
