@@ -1,4 +1,5 @@
 // Adds the projected rows up into subscribers, revenue and the time to repay advertising.
+import ./flags
 import ./layout { Horizon, Layout }
 import ./pricing { Pricing }
 import ./projection { Level }
@@ -107,7 +108,7 @@ fn IntakeForecast.of(
 
   // No rate, and so no exclusion, changes a number who are known to be paying now.
   claim if intake.counts.size > 0
-      and triangle.sound_count(intake.counts, intake.counts.size - 1) is some(count) {
+      and flags.sound_count(intake.counts, intake.counts.size - 1) is some(count) {
     result.outlook.paying_now == F64(count)
   }
 

@@ -1,4 +1,5 @@
 // Puts a row's cells into columns, by age or by calendar month.
+import ./flags
 import ./projection { Figure, Level }
 import ./triangle { Place, Triangle }
 
@@ -68,7 +69,7 @@ pub fn Layout.cells(
   // Flags and projections go to the right cells too.
   claim every shown in result {
     if shown is some(cell) and counts.has(cell.place) {
-      cell.figure.flag() == triangle.flag_at(counts.intakes[row].counts, cell.place.age)
+      cell.figure.flag() == flags.flag_at(counts.intakes[row].counts, cell.place.age)
     }
   }
 

@@ -1,4 +1,5 @@
 // The ways in which a cell's figure can be shown.
+import ./flags
 import ./layout { Cell }
 import ./projection { Level }
 import ./triangle { Intake }
@@ -44,6 +45,19 @@ pub fn share_left(cell: Cell, intake: Intake) -> F64? {
   if sign_ups == 0 { none } else { (try subscribers(cell)) / F64(sign_ups) }
 }
 
+// Each age that has a sound count, with that count as a share of the sign-ups.
+pub fn shares_left(intake: Intake) -> List<(Int, F64)> {
+  sign_ups = intake.counts[0] else 0
+  var shares = List<(Int, F64)>()
+  for age in 0..intake.counts.size {
+    if sign_ups > 0 and flags.sound_count(intake.counts, age) is some(count) {
+      shares.push((age, F64(count) / F64(sign_ups)))
+    }
+  }
+
+  shares
+}
+
 fn subscribers(cell: Cell) -> F64? {
   match cell.figure {
     :typed(count) | :flagged(count, _) => F64(count)
@@ -57,5 +71,5 @@ fn paying_before(cell: Cell, intake: Intake, levels: [Level]) -> F64? {
   age = cell.place.age
   if age == 0 { return none }
   if cell.figure is :projected(_) { return levels[age - 1] }
-  F64(try triangle.sound_count(intake.counts, age - 1))
+  F64(try flags.sound_count(intake.counts, age - 1))
 }

@@ -2,6 +2,7 @@
 // forecast is also compared with this one, which follows README.md and calls none of the rules.
 import ./diagnosis
 import ./fixtures { gap, triangle_of }
+import ./flags
 import ./forecast { Forecast }
 import ./layout { Horizon }
 import ./pricing { Percent, Pricing }
@@ -189,6 +190,6 @@ test "adding the missing rows moves no figure" (
   expect after.map(it => Forecast { ..it, intakes: it.intakes[..lines.size] }) == before
   for month in 0..counts.months + horizon {
     expect after?.paying_in(month) == before?.paying_in(month)
-    expect filled.is_fully_counted(month) == counts.is_fully_counted(month)
+    expect flags.is_fully_counted(filled, month) == flags.is_fully_counted(counts, month)
   }
 }

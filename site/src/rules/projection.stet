@@ -1,6 +1,7 @@
 // Fills in the cells of a row that have no count.
+import ./flags { Flag, flag_at, is_flagged, sound_count }
 import ./survival { Rate }
-import ./triangle { Count, Flag, flag_at, is_flagged, sound_count }
+import ./triangle { Count }
 
 // An expected number of subscribers. It isn't rounded, or a small group would never shrink.
 pub type Level = F64 where 0.0 <= it <= 1e9

@@ -1,6 +1,7 @@
 // Estimates the share of subscribers who go on paying from each age to the next.
+import ./flags { sound_count }
 import ./scope { Scope, is_covered }
-import ./triangle { Count, Place, Triangle, sound_count }
+import ./triangle { Count, Place, Triangle }
 
 part proofs/survival
 
@@ -27,15 +28,15 @@ pub fn step_into(counts: Triangle, place: Place) -> Step? {
       and place.age > 0
       and counts.count(place) == step.after
       and counts.count(Place { ..place, age: place.age - 1 }) == step.before
-      and not triangle.is_flagged(counts.intakes[place.row].counts, place.age)
-      and not triangle.is_flagged(counts.intakes[place.row].counts, place.age - 1)
+      and not flags.is_flagged(counts.intakes[place.row].counts, place.age)
+      and not flags.is_flagged(counts.intakes[place.row].counts, place.age - 1)
   }
 
   claim if place.age > 0 and counts.count(place) is not none {
     result is not none
       or (counts.count(Place { ..place, age: place.age - 1 }) else 0) == 0
-      or triangle.is_flagged(counts.intakes[place.row].counts, place.age)
-      or triangle.is_flagged(counts.intakes[place.row].counts, place.age - 1)
+      or flags.is_flagged(counts.intakes[place.row].counts, place.age)
+      or flags.is_flagged(counts.intakes[place.row].counts, place.age - 1)
   }
 
   if place.age == 0 or not counts.has(place) { return none }

@@ -1,8 +1,9 @@
 // How months and figures are written.
 import time { YearMonth }
+import ./flags { Flag }
 import ./pricing { Currency }
 import ./scope { Scope }
-import ./triangle { Count, Flag, Money, Triangle }
+import ./triangle { Count, Money, Triangle }
 
 const short_months = [
   "Jan", "Feb", "Mar", "Apr", "May", "Jun", "Jul", "Aug", "Sep", "Oct", "Nov", "Dec",
@@ -67,14 +68,14 @@ pub fn flag_reason(counts: [Count?], age: Size, flag: Flag) -> Text {
 }
 
 fn dip(counts: [Count?], age: Size) -> Text {
-  (some(low), some((first, second))) = (counts[age], triangle.next_two(counts, age))
+  (some(low), some((first, second))) = (counts[age], flags.next_two(counts, age))
     else panic("a count is only too low if two more follow")
   "{low.with_commas()} is below the counts after it, {first.with_commas()} and {second.with_commas()},"
     + " so it is probably wrong. The estimates skip the {low.with_commas()}."
 }
 
 fn growth(counts: [Count?], age: Size) -> Text {
-  earlier = triangle.contradicted_age(counts, age) else return ""
+  earlier = flags.contradicted_age(counts, age) else return ""
   (some(high), some(low)) = (counts[age], counts[earlier]) else panic("only counts contradict")
   "{high.with_commas()} is more than the {low.with_commas()} at month {earlier}, so one of them is wrong."
     + " The estimates skip the {high.with_commas()}."

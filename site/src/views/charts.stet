@@ -1,6 +1,8 @@
 // Three pictures of the forecast.
 import locale
+import ../rules/flags
 import ../rules/forecast { Forecast }
+import ../rules/measure
 import ../rules/plot { Plot }
 import ../rules/pricing
 import ../rules/wording
@@ -42,8 +44,8 @@ view SurvivalChart(projected: Forecast) {
 }
 
 view IntakeLine(row: Size, scales: Plot) {
-  points =
-    book.counts.intakes[row].shares_left().map(((age, share)) => scales.point(age, share * 100.0))
+  points = measure.shares_left(book.counts.intakes[row])
+    .map(((age, share)) => scales.point(age, share * 100.0))
 
   <polyline class="intake" class.weak={book.blamed.has(:intake(row))} points={points.join(" ")}/>
 }
@@ -73,7 +75,7 @@ view SubscriberChart(projected: Forecast) {
       }
       tip = "{book.month_text(month)}: {wording.whole(everyone)}{of_which}"
       <rect
-        class.estimate={not book.counts.is_fully_counted(month)}
+        class.estimate={not flags.is_fully_counted(book.counts, month)}
         class.bad={book.blamed.has(:month(month))}
         x={x}
         y={scales.y(count)}

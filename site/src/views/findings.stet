@@ -1,15 +1,16 @@
 // What is unusual in the triangle, in words, with a switch to exclude each thing.
 import ../rules/diagnosis { Finding }
+import ../rules/flags { Flag }
 import ../rules/scope { Scope }
 import ../rules/survival
-import ../rules/triangle { Flag, Place }
+import ../rules/triangle { Place }
 import ../rules/wording
 import ../state/book
 import ../state/cursor
 
 pub view Findings() {
   live findings = book.diagnosed.findings
-  live flagged = Flag.all.sum(flag => book.counts.flagged_total(flag))
+  live flagged = Flag.all.sum(flag => flags.flagged_total(book.counts, flag))
   live by_hand = book.excluded.filter(part => not book.blamed.has(part))
 
   <section class="panel" aria-labelledby="findings-title">
@@ -126,7 +127,7 @@ table flag_verdict(flag: Flag) -> Str {
 // One card covers all of a row's counts with the same flag, since one typo can flag several.
 view Flagged(row: Size, flag: Flag) {
   intake = book.counts.intakes[row]
-  flagged = intake.flagged_ages(flag)
+  flagged = flags.flagged_ages(intake, flag)
   first = flagged.first() else return
   place = Place { row, age: first }
   name = wording.scope_name(:cell(place), book.counts)

@@ -1,4 +1,5 @@
 // The triangle itself.
+import ../rules/flags
 import ../rules/forecast
 import ../rules/layout { Cell }
 import ../rules/measure
@@ -65,7 +66,7 @@ view Footer() {
         :calendar => {
           <th scope="row">"Paying"</th>
           for month in 0..book.column_count {
-            <td class.estimate={not book.counts.is_fully_counted(month)}>
+            <td class.estimate={not flags.is_fully_counted(book.counts, month)}>
               {wording.whole(projected.paying_in(month))}
             </td>
           }

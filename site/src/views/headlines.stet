@@ -1,4 +1,5 @@
 // The three answers, and how far the exclusions have moved each.
+import ../rules/flags
 import ../rules/forecast { Outlook }
 import ../rules/wording
 import ../state/book
@@ -29,7 +30,7 @@ pub fn why_no_forecast() -> Str {
 view Subscribers(outlook: Outlook, base: Outlook) {
   latest = book.counts.latest()
   gain = outlook.paying_later.round() - base.paying_later.round()
-  about = if book.counts.is_fully_counted(latest) { "the" } else { "an estimated" }
+  about = if flags.is_fully_counted(book.counts, latest) { "the" } else { "an estimated" }
 
   <div>
     <dt>"Still paying in {book.month_text(latest + display.horizon)}"</dt>

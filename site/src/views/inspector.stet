@@ -1,4 +1,5 @@
 // Explains the selected cell, and lets it be excluded alone, with its row or with its diagonal.
+import ../rules/flags
 import ../rules/scope { Scope }
 import ../rules/survival { Step }
 import ../rules/triangle { Place }
@@ -57,7 +58,7 @@ view Exclude(part: Scope, noun: Str) {
 fn explanation(place: Place) -> Text {
   row = book.counts.intakes[place.row].counts
   count = book.counts.count(place) else return explain_blank(place)
-  if triangle.flag_at(row, place.age) is some(flag) {
+  if flags.flag_at(row, place.age) is some(flag) {
     return wording.flag_reason(row, place.age, flag)
   }
 

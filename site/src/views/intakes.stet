@@ -3,6 +3,7 @@ import fields
 import time { YearMonth }
 import extra/data_table { column }
 import widgets/toasts
+import ../rules/flags
 import ../rules/forecast { Forecast, Outlook }
 import ../rules/reading
 import ../rules/triangle { Money }
@@ -60,7 +61,7 @@ fn lines(projected: Forecast) -> List<Line> {
       row,
       month: book.counts.month(row),
       sign_ups: intake.counts[0],
-      is_counted: triangle.sound_count(intake.counts, intake.counts.size - 1) is not none,
+      is_counted: flags.sound_count(intake.counts, intake.counts.size - 1) is not none,
       ad_spend: book.prices.ad_spend(intake),
       own_spend: intake.ad_spend,
       outlook: projected.intakes[row].outlook,

@@ -3,6 +3,7 @@ import time { YearMonth }
 import uploads
 import widgets/dialog
 import widgets/toasts
+import ../rules/flags
 import ../rules/importing { Imported }
 import ../rules/wording
 import ../state/book
@@ -142,7 +143,7 @@ view Dropped(months: [YearMonth]) {
 fn summary(imported: Imported) -> Text {
   counts = imported.counts
   typed = counts.intakes.sum(intake => intake.counts.count(count => count is not none))
-  (high, low) = (counts.flagged_total(:too_high), counts.flagged_total(:too_low))
+  (high, low) = (flags.flagged_total(counts, :too_high), flags.flagged_total(counts, :too_low))
   span = "{wording.month(counts.month(0))} to {wording.month(counts.month(counts.latest()))}"
   var found =
     "Read {typed.with_noun("count", "counts")} {imported.layout.label.lower_ascii()}, from {span}."
