@@ -1,8 +1,8 @@
 // Pastes bare counts and cancellations over part of the grid, as a spreadsheet does.
 import ./entering { Entry }
 import ./layout { Layout }
-import ./placing { Unreadable }
-import ./reading
+import ./month_cell
+import ./reading { Unreadable }
 import ./triangle { Place, Triangle }
 
 // `zeros` is how many were read as no cancellations.
@@ -21,8 +21,8 @@ fn has_month(cell: Str) -> Bool {
   }
 
   commas = cell.replace(";", ",").replace("\"", "")
-  reading.month(cell) is not none
-    or commas.split(',').list().any(part => reading.month(part) is not none)
+  month_cell.read(cell) is not none
+    or commas.split(',').list().any(part => month_cell.read(part) is not none)
 }
 
 fn has_cancellations(lines: [List<Text>]) -> Bool {

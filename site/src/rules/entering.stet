@@ -1,8 +1,7 @@
 // What is typed or pasted into a cell of the grid. Only there may an entry give the month's
 // cancellations, and not who is left. It is turned into a count at once, and never kept.
 import unicode
-import ./placing { Unreadable }
-import ./reading { NotACount }
+import ./reading { NotACount, Unreadable }
 import ./triangle { Count, Place, Triangle }
 import ./wording
 

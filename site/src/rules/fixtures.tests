@@ -80,3 +80,8 @@ pub fn refusal(text: Str) -> Text {
   _ = importing.read(text) catch problem { return problem.message }
   "accepted"
 }
+
+// The refusal of a cell that has another number beside its month.
+pub fn beside_its_month(cell: Str) -> Text {
+  "“{cell}” has a number besides its month. Give each count its own cell, and put tabs or commas between cells, the same in every row."
+}

@@ -5,8 +5,8 @@ import unicode
 import ./exporting
 import ./layout { Layout }
 import ./month_cell
-import ./placing { Heading, Keeps, Unreadable }
-import ./reading
+import ./placing { Heading, Keeps }
+import ./reading { Unreadable }
 import ./triangle { Triangle }
 import ./wording
 
@@ -24,9 +24,8 @@ const size_labels = [
 const month_labels = ["month", "sign-up month", "signed up", "cohort"]
 const currency_endings = ["($)", "(€)", "(£)"]
 
-// The only words that a heading may have beside its age, or beside its month.
+// The only words that a heading may have beside its age.
 const age_words = ["m", "mo", "mth", "month", "months", "age", "period", "after", "later"]
-const time_words = ["t", "z", "am", "pm", "utc"]
 
 // `size_label` is a heading such as "Customers", if one was taken for the sign-ups.
 pub data Imported {
@@ -59,9 +58,9 @@ pub fn read(text: Str, keeps_trailing_zeros: Bool = false) -> Imported {
   }
 
   headings = if has_header { read_header(labels) } else { guess_headings(lines) }
-  for line in lines { refuse_other_number(line[0]) }
+  for line in lines { month_cell.refuse_other_number(line[0]) }
   for column, label in labels {
-    if headings[column] is :month(_) { refuse_other_number(label) }
+    if headings[column] is :month(_) { month_cell.refuse_other_number(label) }
   }
 
   is_download = is_headed_as_download and ends_in_projection(lines, headings)
@@ -77,14 +76,6 @@ pub fn read(text: Str, keeps_trailing_zeros: Bool = false) -> Imported {
     size_label: labels_of(:age(0), labels, headings).first_where(label => is_size(label)),
     ad_spend_label: labels_of(:ad_spend, labels, headings).first(),
     left_out_labels: labels_of(:left_out, labels, headings),
-  }
-}
-
-fn refuse_other_number(cell: Str) {
-  if month_cell.has_other_number(cell) {
-    fail Unreadable {
-      message: "“{cell.trim()}” has a number besides its month. Give each count its own cell, and put tabs or commas between cells, the same in every row.",
-    }
   }
 }
 
@@ -121,8 +112,9 @@ fn labels_of(wanted: Heading, labels: [Text], headings: [Heading]) -> List<Text>
 // An empty row may be just its month, and csv's guess stops at a line that has no separator.
 fn separator_of(text: Str) -> csv.Separator {
   if text.has('\t') { return '\t' }
-  telling = text.lines()
-    .filter(line => line.bytes.any(byte => byte is ',' | ';' | '|') or reading.month(line) is none)
+  telling = text.lines().filter(
+    line => line.bytes.any(byte => byte is ',' | ';' | '|') or month_cell.read(line) is none
+  )
   csv.guess_separator(telling.join("\n"))
 }
 
@@ -144,7 +136,7 @@ fn refuse_row_inside(cell: Str, separator: csv.Separator) {
   (_, some(rest)) = cell.cut('\n') else return
   for line in rest.lines() {
     parts = line.split(separator).list()
-    month = parts.filter_map(part => reading.month(part)).first() else continue
+    month = parts.filter_map(part => month_cell.read(part)).first() else continue
     if parts.any(part => reading.count(part) is not none) {
       fail Unreadable {
         message: "The row for {month} is inside another cell’s quotation marks. Take those out.",
@@ -178,10 +170,10 @@ fn month_column(lines: [List<Text>]) -> Size {
 
 // Whether there are dates under a heading. A cost of 2000.10 isn't October 2000.
 fn has_dates(lines: [List<Text>], column: Size, label: Str) -> Bool {
-  reading.month(label) is none and lines.any(line => {
+  month_cell.read(label) is none and lines.any(line => {
     cell = line.get(column) else ""
     is_amount = mentions_cost(label) and reading.money(cell) is not none
-    reading.month(cell) is not none and not is_amount
+    month_cell.read(cell) is not none and not is_amount
   })
 }
 
@@ -233,7 +225,7 @@ fn is_header(line: [Text]) -> Bool {
       or is_size(cell)
       or (period(cell) is not none and reading.count(cell) is none)
   )
-  reading.month(line[0]) is none
+  month_cell.read(line[0]) is none
     and (names_counts or not month_cell.has_other_number(line[0]))
     and numbers == numbers.sorted()
     and (has_labels or numbers is [] | [0 | 1, ..])
@@ -311,8 +303,8 @@ fn period(label: Str) -> Heading? {
   claim if result is some(heading) { heading is :age(_) | :month(_) }
 
   words = words_in(label)
-  if reading.month(label) is some(month) {
-    is_plain = words.all(word => time_words.has(word) or reading.named_month(word) is not none)
+  if month_cell.read(label) is some(month) {
+    is_plain = words.all(word => month_cell.is_date_word(word))
     return if is_plain { :month(month) } else { none }
   }
 
@@ -335,10 +327,10 @@ fn words_in(label: Str) -> List<Text> {
 
 // With no header, columns are ages, unless each row is indented by one more blank for each month.
 fn guess_headings(lines: [List<Text>]) -> List<Heading> {
-  months = lines.filter_map(line => reading.month(line[0]))
+  months = lines.filter_map(line => month_cell.read(line[0]))
   first = months.min() else return []
   is_staircase = lines.all(line => {
-    indent = first.months_until(reading.month(line[0]) else first)
+    indent = first.months_until(month_cell.read(line[0]) else first)
     line[1..min(line.size, indent + 1)].all(cell => reading.is_blank(cell))
   })
 

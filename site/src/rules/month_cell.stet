@@ -1,16 +1,84 @@
-// Finds a number that shares a cell with a month. `reading.month` passes over whatever follows a
-// date, so a count that stood there would be lost.
+// All that a month's cell may hold, whether it begins a row or heads a column: a month, with its
+// day and time of day, and no other number.
+import time { YearMonth }
 import unicode
-import ./reading
+import ./reading { Unreadable }
+
+const month_names = [
+  "january", "february", "march", "april", "may", "june", "july", "august", "september", "october",
+  "november", "december",
+]
+
+const time_words = ["t", "z", "am", "pm", "utc"]
+
+// No more of a row's first cell than this is read for its month.
+const max_bytes = 40
+
+const digits = ascii_set("0123456789")
+const letters = ascii_set_where(byte => byte is 'a'..='z')
 
 // A run of digits, or a month's name, with all that lies between it and the part before.
 data Part { gap: Text, text: Text, end: Size }
 
-// No more of a row's first cell than this is read for its month.
-pub const max_bytes = 40
+// Reads 2026-03, 2026-03-01, 03/2026, Mar 2026, Mar-26, 1 March 2026, 3/1/2026 and the like.
+pub fn read(text: Str) -> YearMonth? {
+  var spaced = unicode.trim(text).lower_ascii()
+  for mark in ["-", "/", ".", ",", "'", "’", "\u{a0}"] { spaced = spaced.replace(mark, " ") }
 
-const digits = ascii_set("0123456789")
-const letters = ascii_set_where(byte => byte is 'a'..='z')
+  match spaced.words().list() {
+    [year, name, ..] if year.size == 4 and year[0].is_digit() => dated(year, try month_number(name))
+    [name, year] if year.size == 2 => dated("20{year}", try named_month(name))
+    [name, year] => dated(year, try month_number(name))
+    // A number such as 1,005.00 has three parts too.
+    [first, second, year, ..] if not reading.is_number(text) => {
+      dated(if year.size == 2 { "20{year}" } else { year }, try month_among(first, second))
+    }
+    else => none
+  }
+}
+
+fn dated(year_text: Str, number_in_year: Int) -> YearMonth? {
+  year = try year_text.parse_digits(10)
+  if 1900 <= year <= 2199 and 1 <= number_in_year <= 12 {
+    YearMonth { year, month: number_in_year }
+  } else {
+    none
+  }
+}
+
+fn month_number(word: Str) -> Int? { named_month(word) else try word.parse_digits(10) }
+
+fn named_month(word: Str) -> Int? {
+  if word.size < 3 { return none }
+  month_names.find_where(name => name.starts_with(word)).map(position => position + 1)
+}
+
+// Which of a day and a month is the month. A spreadsheet stands for a month by its first or last
+// day, so the order needn't be known. A date such as 3/4 is refused.
+fn month_among(first: Str, second: Str) -> Int? {
+  if named_month(first) is some(named) { return named }
+  if named_month(second) is some(named) { return named }
+
+  (a, b) = (try first.parse_digits(10), try second.parse_digits(10))
+  if 12 < max(a, b) <= 31 { min(a, b) } else if min(a, b) == 1 { max(a, b) } else { none }
+}
+
+// What is read of a row's first cell, and names the row in a refusal.
+pub fn row_label(cell: Str) -> Str { cell.trim().first_bytes(max_bytes) }
+
+pub fn sign_up_month(cell: Str) -> YearMonth? { read(row_label(cell)) }
+
+// A row's month may have any words after it, but a column's only these. The word is in lower case.
+pub fn is_date_word(word: Str) -> Bool { time_words.has(word) or named_month(word) is not none }
+
+// `read` passes over whatever follows a date, so a count that stood there would be lost.
+pub fn refuse_other_number(cell: Str) {
+  if has_other_number(cell) {
+    fail Unreadable {
+      message: "“{cell.trim()}” has a number besides its month. Give each count its own cell, and put tabs or commas between cells, the same in every row.",
+    }
+  }
+}
 
 // Whether the cell begins with a month, and has a number besides its date and time of day.
 pub fn has_other_number(cell: Str) -> Bool {
@@ -26,7 +94,7 @@ fn parts_of(text: Str) -> List<Part> {
   var parts = List<Part>(), at = 0
   while at < text.size {
     end = max(text.bytes.skip(at, digits), text.bytes.skip(at, letters))
-    if end > at and (text[at].is_digit() or reading.named_month(text[at..end]) is not none) {
+    if end > at and (text[at].is_digit() or named_month(text[at..end]) is not none) {
       parts.push(Part { gap: text[(parts.last()?.end else 0)..at], text: text[at..end], end })
     }
 
@@ -44,7 +112,7 @@ fn Part.is_up_to(self, most: Int) -> Bool {
   @text.size <= 2 and @text.parse_digits(10) is some(number) and number <= most
 }
 
-fn Part.ends_month_in(self, text: Str) -> Bool { reading.month(text[..@end]) is not none }
+fn Part.ends_month_in(self, text: Str) -> Bool { read(text[..@end]) is not none }
 
 // Whether just a date's own mark comes before it, and no comma or space.
 fn Part.is_joined(self) -> Bool { @gap is "-" | "/" | "." }

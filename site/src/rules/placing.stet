@@ -1,13 +1,11 @@
 // Puts a table's cells into a triangle, once it is known what each column holds.
 import time { YearMonth }
 import ./month_cell
-import ./reading
+import ./reading { Unreadable }
 import ./triangle { Count, Money, MonthCount, Place, Triangle }
 
 part proofs/placing
 part proofs/left_out
-
-pub data Unreadable { message: Text }
 
 // `dropped` has the months of the rows that are yet to come.
 pub data Placed { counts: Triangle, trailing_zeros: Int, dropped: List<YearMonth> }
@@ -61,7 +59,11 @@ spec fn money_in(cell: Str) -> Money? {
 spec fn month_in(line: [Text]) -> YearMonth? {
   opaque
 
-  if line.size > 0 and sign_up_month(line[0]) returns _ { sign_up_month(line[0]) } else { none }
+  if line.size > 0 and month_cell.sign_up_month(line[0]) returns _ {
+    month_cell.sign_up_month(line[0])
+  } else {
+    none
+  }
 }
 
 // Whether some column of the line gives this count for this age.
@@ -259,15 +261,11 @@ pub proof fn left_out_column_changes_nothing(
   }
 }
 
-fn row_label(cell: Str) -> Str { cell.trim().first_bytes(month_cell.max_bytes) }
-
-fn sign_up_month(cell: Str) -> YearMonth? { reading.month(row_label(cell)) }
-
 fn read_row(line: [Text], headings: [Heading]) -> Row {
   claim if succeeds { result.is_read_from(line, headings) }
 
-  label = row_label(line[0])
-  month = sign_up_month(line[0]) else fail Unreadable {
+  label = month_cell.row_label(line[0])
+  month = month_cell.sign_up_month(line[0]) else fail Unreadable {
     message: "“{label}” isn’t a sign-up month. Write one as 2026-03 or Mar 2026.",
   }
 

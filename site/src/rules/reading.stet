@@ -1,15 +1,12 @@
-// Reads counts, amounts and months as people and their spreadsheets write them.
-import time { YearMonth }
+// Reads counts and amounts as people and their spreadsheets write them.
 import unicode
 import ./triangle { Cents, Count, Money }
 
-const month_names = [
-  "january", "february", "march", "april", "may", "june", "july", "august", "september", "october",
-  "november", "december",
-]
-
 const thousands_marks = [",", ".", " ", "'", "’", "\u{a0}", "\u{202f}"]
 const blank_marks = ["", "-", "–", "—", "n/a", "#n/a", "na", "nan", "null"]
+
+// Why an entry, a block or a table is refused, in words for the person who gave it.
+pub data Unreadable { message: Text }
 
 pub data NotACount { typed: Text }
 
@@ -49,6 +46,8 @@ pub fn money(text: Str) -> Money? {
   Money.of(try Cents.read("{whole}.{hundredths.zero_pad(2)}"))
 }
 
+pub fn is_number(text: Str) -> Bool { number(text) is not none }
+
 // A mark before one or two last digits is a decimal mark, and one before three groups thousands.
 fn number(text: Str) -> (Int, Int)? {
   trimmed = unicode.trim(text)
@@ -65,47 +64,4 @@ fn whole_number(text: Str) -> Int? {
   groups = text.split_text(mark).list()
   is_grouped = 1 <= groups[0].size <= 3 and groups[1..].all(group => group.size == 3)
   if is_grouped and not text.starts_with("0") { groups.join("").parse_digits(10) } else { none }
-}
-
-// Reads 2026-03, 2026-03-01, 03/2026, Mar 2026, Mar-26, 1 March 2026, 3/1/2026 and the like.
-pub fn month(text: Str) -> YearMonth? {
-  var spaced = unicode.trim(text).lower_ascii()
-  for mark in ["-", "/", ".", ",", "'", "’", "\u{a0}"] { spaced = spaced.replace(mark, " ") }
-
-  match spaced.words().list() {
-    [year, name, ..] if year.size == 4 and year[0].is_digit() => dated(year, try month_number(name))
-    [name, year] if year.size == 2 => dated("20{year}", try named_month(name))
-    [name, year] => dated(year, try month_number(name))
-    // A number such as 1,005.00 has three parts too.
-    [first, second, year, ..] if number(text) is none => {
-      dated(if year.size == 2 { "20{year}" } else { year }, try month_among(first, second))
-    }
-    else => none
-  }
-}
-
-fn dated(year_text: Str, number_in_year: Int) -> YearMonth? {
-  year = try year_text.parse_digits(10)
-  if 1900 <= year <= 2199 and 1 <= number_in_year <= 12 {
-    YearMonth { year, month: number_in_year }
-  } else {
-    none
-  }
-}
-
-fn month_number(word: Str) -> Int? { named_month(word) else try word.parse_digits(10) }
-
-pub fn named_month(word: Str) -> Int? {
-  if word.size < 3 { return none }
-  month_names.find_where(name => name.starts_with(word)).map(position => position + 1)
-}
-
-// Which of a day and a month is the month. A spreadsheet stands for a month by its first or last
-// day, so the order needn't be known. A date such as 3/4 is refused.
-fn month_among(first: Str, second: Str) -> Int? {
-  if named_month(first) is some(named) { return named }
-  if named_month(second) is some(named) { return named }
-
-  (a, b) = (try first.parse_digits(10), try second.parse_digits(10))
-  if 12 < max(a, b) <= 31 { min(a, b) } else if min(a, b) == 1 { max(a, b) } else { none }
 }

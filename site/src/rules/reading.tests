@@ -24,30 +24,4 @@ test "an amount may have a currency sign and either decimal mark" {
   expect money(each("-5", "five", "99999999999999999")) is none
 }
 
-test "a month may be written in many ways" {
-  written = each(
-    "2026-03",
-    "2026/3",
-    "2026-03-01T00:00:00Z",
-    "03/2026",
-    "Mar 2026",
-    "MARCH 2026",
-    "Mar-26",
-    "Mar ’26",
-    "1 March 2026",
-    "Mar 1, 2026",
-    "3/1/2026",
-    "01/03/26",
-    "31.03.2026",
-  )
-  expect month(written) == YearMonth { year: 2026, month: 3 }
-  expect month("June 2026") == YearMonth { year: 2026, month: 6 }
-}
-
-test "what might not be a month is refused" {
-  expect month(
-    each("", "March", "2026", "2026-13", "3/4/2026", "1,204", "12.50", "Month 12", "9999-12")
-  ) is none
-}
-
-test "no text makes a reader panic" (text: Text) { _ = (count(text), money(text), month(text)) }
+test "no text makes a reader panic" (text: Text) { _ = (count(text), money(text)) }

@@ -1,13 +1,13 @@
 // Starts an empty triangle, for someone who would rather type than paste.
 import widgets/dialog
-import ../rules/reading
+import ../rules/month_cell
 import ../rules/triangle { MonthCount, Triangle }
 import ../state/book
 
 pub view BlankDialog(on.close) {
   var first_text = book.month_text(0)
   var months: MonthCount? = 12
-  live first_month = reading.month(@first_text)
+  live first_month = month_cell.read(@first_text)
 
   fn start() {
     (some(first), some(size)) = (@first_month, @months) else return
