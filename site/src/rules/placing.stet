@@ -3,6 +3,7 @@ import time { YearMonth }
 import ./month_cell
 import ./reading { Unreadable }
 import ./triangle { Count, Money, MonthCount, Place, Triangle }
+import ./vocabulary { Heading }
 
 part proofs/placing
 part proofs/left_out
@@ -13,9 +14,6 @@ pub data Placed { counts: Triangle, trailing_zeros: Int, dropped: List<YearMonth
 // What a table keeps after the last month in which anyone is counted. A kept zero is a count, so
 // the rows up to its month stay too.
 pub data Keeps { zeros: Bool, rows: Bool }
-
-// What a column holds. `left_out` is for totals, notes and other costs.
-pub type Heading = age(Int) | month(YearMonth) | ad_spend | left_out | missing
 
 // `counts` is keyed by age.
 data Row { month: YearMonth, counts: Map<Int, Count> = Map(), ad_spend: Money? = none }
