@@ -5,6 +5,9 @@ import ./forecast { Forecast }
 import ./layout { Cell, Horizon, Layout }
 import ./triangle { Triangle }
 
+// The grid's download begins with these, and is known by them.
+pub const grid_headings: List<Text> = ["Signed up", "Ad spend"]
+
 // A budget is known by the first two. None of them would be read as a heading of counts.
 pub const budget_headings: List<Text> = [
   "Budget month", "Planned sign-ups", "Planned ad spend", "Subscribers from existing intakes",
@@ -13,8 +16,7 @@ pub const budget_headings: List<Text> = [
 
 pub fn write(counts: Triangle, projected: Forecast?, layout: Layout, horizon: Horizon) -> Text {
   var file = csv.Writer.for_people(',')
-  file.write_cell("Signed up")
-  file.write_cell("Ad spend")
+  for heading in grid_headings { file.write_cell(heading) }
   for column in 0..layout.column_count(counts, horizon) {
     file.write_cell(if layout == :age { "Month {column}" } else { "{counts.month(column)}" })
   }

@@ -68,7 +68,7 @@ pub fn row_label(cell: Str) -> Str { cell.trim().first_bytes(max_bytes) }
 
 pub fn sign_up_month(cell: Str) -> YearMonth? { read(row_label(cell)) }
 
-// A row's month may have any words after it, but a column's only these. The word is in lower case.
+// A column's month may have no other words, though a row's may. The word is in lower case.
 pub fn is_date_word(word: Str) -> Bool { time_words.has(word) or named_month(word) is not none }
 
 // `read` passes over whatever follows a date, so a count that stood there would be lost.
