@@ -30,9 +30,10 @@ pub fn Losses.surprise(self) -> F64 {
   2.0 * gap / (@variance / @expected).sqrt()
 }
 
-// `steps` all have the same age. Those that are `set_aside` are compared, but aren't anyone's peer.
-pub fn compare(steps: [Step], set_aside: [Scope]) -> List<Comparison> {
-  peers = steps.filter(step => not is_covered(set_aside, step.place))
+// Judges each of the steps, which all have the same age, against its peers. Those are the other
+// steps, apart from any that `not_peers` covers.
+pub fn compare(steps: [Step], not_peers: [Scope]) -> List<Comparison> {
+  peers = steps.filter(step => not is_covered(not_peers, step.place))
 
   // No intake weighs more than the middle one, or one huge intake would decide what is usual.
   heaviest = peers.map(step => F64(step.before)).sorted().get((peers.size - 1) / 2) else return []
@@ -40,7 +41,7 @@ pub fn compare(steps: [Step], set_aside: [Scope]) -> List<Comparison> {
   all_lost = peers.sum(step => weighted(step, heaviest).1)
 
   steps.filter_map(step => {
-    is_peer = not is_covered(set_aside, step.place)
+    is_peer = not is_covered(not_peers, step.place)
     if peers.size - Int(is_peer) < least_peers { return none }
     (own_at_risk, own_lost) = if is_peer { weighted(step, heaviest) } else { (0.0, 0.0) }
     Comparison { step, losses: losses_beside(step, all_at_risk - own_at_risk, all_lost - own_lost) }

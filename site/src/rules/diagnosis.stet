@@ -1,8 +1,12 @@
 // Decides whether unusual losses run along a row, along a diagonal, or along neither.
 //
-// The clearest line is taken first, and its cells are set aside before the next is looked for. So a
-// bad month doesn't get the intakes that it crosses blamed, nor the other way round. Unusually good
-// lines are set aside before any of that, or they would be what is left to compare the rest with.
+// Each stage judges some of the cells against their peers, which are other cells of the same age.
+//
+//   Stage          Judges                    Against
+//   good lines     every cell                the middle cell
+//   bad lines      those in no line so far   each other
+//   odd cells      those in no bad line      those in no line
+//   the figures    every cell                those in no line that aren't odd
 import ./comparing { Comparison, Losses, total }
 import ./scope { Scope, is_covered }
 import ./survival { Step }
@@ -28,32 +32,30 @@ pub data Diagnosis { findings: List<Finding>, losses: Map<Place, Losses> }
 pub fn diagnose(counts: Triangle) -> Diagnosis {
   steps_by_age = List.filled_by(counts.months, age => survival.evidence(counts, [], age))
   good = good_lines(steps_by_age)
-  others = steps_by_age.map(steps => steps.filter(step => not is_covered(good, step.place)))
-  var findings = List<Finding>()
-  while clearest_line(unexplained(others, findings)) is some(line) { findings.push(line) }
+  bad = bad_lines(steps_by_age, good)
+  odd = odd_cells(steps_by_age, good, scopes_of(bad))
 
-  // A good line can have an odd cell too.
-  findings.append(odd_cells(unexplained(steps_by_age, findings, good)))
+  // What is usual is only known once everything unusual has been found.
+  compared = compare_all(steps_by_age, not_peers: good + scopes_of(bad) + scopes_of(odd))
 
-  // What is usual is only known now that every finding has been set aside.
-  compared = compare_all(steps_by_age, good + findings.map(it => it.scope))
+  // A bad line was judged without the good lines that cross it, so its figures leave them out too.
+  outside_good = compared.filter(it => not is_covered(good, it.step.place))
   Diagnosis {
-    findings: findings.map(finding => finding.measured_again(compared, good)),
+    findings: bad.map(line => line.measured_in(outside_good))
+      + odd.map(cell => cell.measured_in(compared)),
     losses: Map.of(compared, it => (it.step.place, it.losses)),
   }
 }
 
-fn compare_all(steps_by_age: [List<Step>], set_aside: [Scope]) -> List<Comparison> {
-  steps_by_age.flat_map(steps => comparing.compare(steps, set_aside))
+fn scopes_of(findings: [Finding]) -> List<Scope> { findings.map(it => it.scope) }
+
+// The steps that none of these lines covers.
+fn outside(lines: [Scope], steps_by_age: [List<Step>]) -> List<List<Step>> {
+  steps_by_age.map(steps => steps.filter(step => not is_covered(lines, step.place)))
 }
 
-fn unexplained(
-  steps_by_age: [List<Step>],
-  findings: [Finding],
-  good: [Scope] = [],
-) -> List<Comparison> {
-  scopes = findings.map(it => it.scope)
-  compare_all(steps_by_age, good + scopes).filter(it => not is_covered(scopes, it.step.place))
+fn compare_all(judged_by_age: [List<Step>], not_peers: [Scope]) -> List<Comparison> {
+  judged_by_age.flat_map(judged => comparing.compare(judged, not_peers))
 }
 
 // Each cell is in one row and one diagonal.
@@ -68,11 +70,12 @@ fn lines_through(cells: [Comparison]) -> Map<Scope, List<Comparison>> {
   lines
 }
 
+// These are found first, and are never reported. If they were peers, the ordinary lines would look
+// bad beside them.
 fn good_lines(steps_by_age: [List<Step>]) -> List<Scope> {
+  cells = steps_by_age.flat_map(steps => comparing.compare_with_middle(steps))
   var good = List<Scope>()
-  for line, along in lines_through(
-    steps_by_age.flat_map(steps => comparing.compare_with_middle(steps))
-  ) {
+  for line, along in lines_through(cells) {
     if is_good(along) { good.push(line) }
   }
 
@@ -84,6 +87,19 @@ fn is_good(line: [Comparison]) -> Bool {
   if line.size < 3 { return false }
   rest = total(line.sorted_by(it => it.losses.surprise())[1..line.size - 1])
   rest.ratio() <= most_good_ratio and rest.surprise() < -line_surprise
+}
+
+// The clearest is taken first, and its cells are dropped before the next is looked for. So a bad
+// month doesn't get the intakes that it crosses blamed, nor the other way round. The good lines'
+// cells are dropped from the start, or they would hide a bad line that crosses them.
+fn bad_lines(steps_by_age: [List<Step>], good: [Scope]) -> List<Finding> {
+  var found = List<Finding>(), judged = outside(good, steps_by_age)
+  while clearest_line(compare_all(judged, not_peers: [])) is some(line) {
+    judged = outside([line.scope], judged)
+    found.push(line)
+  }
+
+  found
 }
 
 fn clearest_line(cells: [Comparison]) -> Finding? {
@@ -108,7 +124,10 @@ fn strength(line: [Comparison]) -> F64? {
 
 fn count_above_usual(cells: [Comparison]) -> Int { cells.count(it => it.losses.ratio() > 1.0) }
 
-fn odd_cells(cells: [Comparison]) -> List<Finding> {
+// A bad line explains its cells, so they are dropped. A good line doesn't explain a bad cell, so
+// its cells are judged, though they are nobody's peers.
+fn odd_cells(steps_by_age: [List<Step>], good: [Scope], bad: [Scope]) -> List<Finding> {
+  cells = compare_all(outside(bad, steps_by_age), not_peers: good)
   to_beat = cell_surprise * scatter(cells)
   cells
     .filter(it => it.losses.surprise() > to_beat and it.losses.ratio() >= least_ratio)
@@ -135,12 +154,8 @@ fn Finding.of(found: Scope, cells: [Comparison]) -> Finding {
   }
 }
 
-// A finding keeps its first figures if too few peers are left to give it better ones. A line is
-// measured as it was judged, without the good lines that cross it.
-fn Finding.measured_again(self, compared: [Comparison], good: [Scope]) -> Finding {
-  cells = compared.filter(
-    it => @scope.covers(it.step.place)
-      and (@scope is :cell(_) or not is_covered(good, it.step.place))
-  )
+// A finding keeps its first figures if too few peers are left to give it better ones.
+fn Finding.measured_in(self, compared: [Comparison]) -> Finding {
+  cells = compared.filter(it => @scope.covers(it.step.place))
   if cells.is_empty() { self } else { Finding.of(@scope, cells) }
 }
