@@ -2,7 +2,6 @@
 import fields
 import time { YearMonth }
 import extra/data_table { column }
-import widgets/toasts
 import ../rules/flags
 import ../rules/forecast { Forecast, Outlook }
 import ../rules/reading
@@ -10,6 +9,7 @@ import ../rules/triangle { Money }
 import ../rules/wording
 import ../state/book
 import ../state/display
+import ./clearable
 
 const usual_page_size = data_table.Query {}.page_size
 
@@ -92,21 +92,17 @@ view Figure(line: Line, field: Str) {
 }
 
 view SpendField(line: Line) {
-  fn save(text: Str) {
-    spend = reading.money(text)
-    if spend is none and not text.is_blank() {
-      return toasts.show("“{text}” isn’t an amount of money.", kind: :error)
-    }
-
-    book.set_ad_spend(line.row, spend)
-  }
-
   <input
     aria-label="Ad spend for {wording.month(line.month)}"
     inputmode="decimal"
     placeholder={line.ad_spend.map(wording.whole)}
     value={line.own_spend.map(wording.entered) else ""}
-    on.change={save(value)}
+    on.change={clearable.submit(
+      value,
+      read: reading.money,
+      refusal: "“{value}” isn’t an amount of money.",
+      save: spend => book.set_ad_spend(line.row, spend),
+    )}
   />
 }
 
