@@ -29,7 +29,7 @@ view Page() {
   var pasted: Text? = none
 
   <main
-    on.mount={unfinished.hold_entries()}
+    on.mount={unfinished.hold_changes_while_away()}
     on.keydown={match @listener.press(event, commands) {
       some(:undo) => book.undo_change()
       some(:redo) => book.redo_change()

@@ -13,9 +13,12 @@ import ./display
 
 const rows_in_a_page = 12
 
+// An open entry. `intake` is the month that its row had when it was opened, which tells whether
+// another tab has put a different intake in that row.
+pub data Draft { text: Text, intake: YearMonth }
+
 var chosen: Place? = none
-pub var draft: Text? = none
-var draft_intake: YearMonth? = none
+pub var draft: Draft? = none
 
 // The chosen cell can leave the grid, as when a paste is undone.
 pub live selected = if @chosen is some(place) and is_in_grid(place) { some(place) } else { none }
@@ -49,20 +52,21 @@ pub fn begin_edit(typed: Str? = none) {
     return toasts.show("{month} is only projected. Add that month before you type its counts.")
   }
 
-  @draft_intake = book.counts.month(place.row)
-  @draft = match (typed, book.counts.count(place)) {
+  text = match (typed, book.counts.count(place)) {
     (some(key), _) => Text(key)
     (none, some(count)) => "{count}"
     (none, none) => ""
   }
+
+  @draft = Draft { text, intake: book.counts.month(place.row) }
 }
 
 live has_draft_cell = @selected is some(place)
   and book.counts.has(place)
-  and book.counts.month(place.row) == @draft_intake
+  and book.counts.month(place.row) == @draft?.intake
 
-// An entry stays open while the person is in another tab, where they may change the triangle.
-// Nothing stays selected, or the rest of the entry would start a new one.
+// views/unfinished.stet keeps an entry open while the person is in another tab, where they may
+// change the triangle. Nothing stays selected, or the rest of the entry would start a new one.
 task abandon_stranded_draft {
   run while @draft is not none and not @has_draft_cell
 
@@ -71,14 +75,16 @@ task abandon_stranded_draft {
   toasts.show("Another tab took away the cell that you were typing in.", kind: :error)
 }
 
-pub fn set_draft(text: Str) { @draft = text }
+pub fn set_draft(text: Str) {
+  if edit @draft is some(open) { open.text = text }
+}
 
 pub fn cancel_edit() { @draft = none }
 
 // Returns false, and says why, if the draft is refused.
 pub fn keep_edit() -> Bool {
-  if @draft is some(text) and @selected is some(place) {
-    count = entering.read(text).count_at(place, book.counts) catch problem {
+  if @draft is some(draft) and @selected is some(place) {
+    count = entering.read(draft.text).count_at(place, book.counts) catch problem {
       toasts.show(problem.message, kind: :error)
       return false
     }

@@ -9,6 +9,7 @@ import ../state/book
 import ../state/cursor
 import ../state/display
 import ./grid_keys
+import ./unfinished
 
 pub view Grid() {
   <div class="scroller">
@@ -132,9 +133,6 @@ view GridCell(cell: Cell, is_selected: Bool, text: Str, share: F64) {
   </td>
 }
 
-// Leaving the tab or the window blurs the editor too, but it stays the page's focused element.
-fn is_editor_focused() -> Bool { Window.find("#triangle input", "") is [(_, true)] }
-
 view Editor() {
   draft = cursor.draft else return
 
@@ -143,8 +141,8 @@ view Editor() {
     aria-label="Count"
     autocomplete="off"
     autofocus
-    value={draft}
+    value={draft.text}
     on.input={cursor.set_draft(value)}
-    on.blur={if not is_editor_focused() { cursor.leave_editor() }}
+    on.blur={unfinished.finish_cell_unless_away()}
   />
 }

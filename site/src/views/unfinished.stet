@@ -1,18 +1,30 @@
-// Keeps a text field's entry unfinished while the person is in another tab or window.
+// Keeps an entry unfinished while the person is in another tab or window.
 //
-// A browser reports the field as changed when its window is left, and then not again unless more is
-// typed. So that report is held back, and is made at Enter or when the field itself is left.
+// A browser tells the focused field that it has been left then, just as it does after a click
+// elsewhere on the page. The two kinds of field finish on different events, so each waits in its
+// own way.
+//
+// - The grid's open cell finishes on a blur. That comes again when the cell is really left, so the
+//   first is passed over.
+// - Any other text field finishes on a change. That doesn't come again unless more is typed, so it
+//   is held back, and is reported at Enter or when the field is really left.
 import browser
+import ../state/cursor
 
 // The field has this id for as long as its report is held back.
 const waiting = "waiting-entry"
 
+// This is for the open cell's blur. While the person is away, it stays the page's focused element.
+pub fn finish_cell_unless_away() {
+  if Window.find("#triangle input", "") is not [(_, true)] { cursor.leave_editor() }
+}
+
 // These listen on the window as the event sets out, so that they come before the field's own
 // checks.
-pub fn hold_entries() {
+pub fn hold_changes_while_away() {
   window.on_change(event => hold_if_away(event), capture: true)
-  window.on_blur(_ => if document.has_focus() { finish() }, capture: true)
-  window.on_keydown(event => if event.key == "Enter" { finish() }, capture: true)
+  window.on_blur(_ => if document.has_focus() { report_held_change() }, capture: true)
+  window.on_keydown(event => if event.key == "Enter" { report_held_change() }, capture: true)
 }
 
 fn hold_if_away(change: Event) {
@@ -25,4 +37,4 @@ fn hold_if_away(change: Event) {
   }
 }
 
-fn finish() { Window.report_change(waiting) }
+fn report_held_change() { Window.report_change(waiting) }
