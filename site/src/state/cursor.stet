@@ -35,6 +35,14 @@ pub fn select(place: Place) {
   Window.scroll_into_view(cell_id(place))
 }
 
+pub fn focus_grid() { Window.focus("triangle") }
+
+// Leads from a button elsewhere on the page to a cell, ready for the keyboard.
+pub fn go_to(place: Place) {
+  focus_grid()
+  select(place)
+}
+
 pub fn move(step: cells.Move) {
   from = @selected else return select(Place { row: 0, age: 0 })
   here = cells.Cell { line: from.row, column: display.layout.column_of(from) }

@@ -56,6 +56,5 @@ view MissingSignUps() {
 
 fn select_latest_sign_ups() {
   book.add_missing_rows()
-  Window.focus("triangle")
-  cursor.select(Place { row: book.counts.latest(), age: 0 })
+  cursor.go_to(Place { row: book.counts.latest(), age: 0 })
 }

@@ -84,8 +84,7 @@ view Name(part: Scope) {
 
 // A flagged count has no loss, and what was excluded by hand may have none.
 fn show(part: Scope) {
-  Window.focus("triangle")
-  cursor.select(survival.first_loss(book.counts, part) else part.start())
+  cursor.go_to(survival.first_loss(book.counts, part) else part.start())
 }
 
 // The class that gives a kind of finding its color.

@@ -43,7 +43,7 @@ fn press_in_editor(event: KeyEvent) -> Bool {
     cursor.move(step)
   }
 
-  Window.focus("triangle")
+  cursor.focus_grid()
   true
 }
 

@@ -45,8 +45,7 @@ pub view Toolbar(on.paste_table) {
 // The first new cell is selected, ready for its count.
 fn add_month() {
   book.add_month()
-  Window.focus("triangle")
-  cursor.select(Place { row: 0, age: book.counts.latest() })
+  cursor.go_to(Place { row: 0, age: book.counts.latest() })
 }
 
 fn download() {
