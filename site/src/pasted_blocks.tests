@@ -19,6 +19,14 @@ test "a new month's cells stay projected until its counts are pasted in" {
     == ["100|80|60|50", "|300|120|100", "||40|30", "|||1,200"]
 }
 
+test "a block keeps the exclusions" {
+  tab = open_small()
+  tab.click(cell(0, 1))
+  tab.press("x")
+  tab.paste(css("#triangle"), "70\t50")
+  expect row_text(tab, 0, columns: 3) == "100|70|50" and tab.texts(css("td.excluded")) == ["70"]
+}
+
 test "a block that doesn't fit, or has a mistake, changes nothing" {
   tab = open_small()
   tab.click(cell(0, 1))

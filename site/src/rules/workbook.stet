@@ -16,7 +16,7 @@ pub data Workbook {
 pub Workbook is Json
 
 // Exclusions belong to the counts that they were chosen for, so they go too.
-pub fn Workbook.replace_counts(edit self, fresh: Triangle) {
+pub fn Workbook.set_counts_erasing_exclusions(edit self, fresh: Triangle) {
   claim identical(@counts, fresh) and @excluded.is_empty()
   claim identical(@prices, old @prices) and identical(@plan, old @plan)
 

@@ -68,7 +68,16 @@ pub fn redo_change() {
   if @history.redo(edit restored) { @saved.set(restored) }
 }
 
-pub fn replace_counts(fresh: Triangle) { change(it => it.replace_counts(fresh)) }
+pub fn set_counts_erasing_exclusions(fresh: Triangle) {
+  change(it => it.set_counts_erasing_exclusions(fresh))
+}
+
+pub fn set_counts_keeping_exclusions(edited: Triangle) { change(it => it.counts = edited) }
+
+// A future cell holds nothing, so it is left alone.
+pub fn set_count(place: Place, count: Count?) {
+  if @counts.has(place) { change(it => it.counts.set_count(place, count)) }
+}
 
 pub fn show_example() { change(it => it = example.book()) }
 
@@ -76,18 +85,11 @@ pub fn set_excluded(part: Scope, is_excluded: Bool) {
   change(it => it.set_excluded(part, is_excluded))
 }
 
+pub fn toggle_excluded(part: Scope) { set_excluded(part, not @excluded.has(part)) }
+
 pub fn change_prices(make_change: fn(edit Pricing)) { change(it => make_change(edit it.prices)) }
 
 pub fn change_plan(make_change: fn(edit Plan)) { change(it => make_change(edit it.plan)) }
-
-// A future cell holds nothing, so it is left alone.
-pub fn set_count(place: Place, count: Count?) {
-  if @counts.has(place) { change(it => it.counts.set_count(place, count)) }
-}
-
-pub fn toggle_excluded(part: Scope) { set_excluded(part, not @excluded.has(part)) }
-
-pub fn set_counts(edited: Triangle) { change(it => it.counts = edited) }
 
 pub fn set_ad_spend(row: Size, spend: Money?) { change(it => it.counts.set_ad_spend(row, spend)) }
 

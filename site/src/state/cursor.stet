@@ -120,7 +120,7 @@ pub fn paste(text: Str) -> Bool {
   }
 
   // The selected cell may be out of sight, so the person is told where the counts went.
-  book.set_counts(pasted.counts)
+  book.set_counts_keeping_exclusions(pasted.counts)
   var message = "Pasted at {wording.scope_name(:cell(corner), pasted.counts)}."
   if pasted.zeros > 0 {
     message.add(" {pasted.zeros.with_noun("zero was", "zeros were")} read as no cancellations.")

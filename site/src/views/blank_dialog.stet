@@ -11,7 +11,7 @@ pub view BlankDialog(on.close) {
 
   fn start() {
     (some(first), some(size)) = (@first_month, @months) else return
-    book.replace_counts(Triangle.blank(first, size, size))
+    book.set_counts_erasing_exclusions(Triangle.blank(first, size, size))
     on.close()
   }
 

@@ -45,7 +45,7 @@ pub view PasteDialog(pasted: Str, on.close) {
 
   fn accept() {
     :ready(imported) = @preview else return
-    book.replace_counts(imported.counts)
+    book.set_counts_erasing_exclusions(imported.counts)
     toasts.show("Your counts are in. Check that the price and ad cost are yours too.")
     on.close()
   }
