@@ -1,7 +1,7 @@
 import ./fixtures { gap, small_rows, triangle_of }
 
 fn paste(lines: [List<Text>], layout: Layout) -> Triangle {
-  pasted(triangle_of(small_rows), lines, Place { row: 0, age: 1 }, layout).counts
+  Block(lines, Place { row: 0, age: 1 }, layout).pasted_over(triangle_of(small_rows)).counts
 }
 
 test "a block goes straight down the columns that are shown" {
@@ -58,7 +58,8 @@ test "a block is pasted the same, whichever of its counts are given as cancellat
   }
 
   corner = Place { row: 0, age: if layout == :age { 1 } else { 3 } }
-  expect pasted(start, mixed, corner, layout) == pasted(start, plain, corner, layout)
+  expect Block(mixed, corner, layout).pasted_over(start)
+    == Block(plain, corner, layout).pasted_over(start)
 }
 
 table Written | text: Str {
@@ -81,7 +82,7 @@ type Index = Int where 0 <= it < 3
 // This is none if the block is refused.
 fn outcome(lines: [List<Text>], corner: Place, layout: Layout) -> Triangle? {
   start = triangle_of([[900, 800, 700, 600, 500], [900, 800, gap, 600], [900, 800, 700], [900, 0]])
-  result = pasted(start, lines, corner, layout) catch _ { return none }
+  result = Block(lines, corner, layout).pasted_over(start) catch _ { return none }
   result.counts
 }
 

@@ -4,7 +4,7 @@ import time { YearMonth }
 import extra/data_table/cells
 import extra/data_table/clipboard_text
 import widgets/toasts
-import ../rules/block
+import ../rules/block { Block }
 import ../rules/entering
 import ../rules/triangle { Place }
 import ../rules/wording
@@ -114,7 +114,7 @@ pub fn paste(text: Str) -> Bool {
   lines = clipboard_text.read(text)
   if text.is_empty() or not block.is_block(lines) { return false }
 
-  pasted = block.pasted(book.counts, lines, corner, display.layout) catch problem {
+  pasted = Block(lines, corner, display.layout).pasted_over(book.counts) catch problem {
     toasts.show("Nothing was pasted. {problem.message}", kind: :error)
     return true
   }
