@@ -61,6 +61,7 @@ pub fn Block.pasted_over(self, take counts: Triangle) -> Pasted {
 
   var pasted = Pasted { counts, zeros: 0 }
   for down, line in @lines {
+    // The lines above are pasted, and nothing else has changed.
     invariant @is_pasted(old counts, pasted.counts, end: (down, 0))
 
     proof line_starts_afresh(self, old counts, pasted.counts, down)

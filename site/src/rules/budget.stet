@@ -246,11 +246,7 @@ pub proof fn no_sign_ups_give_the_headlines(
 
     nobody_is_planned(found.lines)
     headlines_are_in_range(counts, excluded, prices, horizon)
-    last = found.last_line()
     from_plan = found.lines.sum(line => line.planned) * pricing.amount(prices.price)
-    prove identical(last.existing, projected.total.paying_later)
-    prove identical(last.subscribers, last.existing + last.planned)
-    zero_adds_nothing(last.existing, last.planned)
     zero_adds_nothing(projected.total.revenue, from_plan)
   }
 }

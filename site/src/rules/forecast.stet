@@ -238,21 +238,12 @@ pub proof fn excluded_intake_never_moves_payback(
     (before is none) == (after is none) and identical(before?.total.payback, after?.total.payback)
   }
 
-  prove every rows in 0..counts.intakes.size + 1 {
-    pricing.included_above(counts, excluded, rows)
-      == pricing.included_above(retyped, excluded, rows)
-  }
-
   survival.excluded_intake_moves_no_rate(
     counts,
     retyped,
     excluded,
     max(counts.months + horizon, 120),
   )
-  if Forecast.of(counts, excluded, prices, horizon) returns some(before)
-      and Forecast.of(retyped, excluded, prices, horizon) returns some(after) {
-    prove identical(before.curve, after.curve)
-  }
 }
 
 // The age at which the payment that clears the ad spend is made.

@@ -395,11 +395,7 @@ fn assemble(rows: [Row], keeps: Keeps) -> Triangle {
     }
 
     row = first.months_until(given.month)
-    if row > last_row {
-      prove not keeps.rows and row >= counts.months
-      prove given.ends_by(-1, 0)
-      continue
-    }
+    if row > last_row { continue }
 
     if position > 0 and rows[position - 1].month == given.month {
       fail Unreadable { message: "There are two rows for {given.month}." }
