@@ -1,60 +1,176 @@
 # Subscriber Retention Triangle
 
-Paste how many customers from each sign-up month were still paying one, two or more months later.
-The page estimates survival at each age, fills the empty half of the triangle in lighter type, and
-says whether unusual losses run along a row (a weak intake) or a diagonal (a bad calendar month).
-Exclude what won't happen again, and the projected subscribers, revenue and time to repay
-advertising follow. Plan the sign-ups to come, and it makes a budget. There is no server, and your
-work stays in your browser.
+This page tells a subscription business how many of its customers will still be paying in the months
+to come, what they will pay, and how long its advertising takes to repay. You paste how many
+customers from each sign-up month, or *intake*, were still paying one, two or more months later, and
+the page projects the rest. It also says whether unusual losses come from a weak intake or a bad
+calendar month, and it turns a plan of sign-ups into a budget. There is no server, and your work
+stays in your browser.
 
-It is written in Stet, whose pages are experimental. It has only been tried in Chromium.
+## Try it
 
-    stet run --watch    # serves the page; needs Node 22.15 or later
-    stet test           # some of the tests need Chromium; --scripts adds one that needs Python too
-    stet prove
-    stet release        # writes the site to site/dist
+You need Stet, and Node 22.15 or later. Stet's pages are experimental, and this one has only been
+tried in Chromium. Run this in the project's folder, and open the address that it prints:
 
-## Using it
+    stet run --watch
 
-It opens on an invented example. **Paste your counts** takes cells from a spreadsheet, or a CSV file
-in UTF-8, spanning up to 120 months. Columns may be ages or calendar months, and one may be the ad
-spend.
+The page opens on an invented example. Press **Paste your counts**, paste this table, and press
+**Use these counts**.
 
-    Month,   Sign-ups, 1,   2
-    2026-01, 500,      410, 365
-    2026-02, 620,      498
-    2026-03, 580
+    Month,Sign-ups,1,2
+    2026-01,1000,800,720
+    2026-02,500,400
+    2026-03,600
 
-In any heading that is matched by name, an underscore is read as a space, as in "cohort_size".
+The first row says that 1,000 customers signed up in January, that 800 were paying a month later,
+and that 720 were paying a month after that. Set **Look ahead** to 3 months. Leave the monthly price
+at $19, the gross margin at 80% and the ads per sign-up at $85. The three headlines then read:
 
-A column is the ad spend only if its whole heading is "Ad spend", "Spend", "Ad cost", "Advertising",
-"Advertising spend", "Advertising cost" or "Marketing spend". Case, outer spaces and a final "($)",
-"(€)" or "(£)" are ignored. A table with two such columns is refused, naming both. Any other column
-whose heading has "spend", "cost" or "advert" in it is left out wherever it stands, and never
-becomes counts. Before you accept a table, the dialog names its ad spend column and every column
-that is left out.
+| Still paying in Jun 2026 | Revenue, next 3 months | Time to repay advertising |
+|-|-|-|
+| 1,205 | $76,617 | 9.1 months |
 
-A column has counts if its whole heading is an age in months, such as "3", "M3", "Month 3" or "3
-months later", or a calendar month. "LTV 12", "Week 4" and "2026-03 forecast" are neither.
+The grid has your counts, and its projections in lighter type, which are in italics here. Its last
+line is the share who renew at each *age*, which is the number of months since signing up.
 
-The sign-ups are under "Sign-ups". In a table without that heading, they may be under "Customers",
-"Subscribers" or "Users", with or without "New", or "New sign-ups", "Signed up", "Size" or "Cohort
-size", and the dialog says so. The table is refused if two columns disagree on a count. Any other
-column, such as "Marketing" or "Notes", is left out wherever it stands.
+| Signed up | Month 0 | Month 1 | Month 2 | Month 3 |
+|-|-|-|-|-|
+| Jan 2026 | 1,000 | 800 | 720 | *648* |
+| Feb 2026 | 500 | 400 | *360* | *324* |
+| Mar 2026 | 600 | *480* | *432* | *389* |
+| Renewing | | 80.0% | 90.0% | *90.0%* |
 
-If several columns have dates, the sign-up months are those under "Month", "Sign-up month", "Signed
-up", "Cohort" or a blank heading. Unless that leaves just one, the table is refused.
+This table is too small to show unusual losses, so choose **Go back to the example** from the **⋯**
+menu, and press **Replace**. Set **Look ahead** to 12 months, and the headlines are 2,995, $934,842
+and 9.3 months. The page finds a bad month, "All of Sep 2026", and a weak intake, "Apr 2026
+sign-ups". If they won't happen again, switch on **Exclude** beside both. The headlines become
+3,276, $996,658 and 8.3 months.
 
-A table is refused, quoting the cell, if a sign-up month or a calendar column's heading has a number
-besides its date and time of day. No count in an accepted table may be lost in its month's cell.
-After a year and month, a number set off by a comma or a space is not a day, so "2026-03 12" and
-"Mar 26, 12" are refused. So is "12.00" after a date, since it could be a count.
+## What is proved, and what is only tested
 
-Rows that are dated after the last month in which anyone is counted are dropped, with their ad spend,
-and the dialog says which. An empty row in or before that month stays. If you tick the box for real
-zeros, a zero is a count here too. A download of the grid keeps all of its rows. It is known by its
-first two headings, "Signed up" and "Ad spend", and by the ~ in its last cell. Without that ~, it is
-read as any other table.
+The calculations in this list are proved for every input. That they don't crash, and that the page
+gives them the right values and draws their answers, is only tested. Nothing is proved about the
+size of floating point's rounding errors. [Limits](#limits) lists what is known to go wrong.
+
+- **Flags.** If a count is higher than an earlier one in its row, at least one of the two is
+  flagged. A first count never is, and nor is any count in a row that never rises.
+- **The forecast.** The rates, projections, subscribers, revenue, average cost and times to repay
+  follow [their rules](#the-forecast), so no projection feeds a rate. No row is projected to grow,
+  and no exclusion changes an unflagged count of who is paying now.
+- **Exclusions.** Each covers just its row, diagonal or cell, and changes no count. Nothing typed in
+  an excluded intake moves a rate or the headline time to repay.
+- **Typed counts.** Both layouts show each one unchanged in its own cell, and nothing else as typed.
+  Its percentages owe nothing to the projection. Setting a count or an ad spend, or adding or
+  removing a month, changes no other, and a new month has no counts.
+- **Cancellations and blocks.** Once they are read, they give the counts that
+  [their rules](#typing-cancellations) say, in just the cells under them, and are refused exactly
+  when those rules say.
+- **Tables.** Once an accepted table's cells are read, each count and ad spend lands in its own
+  place. Just the [padding](#padding-and-the-) is dropped, and nothing is added, not even a spare
+  row or month. A recognized heading gives its column the right use, and two for the ad spend are
+  refused. A column that is left out changes nothing, unless it hides a ~.
+- **The budget.** Its lines, its totals, the cash needed and the answer to a target follow
+  [their rules](#the-budget). Changing one entry changes no other. New counts, and removing a month,
+  keep the plan. Adding the missing rows changes no month, count or ad spend.
+
+Everything else is only tested.
+
+- Reading your text is only tested, so a count can be lost or misread there. That covers splitting
+  it, telling a block from a table, finding or guessing the header, months and totals, recognizing a
+  heading, a download or a last ~, and reading a number, minus, month or blank. That a good table is
+  accepted is tried on generated tables, with their columns and empty rows in any position.
+- Which of two counts gets the flag is a guess, and is tested on likely typos.
+- The findings are tried on simulated businesses with known troubles and with none, and with good
+  months and intakes in every position.
+- Page tests cover rounding, the exclusions' effects, "Repaid" or "Due", the charts, the messages,
+  saving and Undo. They check that no projection becomes a count by way of the cell editor, a
+  download or the clipboard, but not that it is drawn lighter. A script tries leaving real tabs.
+- Tests cover the budget's fields, warning and download. They check that its lines' revenue adds up
+  to the total, that other changes keep the plan, and that adding the missing rows moves no figure.
+- The forecast and the budget are also compared with plain versions, on generated triangles of up to
+  eight months and on generated plans.
+
+## Rules that must always hold
+
+Rules 1, 2, 3, 10 and 11 are proved, and the others are only tested.
+
+1. A group's count never grows with age, and entries that say so are flagged.
+2. Projected cells never feed the survival estimates.
+3. Switching columns between age and calendar month preserves every typed count exactly.
+4. No count in an accepted table is lost in its month's cell.
+5. An unfinished entry changes nothing, and abandoning it leaves everything as it was.
+6. A refused entry or block changes nothing.
+7. Accepted cancellations leave the page just as typing the remaining count would have.
+8. A block with cancellations gives the same counts whether "nobody canceled" is written 0 or -0.
+9. Nothing planned ever becomes a count, or moves a rate, a finding, the average cost or a headline.
+   The code that works those out is never given the plan.
+10. With no sign-ups planned, the budget's subscribers and revenue are exactly the headlines'.
+    Planning more sign-ups never lowers any month's subscribers.
+11. The answer to a target reaches it, and one fewer a month doesn't.
+
+## Pasting a table
+
+**Paste your counts** takes cells from a spreadsheet, or a CSV file in UTF-8, spanning up to 120
+months. Columns may be ages or calendar months, and one may be the ad spend. Before you accept a
+table, the dialog names its ad spend column, every column that is left out and the months that are
+dropped.
+
+### Columns
+
+- **Counts.** A column has counts if its whole heading is an age in months, such as "3", "M3",
+  "Month 3" or "3 months later", or a calendar month. "LTV 12", "Week 4" and "2026-03 forecast" are
+  neither.
+- **Sign-ups.** They are under "Sign-ups". In a table without that heading, they may be under
+  "Customers", "Subscribers" or "Users", with or without "New", or "New sign-ups", "Signed up",
+  "Size" or "Cohort size", and the dialog says so.
+- **Ad spend.** Its whole heading is "Ad spend", "Spend", "Ad cost", "Advertising", "Advertising
+  spend", "Advertising cost" or "Marketing spend". Case, outer spaces and a final "($)", "(€)" or
+  "(£)" are ignored. Any other column whose heading has "spend", "cost" or "advert" in it is left
+  out, and never becomes counts.
+- **Sign-up months.** If several columns have dates, the months are those under "Month", "Sign-up
+  month", "Signed up", "Cohort" or a blank heading.
+- Any other column, such as "Marketing" or "Notes", is left out.
+
+These rules hold wherever a column stands. In any heading that is matched by name, an underscore is
+read as a space, as in "cohort_size".
+
+### Refusals
+
+A table is refused if:
+
+- two columns are headed as the ad spend, in which case both are named;
+- two columns disagree on a count, or a count or an ad spend is negative;
+- several columns have dates, and their headings don't leave just one for the sign-up months;
+- quotation marks, such as ditto marks in its notes, enclose a line that has a month and a count,
+  since that row would be lost;
+- it is a budget's download, which is known by the headings "Budget month" and "Planned sign-ups";
+- a sign-up month or a calendar column's heading has a number besides its date and time of day, in
+  which case the cell is quoted. After a year and month, a number set off by a comma or a space is
+  not a day, so "2026-03 12" and "Mar 26, 12" are refused. So is "12.00" after a date, since it
+  could be a count.
+
+### Padding and the ~
+
+A cell that begins with ~ is a projection, as in a download's future cells, and is read as blank.
+Copying from the grid leaves projections blank too.
+
+Many tables pad the future with zeros or empty rows. So a table ends with the last month in which
+anyone is counted. Zeros up to that month are real counts, even if they were meant as padding, and
+an empty row up to that month stays. Zeros before a row's sign-up month are dropped. What comes
+after the last month depends on the table.
+
+| The table | Later zeros | Later rows, with their ad spend |
+|-|-|-|
+| A download of the grid | are counts | all stay |
+| Its last row with a count ends in a ~ | are counts | stay up to the last count, even a zero |
+| You tick the box for real zeros | are counts | stay up to the last count, even a zero |
+| Any other | are read as blank | are dropped |
+
+The box appears when there are zeros that would be read as blank. A download is known by its first
+two headings, "Signed up" and "Ad spend", and by the ~ in its last cell. Without that ~, it is read
+as any other table.
+
+## Working in the grid
 
 - Pick a cell to see what is behind it. The arrows move, typing or Enter edits, Delete clears, X
   excludes, and Ctrl+Z undoes.
@@ -63,257 +179,133 @@ read as any other table.
 - Leaving the tab or the window keeps an entry open and unsaved, in a cell or any other field.
   Clicking elsewhere on the page finishes it. If another tab takes away the open cell, its entry is
   abandoned, and the page says so.
-- Press a finding's name to select its first cell that has a loss, and scroll there. A flagged count,
-  or an exclusion of yours in which nobody left, leads to its first cell.
-- Switch on **Exclude** beside a finding, or exclude any cell, intake or month from under the grid.
-  A sign-ups cell offers just its intake, and is struck out while that intake is excluded.
 - When a month ends, **Add** it, and type its counts or paste them as a column by calendar month.
-  If you have its cancellations instead, enter those with a minus.
 - The **⋯** menu downloads the grid, starts an empty one, and changes the currency sign.
 
-It must always hold that an unfinished entry changes nothing, and that abandoning it leaves everything
-as it was.
+### Typing cancellations
 
-## Typing cancellations
+An entry without a minus is read as a table's cell is. One that begins with a minus, "-" or "−",
+means that many fewer than the cell to its left. After 720, typing -72 gives 648. The minus key
+starts an entry, as a digit does. The number is written as any count is, and always means customers,
+in either layout and whatever the grid shows. The cell then holds an ordinary count, which stays put
+if the cell to its left changes. Either minus alone is a blank.
 
-In the grid, an entry that begins with a minus, "-" or "−", means that many fewer than the cell to its
-left. After 720, typing -72 gives 648. The minus key starts an entry, as a digit does. The number is
-written as any count is, and always means customers, in either layout and whatever the grid shows.
-The cell then holds an ordinary count, which stays put if the cell to its left changes.
+Cancellations are refused, with a reason, in a sign-ups cell, and where more would cancel than were
+paying. They are also refused if the cell to the left has no count, even if it shows a projection,
+since that would turn the projection into a count. A flagged count there is used as it was typed.
 
-- A block that is pasted over the grid, while no cell is open, may mix cancellations with plain counts.
-  Each row is read from left to right, so an entry follows on from what was just pasted. One Undo
-  takes back the block.
-- In a block that has any cancellations, even -0, a zero means that nobody canceled, exactly as -0
-  does. The message after the paste says how many zeros were read that way. A zero is a count in a
-  sign-ups cell, when it is typed, and in a block with no cancellations.
-- Cancellations are refused, with a reason, in a sign-ups cell, and where more would cancel than were
-  paying.
-- They are also refused if the cell to the left has no count, even if it shows a projection, since
-  that would turn the projection into a count. A flagged count there is used as it was typed.
-- Either minus alone is a blank, and not cancellations. Whole tables and the plan's fields refuse
-  negative numbers.
+### Pasting a block
 
-Three things must always hold:
+A block that is pasted over the grid, while no cell is open, may mix cancellations with plain
+counts. Each row is read from left to right, so an entry follows on from what was just pasted. One
+Undo takes back the block. It is refused if a cell can't be read, if anything but a blank would fall
+outside the triangle, or if any of its cancellations are refused.
 
-- Accepted cancellations leave the page just as typing the remaining count would have.
-- A refused entry or block changes nothing.
-- A block with cancellations gives the same counts whether "nobody canceled" is written 0 or -0.
+In a block that has any cancellations, even -0, a zero means that nobody canceled, exactly as -0
+does. The message after the paste says how many zeros were read that way. A zero is a count in a
+sign-ups cell, when it is typed, and in a block with no cancellations.
 
-## The budget
+### Flags
 
-The **Budget** panel has a line for each month after the latest, up to the look ahead. One field gives
-the usual sign-ups a month, and any line can have its own sign-ups and its own ad spend. Zero is an
-entry, and clearing one restores the default, which is in lighter type. The default ad spend is the
-line's sign-ups times the headline's unrounded average cost. An entry that isn't a count, or an
-amount, is refused. That includes "~600" and "-", which the grid reads as blank.
-
-- Planned sign-ups all pay in their own month, and then follow the survival curve. Revenue is the
-  price times all subscribers, and net is the gross margin on it, less the ad spend. Other costs are
-  left out. Nothing is rounded until it is shown, so a total can differ a little from its shown parts.
-- The cash needed is how far below zero the running total of net goes, in the earliest such month.
-  It is recovered from the month after the last one that is below zero. Running totals are compared
-  as shown, in whole money.
-- Type a target for the last line's subscribers, and the page gives the fewest usual sign-ups with
-  which that line shows at least that many. Lines with their own sign-ups keep them. A target can be
-  any whole number. It is a question and not part of the plan, so it isn't saved.
-- The plan is saved, and can be undone. An entry belongs to its calendar month, and is kept but
-  ignored while that month is outside the budget. Only going back to the example empties the plan.
-- The panel warns while the latest month has no sign-ups entered, since they are then in neither the
-  grid nor the plan. The warning's button selects that cell, and first adds an empty row for each
-  month after the last row. Adding those rows moves no figure, and is one step to undo.
-- With no forecast, the panel says why and keeps the plan.
-- The chart of paying subscribers stacks the plan's on top. The headlines, the grid and its download,
-  the findings and the table of intakes leave the plan out.
-- The budget's download has plain numbers, to two decimal places so that its columns add up. It is
-  known by the headings "Budget month" and "Planned sign-ups", and is refused as a table of counts.
-
-Three things must always hold:
-
-- Nothing planned ever becomes a count, or moves a rate, a finding, the average cost or a headline.
-- With no sign-ups planned, the budget's subscribers and revenue are the headlines'. Planning more
-  sign-ups never lowers any month's subscribers.
-- The answer to a target reaches it, and one fewer a month doesn't.
-
-## Its rules, and what is proved
-
-The proofs cover the calculations in site/src/rules, and not the page around them. For every rule
-below, it is only tested that the calculation doesn't crash, and that the page gives it the right
-values and draws its answer. Nothing is proved about the size of floating point's rounding errors.
-"Limits" lists what is known to go wrong, and REVIEWS.md has the cases.
-
-**A group's count never grows with age, and entries that say so are flagged.** Each row is read from
-its start, skipping blanks. The first count is never flagged. Each later one is:
+Each row is read from its start, skipping blanks. The first count is never flagged. Each later one
+is:
 
 - too high (▲), if it is above the last unflagged count before it;
 - too low (▼), if two more counts follow, and each of the next two is above it but no higher than
   the last unflagged count before it;
 - otherwise unflagged.
 
-A flagged count is kept as it was typed, and the estimates skip it. It is proved that:
-
-- If a count is higher than an earlier one in its row, at least one of the two is flagged.
-- A first count is never flagged, and nor is any count in a row that never rises.
-- The numbers that a row is projected from never rise, even across a blank or a flagged count.
-
-Which of the two counts gets the flag is a guess, and is only tested. In 500, 41, 365, 340 it is
-rightly the 41. But a low count is trusted, and the good ones after it are flagged, if:
+A flagged count is kept as it was typed, and the estimates skip it. In 500, 41, 365, 340, the 41 is
+rightly flagged. But a low count is trusted, and the good ones after it are flagged, if:
 
 - it comes first, as in 50, 410, 365, 340;
 - only one count follows, as in 500, 41, 365;
-- either of the next two is as low, or is above the last unflagged count, as in 500, 41, 36, 340, 320
-  or 500, 41, 3650, 340.
+- either of the next two is as low, or is above the last unflagged count, as in 500, 41, 36, 340,
+  320 or 500, 41, 3650, 340.
 
 A low count that ends its row isn't flagged at all. And a true count is called too low if the next
 two are both a little too high, as is the 400 in 500, 400, 450, 420.
 
-**Projected cells never feed the survival estimates.** It is proved that:
+## The forecast
 
-- An age's rate is those who stayed divided by those who could have, over exactly the pairs of
-  neighboring counts that are typed, unflagged and not excluded. Adding a month stores no count.
-- An age with no such pairs borrows its rate from nearby ages, as "What it decides for you" says, and
-  is marked as borrowed.
-- The survival curve starts at 100%, and is the product of the rates up to each age.
-
-**The unknown cells are filled in.** It is proved that:
-
-- There is a forecast exactly when there is at least one such pair of counts to learn from.
-- Every blank or future cell after a row's first count then shows a projection, in either layout.
-- A future cell is the one before it times that age's rate. A blank or flagged cell is worked out the
-  same way, but is never less than an unflagged count after it.
-
-No test checks that the style sheet draws projections lighter.
-
-**An exclusion covers its row, its diagonal or its one cell.** That is proved. It is also proved that
-switching one on or off changes no count, and excludes or restores no cell outside it. Nothing typed
-in an excluded intake moves a rate.
-
-**The figures follow from those rows.** It is proved that:
-
-- An intake's subscribers are its row's in the latest month and at the horizon. Its revenue is the
-  price times its subscribers in each month after the latest, up to the horizon.
-- The headline subscribers and revenue are the sums over all intakes, and the subscribers agree with
-  the totals by calendar month.
-- No intake has more subscribers later than now. If its latest month has an unflagged count, that is
-  who is paying now, whatever is excluded.
+- An age's rate is those who stayed divided by those who could have, over the pairs of neighboring
+  counts that are typed, unflagged and not excluded. There is a forecast exactly when there is such
+  a pair. An age with none is marked as borrowed. It pools the three nearest earlier ages, or else
+  later ones, and uses the first renewal only if there is no other. The survival curve starts at
+  100%, and is the product of the rates up to each age.
+- Every row is projected at the same rates, weak or not, in each blank or future cell after its
+  first count. A future cell is the one before it times that age's rate. A blank or flagged cell is
+  worked out the same way, but is never less than an unflagged count after it. Blanks before a row's
+  first count are shown empty, and go into the months' totals as that count.
+- An intake's subscribers are its row's, in the latest month and at the look ahead. Its revenue is
+  the price times its subscribers in each month after the latest, up to the look ahead. The
+  headlines are the sums over all intakes, agree with the totals by calendar month, and assume no
+  new sign-ups.
 - The average cost is the ad spend divided by the sign-ups, over the intakes of known size that
-  aren't excluded. Each has its own ad spend, or else the usual cost for each sign-up. If no sign-ups
-  remain, it is the usual cost. Excluding cells or calendar months never changes it.
-- The time to repay is how long the margins take to cover the cost, counting just the needed part of
-  the last month. It is "Over 10 years" exactly when 120 months aren't enough. An intake repays its
-  own spend from its own row, and the headline repays the average cost from the survival curve.
-- Nothing typed in an excluded intake, whether counts or ad spend, moves the headline time to repay.
+  aren't excluded. Each has its own ad spend, or else the usual cost for each sign-up. If no
+  sign-ups remain, it is the usual cost. Excluding cells or calendar months never changes it.
+- The time to repay is how long the gross margins take to cover the cost, undiscounted. It counts
+  the sign-up month's payment, and just the needed part of the last month. It is "Over 10 years"
+  exactly when 120 months aren't enough. An intake repays its own spend from its own row, and the
+  headline repays the average cost from the survival curve.
+- A cost counts as covered when no more than a ten-trillionth of it is left, so that rounding can't
+  hide one that was met to the cent.
+- An intake is "Due", and not "Repaid", until its counts alone cover its spend. For that, a blank or
+  flagged month has only those who are counted later.
 
-Rounding these for display, how far the exclusions have moved them, and "Repaid" or "Due" are only
-tested. The whole forecast is also compared with a plain one, on generated triangles of up to eight
-months.
+## Findings and exclusions
 
-**Switching columns preserves every typed count exactly.** It is proved that both layouts put every
-typed count in its column unchanged, show nothing else as typed, and tie each cell to the right row
-and age. It is proved that setting one count or ad spend changes no other, that adding or removing a
-month leaves the other months' alone, and that a typed count's percentages owe nothing to the
-projection.
+A weak intake runs along a row, and a bad calendar month along a diagonal.
 
-**Cancellations become the count that remains.** It is proved that:
-
-- The new count is the typed count to its left, less the cancellations. It never comes from a
-  projection.
-- They are refused exactly when there is no count to the left, or more would cancel than were paying.
-- An entry without a minus is read as a table's cell is. But in a block with cancellations, a zero
-  after the sign-ups gives the same count as the cell to its left.
-
-Recognizing the minus and the number after it is only tested, as is the message's number of zeros.
-So are the three rules that "Typing cancellations" says must always hold.
-
-**What is pasted lands unchanged in its own place.** The proofs begin once the text has been split
-into cells and each cell has been read. From there, it is proved that:
-
-- A block sets exactly the cells under it, in either layout. Its cancellations are taken from the cell
-  to their left, as the block leaves it. It is refused exactly when a cell can't be read, anything but
-  a blank would fall outside the triangle, or cancellations have no count on their left, or too small
-  a one.
-- If a table is accepted, each line's ad spend is in its month's row, and each count is there at its
-  column's age. The triangle has nothing else in it, and no spare row or month at either end.
-- The only counts that are dropped are zeros, either before the sign-up month or after the last month
-  in which anyone is counted. The later zeros are always dropped, unless you tick the box or the
-  table marks its future with ~. Zeros up to that month are real counts, even if meant as padding.
-- The only lines that are dropped are those dated after that month, with their ad spend. A download
-  keeps all of its lines.
-- A column that is left out doesn't change the triangle, whatever it holds. There is one gap: as a
-  last column, it hides the ~ that ends a row, and so can change which zeros and lines are dropped.
-- A column whose label is recognized as the ad spend is read as that, and two are refused. Any other
-  cost is left out, and so is an unknown label, wherever it stands.
-
-The earlier steps are only tested, and a count can be lost or misread in them. They are:
-
-- splitting text into cells, and telling a block from a table;
-- finding the header, the months' column and the lines of totals;
-- recognizing a heading or a download, and guessing the columns when there is no header;
-- reading one number or month, finding another number beside a month, and deciding that a cell is
-  blank.
-
-It is also only tested that a good table is accepted, that empty rows for months to come change
-nothing, and that the dialog names its columns and the dropped months. Those tests use generated
-tables, with the ad spend, the left-out columns and the empty rows in any position.
-
-**The budget adds the plan to the forecast.** It is proved that:
-
-- There is a line for each month after the latest, up to the look ahead. It has that calendar month's
-  own entries, or else the defaults, and its subscribers, revenue, net and running total follow as
-  "The budget" says. The total ad spend is the lines' sum, and the total revenue is the headline's
-  plus the plan's. That this is also the sum of the lines' revenue is only tested.
-- With no sign-ups in any line, the last line's subscribers and the total revenue are exactly the
-  headlines'. More sign-ups, in any lines, never lower any line's subscribers.
-- The answer to a target is the fewest usual sign-ups with which the last line, rounded, reaches it.
-  There is no answer exactly when no allowed number does.
-- The cash needed, its month and its recovery follow from the running totals as "The budget" says.
-  None is needed exactly when no rounded running total is below zero.
-- Setting or clearing one entry changes no other. New counts, and removing a month, keep the plan.
-- Adding the missing rows gives every month a row, and changes no month, count or ad spend. That no
-  figure then moves is only tested, on generated triangles and on the page.
-
-It is only tested that nothing planned becomes a count, or moves a rate, a finding, the average cost
-or a headline, though the code that works those out is never given the plan. Also only tested are
-reading the plan's fields, keeping the plan through other changes, the warning and its button, and
-the budget's download and its refusal. The budget is compared with a plain one, on generated plans.
-
-Everything else is only tested: the findings, the charts, saving and Undo, that an unfinished entry
-changes nothing, and that no projection becomes a count by way of the cell editor, a download or the
-clipboard. The findings are tried on simulated businesses with known troubles and with none, and with
-good months and intakes in every position. Leaving the tab is tried in real tabs, by a script in test/.
-
-## What it decides for you
-
-- Excluding a cell leaves that month's *loss* out of the rates. The row still goes on from its real
-  count. Findings ignore exclusions, so they stay listed.
-- Every row is projected at the same rates, weak or not. An age with no evidence pools the three
-  nearest earlier ages, or else later ones, and uses the first renewal only if there is no other.
-- Unusually good months and intakes are set aside first, unreported, so that they are no part of what
+- Unusually good months and intakes are found first, and are neither reported nor any part of what
   is usual. A row or a diagonal is good if, without its best and worst cells, it lost at least a
   quarter less than the middle intake at the same ages, and is three standard deviations out. It can
   still have an odd cell, but is left out of the figures of a finding that crosses it. It feeds the
   rates like any other.
 - A row or a diagonal is reported if two thirds of its cells are worse than usual and, without its
   worst cell, it lost a quarter more than usual and is three standard deviations out. That is judged
-  among the cells that no earlier finding covers. A lone cell needs four, or more where losses always
-  swing widely. These are rules of thumb. They can miss trouble, find some by chance, or blame the
-  wrong line even where nothing is left to chance.
-- The headlines assume no new sign-ups. Payback counts the sign-up month's payment, uses the gross
-  margin, isn't discounted, and is looked for over ten years. An intake is "Due", and not "Repaid",
-  until its counts alone cover its spend. For that, a blank or flagged month has only those who are
-  counted later.
-- A cost counts as covered when no more than a ten-trillionth of it is left, so that rounding can't
-  hide one that was met to the cent.
+  among the cells that no earlier finding covers. A lone cell needs four, or more where losses
+  always swing widely. These are rules of thumb. They can miss trouble, find some by chance, or
+  blame the wrong line even where nothing is left to chance.
+- Press a finding's name to select its first cell that has a loss, and scroll there. A flagged
+  count, or an exclusion of yours in which nobody left, leads to its first cell.
+- Switch on **Exclude** beside a finding, or exclude any cell, intake or month from under the grid.
+  A sign-ups cell offers just its intake, and is struck out while that intake is excluded.
+- Excluding a cell leaves that month's *loss* out of the rates. The row still goes on from its real
+  count. Findings ignore exclusions, so they stay listed.
 - An excluded intake leaves the rates and the average cost. It still counts in subscribers and
   revenue, and keeps its own time to repay.
-- Blanks before a row's first count are shown empty, and go into the months' totals as that count.
-- In a pasted table, zeros after the last month in which anyone is counted are taken to pad the
-  future. They are read as blank, unless you tick the box that then appears. A cell that begins with
-  ~, as a download's future cells do, is blank too. A download that ends in such a cell keeps its
-  zeros, and so does a table whose last row with a count does. Copying from the grid leaves
-  projections blank.
-- A table is refused if quotation marks, such as ditto marks in its notes, enclose a line that has a
-  month and a count, since that row would be lost.
+
+## The budget
+
+The **Budget** panel has a line for each month after the latest, up to the look ahead. One field
+gives the usual sign-ups a month, and any line can have its own sign-ups and its own ad spend. Zero
+is an entry, and clearing one restores the default, which is in lighter type. The default ad spend
+is the line's sign-ups times the headline's unrounded average cost. An entry that isn't a count, or
+an amount, is refused. That includes a negative number, and "~600" and "-", which the grid reads as
+blank.
+
+- Planned sign-ups all pay in their own month, and then follow the survival curve. Revenue is the
+  price times all subscribers, and net is the gross margin on it, less the ad spend. Other costs are
+  left out. The total revenue is the headline's plus the plan's, and the total ad spend is the
+  lines' sum. Nothing is rounded until it is shown, so a total can differ a little from its shown
+  parts.
+- The cash needed is how far below zero the running total of net goes, in the earliest such month.
+  It is recovered from the month after the last one that is below zero. Running totals are compared
+  as shown, in whole money, and no cash is needed exactly when none of them is below zero.
+- Type a target for the last line's subscribers, and the page gives the fewest usual sign-ups with
+  which that line shows at least that many. Lines with their own sign-ups keep them. There is no
+  answer exactly when no allowed number will do. A target can be any whole number. It is a question
+  and not part of the plan, so it isn't saved.
+- The plan is saved, and can be undone. An entry belongs to its calendar month, and is kept but
+  ignored while that month is outside the budget. Only going back to the example empties the plan.
+- The panel warns while the latest month has no sign-ups entered, since they are then in neither the
+  grid nor the plan. The warning's button selects that cell, and first adds an empty row for each
+  month after the last row. Adding those rows moves no figure, and is one step to undo.
+- With no forecast, the panel says why and keeps the plan.
+- The chart of paying subscribers stacks the plan's on top. The headlines, the grid and its
+  download, the findings and the table of intakes leave the plan out.
+- The budget's download has plain numbers, to two decimal places so that its columns add up.
 
 ## Limits
 
@@ -371,9 +363,21 @@ In a pasted table:
 
 ## The code
 
+    stet test       # some of the tests need Chromium; --scripts adds one that needs Python too
+    stet prove
+    stet release    # writes the site to site/dist
+
 site/src/rules has the arithmetic and the claims, state has what is saved and selected, and views
 draws it. The longer proofs are in site/src/rules/proofs, and `stet prove` keeps those that took a
-long search in proofs/found. Tests sit beside what they test.
+long search in proofs/found. Spec functions, the plain forecast and the plain budget repeat the code
+on purpose, so keep them apart from it.
+
+importing.stet reads a table in stages. splitting.stet makes its cells, sheet.stet finds its header
+and its months, vocabulary.stet knows the headings, month_cell.stet reads a month, and placing.stet
+fills the triangle.
+
+Tests sit beside what they test, and those that span the page are in site/src. Their shared tables
+are in rules/fixtures.tests, and their shared steps in driving.tests and budgeting.tests.
 
 The budget and the table of intakes are extra/data_table. Their entries are plain fields and not its
 `Grid`, so that it shows where to type, with the default in lighter type. The triangle uses that

@@ -11,6 +11,24 @@ test "the example fills half a square with counts, and the other half with proje
   expect row_text(tab, 0) == "612|508|453|414|388|369|349|330|311|299|274|260|248|235"
 }
 
+test "README.md's first steps give the figures that it shows" {
+  tab = open_d()
+  expect tab.texts(css("dt"))[..3]
+    == ["Still paying in Jun 2026", "Revenue, next 3 months", "Time to repay advertising"]
+  expect headlines(tab) == ["1,205", "$76,617", "9.1 months"]
+  expect [0, 1, 2].map(row => row_text(tab, row))
+    == ["1,000|800|720|648", "500|400|360|324", "600|480|432|389"]
+  expect tab.texts(css("#triangle tfoot td")) == ["", "80.0%", "90.0%", "90.0%"]
+
+  for control in ["More", "Go back to the example", "Replace"] { tab.click(control) }
+
+  tab.type("Look ahead", "12 months")
+  expect headlines(tab) == ["2,995", "$934,842", "9.3 months"]
+  for name in ["All of Sep 2026", "Apr 2026 sign-ups"] { tab.click("Exclude {name}") }
+
+  expect headlines(tab) == ["3,276", "$996,658", "8.3 months"]
+}
+
 test "by calendar month, every cell after the latest month is projected, as far as is asked" {
   tab = open_small()
   tab.click("By calendar month")
